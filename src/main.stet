@@ -1,0 +1,32 @@
+// fanout --listen HOST:PORT
+//
+// A broker that shares the console output of a cluster's nodes with its operators. README.md has
+// the protocol.
+
+import cli
+import net
+import tasks
+import server/listener
+import ./hub { Hub }
+import ./talk
+
+// Shares the console output of a cluster's nodes, with identical lines folded together.
+data Options is cli.Cli {
+  listen: net.Address,  // where agents and operators connect
+}
+
+// The exit code is 2 for a bad option, and 1 for any other failure.
+fn main() {
+  Options { listen: address } = cli.read<Options>("fanout")
+  with Hub = hub.new() {
+    has_listened = listener.serve(
+      address.host,
+      address.port,
+      talk.options,
+      port => Console.line("listening on {address.line_with_port(port)}"),
+      connection => talk.handle_connection(edit connection),
+      talk.send_goodbye,
+    )
+    if not has_listened { tasks.quit(1) }
+  }
+}

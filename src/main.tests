@@ -1,0 +1,55 @@
+// These tests run the real main on a simulated network and clock, so a wait takes no time and a
+// race can be repeated.
+import server/scenarios { close, write_bytes }
+
+with scenarios
+
+fn with_server(scenario: fn()) {
+  scenarios.run(main, settings: ["--listen", "127.0.0.1:8090"], scenario)
+}
+
+// Sends text on the named connection, which stays open, and returns what arrives within the time.
+fn send(connection: Str, text: Str, timeout: Duration = 10ms) -> Text {
+  write_bytes(connection, text, timeout).bytes().utf8_lossy()
+}
+
+fn receive(connection: Str) -> Text { send(connection, "", 2s) }
+
+// Connects an agent for each node, on a connection that has the node's name.
+fn connect_agents(nodes: [Str]) {
+  for node in nodes { expect send(node, "node {node}\n") == "ok\n" }
+}
+
+test "an operator sees only the node that it watches" {
+  with_server(() => {
+    connect_agents(["n1", "n2"])
+    expect send("ann", "watch n1\n") == "watching n1\n"
+    _ = send("n1", "up\n")
+    _ = send("n2", "down\n")
+    expect receive("ann") == "line n1 up\n"
+  })
+}
+
+test "a bad first line closes the connection" {
+  with_server(() => {
+    reply = write_bytes("stranger", "hello\nwatch n1\n", 1s)
+    expect reply.bytes() == "error expected `node NAME` or `watch SELECTION`\n"
+    expect reply.is_closed()
+
+    refusal = write_bytes("agent", "node n[1-2]\nup\n", 1s)
+    expect refusal.bytes() == "error that isn't a node's name\n"
+    expect refusal.is_closed()
+  })
+}
+
+test "an operator who leaves makes room for another" {
+  with_server(() => {
+    for i in 0..256 {
+      expect send("operator-{i}", "watch n1\n").starts_with("watching")
+    }
+
+    expect send("late", "watch n1\n") == "error too many operators\n"
+    close("operator-0")
+    expect send("later", "watch n1\n").starts_with("watching")
+  })
+}

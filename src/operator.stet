@@ -1,0 +1,31 @@
+// An operator's connection. Only this task writes to its socket, so its output stays in order.
+import shared_state
+import server/listener
+import ./hub { Hub, OperatorId }
+
+pub const max_command_size = 1 << 20
+
+// However the connection ends, even in a panic, its Seat is dropped and the watch ends.
+unique type Seat { id: OperatorId } cleanup leave(id)
+
+fn leave(id: OperatorId) { shared_state.change(Hub, (state, _) => state.leave(id)) }
+
+pub fn serve(edit connection: listener.Connection, node: Str) {
+  nodes = Frozen.of(Set<Text>.of([node]))
+  id = shared_state.change(Hub, (state, _) => state.join(nodes))
+    else return connection.send("error too many operators\n")
+  seat = Seat { id }
+  connection.send("watching {node}\n")
+  loop {
+    connection.mark_idle()
+    line = connection.read_line_or(
+      max_command_size,
+      hub.signal_for(seat.id),
+      () => shared_state.read(Hub, state => state.has_posts(id)),
+    )
+    if line is not none { return }
+    for post in shared_state.change(Hub, (state, _) => state.close_window(id)) {
+      connection.send("line {post.node} {post.lines}")
+    }
+  }
+}

@@ -1,0 +1,34 @@
+// The start and the end of a connection. Its first line says whether it's an agent or an operator.
+import net
+import server/listener
+import ./agent
+import ./operator
+
+pub const options: listener.Options = listener.Options {
+  shutdown_timeout: 4s,
+  files_per_connection: 0,
+}
+
+pub fn handle_connection(edit connection: listener.Connection) {
+  connection.mark_idle()
+  line = connection.read_line(operator.max_command_size).utf8_lossy()
+
+  // A console can be quiet for days, and an operator may only listen. TCP keepalive finds a peer
+  // that has gone.
+  connection.idle_timeout = forever
+  match line.words().list() {
+    ["node", name] => agent.serve(edit connection, name)
+    ["watch", name] => operator.serve(edit connection, name)
+    else => connection.send("error expected `node NAME` or `watch SELECTION`\n")
+  }
+}
+
+// The listener calls this whenever a connection ends, unless handle_connection returned normally.
+pub fn send_goodbye(socket: net.Conn, reason: listener.EndReason) {
+  match reason {
+    :full => _ = Net.write(socket, "error the broker is full\n")
+    :too_long => _ = Net.write(socket, "error the command is too long\n")
+    :draining => _ = Net.write(socket, "bye\n")
+    :idle | :stopped(_) | :closed | :aborted => {}
+  }
+}

@@ -1,0 +1,20 @@
+// Runs the built broker over real sockets. It gets the program's path in PROGRAM and a free port in
+// PORT.
+import exec
+import net
+import settings
+
+fn main() {
+  program = Env.get("PROGRAM") else panic("PROGRAM isn't set")
+  port = settings.port("PORT") else panic("PORT isn't set")
+  command = exec.any_program(program, ["--listen", "127.0.0.1:{port}"])
+  :started(server) = exec.start(command, exec.Start { output: :pipe, error: :inherit })
+    else panic("the server didn't start")
+  if Exec.stream(server, :output)?.next() is none { panic("the server didn't start") }
+
+  agent = net.connect("127.0.0.1", port)
+  agent.add("node n1\n".bytes)
+  if (agent.next() else []) != "ok\n" { panic("the agent wasn't accepted") }
+
+  if exec.stop(server, :term, 10s) is not :exited(0) { panic("the server didn't stop cleanly") }
+}
