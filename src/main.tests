@@ -20,13 +20,19 @@ fn connect_agents(nodes: [Str]) {
   for node in nodes { expect send(node, "node {node}\n") == "ok\n" }
 }
 
-test "an operator sees only the node that it watches" {
+test "an operator sees only the nodes that it watches" {
   with_server(() => {
     connect_agents(["n1", "n2"])
-    expect send("ann", "watch n1\n") == "watching n1\n"
+    expect send("ann", "watch n[1-3]!n2\n") == "watching 2\n"
     _ = send("n1", "up\n")
     _ = send("n2", "down\n")
     expect receive("ann") == "line n1 up\n"
+  })
+}
+
+test "a bad selection is refused with the reason" {
+  with_server(() => {
+    expect send("ann", "watch n[3-1]\n") == "error a range looks like n[001-016,020]\n"
   })
 }
 

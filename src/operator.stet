@@ -2,6 +2,7 @@
 import shared_state
 import server/listener
 import ./hub { Hub, OperatorId }
+import ./selection
 
 pub const max_command_size = 1 << 20
 
@@ -10,12 +11,15 @@ unique type Seat { id: OperatorId } cleanup leave(id)
 
 fn leave(id: OperatorId) { shared_state.change(Hub, (state, _) => state.leave(id)) }
 
-pub fn serve(edit connection: listener.Connection, node: Str) {
-  nodes = Frozen.of(Set<Text>.of([node]))
+pub fn serve(edit connection: listener.Connection, text: Str) {
+  nodes = Frozen.of(selection.parse(text)) catch e {
+    return connection.send("error {selection.describe(e)}\n")
+  }
+
   id = shared_state.change(Hub, (state, _) => state.join(nodes))
     else return connection.send("error too many operators\n")
   seat = Seat { id }
-  connection.send("watching {node}\n")
+  connection.send("watching {nodes.size}\n")
   loop {
     connection.mark_idle()
     line = connection.read_line_or(

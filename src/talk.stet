@@ -18,7 +18,7 @@ pub fn handle_connection(edit connection: listener.Connection) {
   connection.idle_timeout = forever
   match line.words().list() {
     ["node", name] => agent.serve(edit connection, name)
-    ["watch", name] => operator.serve(edit connection, name)
+    ["watch", selection] => operator.serve(edit connection, selection)
     else => connection.send("error expected `node NAME` or `watch SELECTION`\n")
   }
 }

@@ -1,0 +1,86 @@
+// What an operator watches: ranges joined by `,` to add nodes and `!` to remove them, applied from
+// left to right, as in `n[001-128]!n[005,007],login1`.
+import ./ranges
+
+// The most names that a selection may mention, including those that it removes. The largest
+// clusters have about 160,000 nodes.
+pub const max_names = 250_000
+
+type Operation = add | remove
+
+// One range of a selection, as it's written.
+data Term { operation: Operation, range: Str }
+
+// A term, with its range expanded.
+data Step { operation: Operation, nodes: List<Text> }
+
+pub fn parse(text: Str) -> Set<Text> {
+  var steps = List<Step>(), room = max_names
+  for Term { operation, range } in split_terms(text) {
+    nodes = ranges.expand(range, room)
+    room -= nodes.size
+    steps.push(Step { operation, nodes })
+  }
+
+  apply(steps)
+}
+
+pub fn describe(error: ranges.Error) -> Text {
+  match error {
+    :bad_name => "a name is 1 to 64 letters, digits, `-`, `_` or `.`"
+    :bad_range => "a range looks like n[001-016,020]"
+    :too_many_names => "a selection may mention at most {max_names} names"
+  }
+}
+
+// Splits a selection at each `,` and `!` that's outside brackets.
+fn split_terms(text: Str) -> List<Term> {
+  var terms = List<Term>(), operation = Operation.add, start = 0, is_in_brackets = false
+  for at, byte in text.bytes {
+    if byte is '[' | ']' { is_in_brackets = byte == '[' }
+    if byte is ',' | '!' and not is_in_brackets {
+      terms.push(Term { operation, range: text[start..at] })
+      operation = if byte == ',' { :add } else { :remove }
+      start = at + 1
+    }
+  }
+
+  terms.push(Term { operation, range: text[start..] })
+  terms
+}
+
+// The last step that mentions a node decides whether it's selected.
+spec fn selects(steps: [Step], node: Str) -> Bool {
+  last = steps.last() else return false
+  if last.nodes.has(node) { last.operation is :add } else { selects(steps[..steps.size - 1], node) }
+}
+
+fn apply(steps: [Step]) -> Set<Text> {
+  claim every node: Text { result.has(node) == selects(steps, node) }
+
+  var selected = Set<Text>()
+  for done, step in steps {
+    invariant every node: Text { selected.has(node) == selects(steps[..done], node) }
+
+    match step.operation {
+      :add => selected.extend(step.nodes)
+      :remove => remove_all(edit selected, step.nodes)
+    }
+  }
+
+  selected
+}
+
+fn remove_all(edit selected: Set<Text>, nodes: [Text]) {
+  claim every node: Text {
+    selected.has(node) == ((old selected).has(node) and not nodes.has(node))
+  }
+
+  for done, removed in nodes {
+    invariant every node: Text {
+      selected.has(node) == ((old selected).has(node) and not nodes[..done].has(node))
+    }
+
+    selected.swap_remove(removed)
+  }
+}
