@@ -23,7 +23,7 @@ fn connect_agents(nodes: [Str]) {
 test "an operator sees only the nodes that it watches" {
   with_server(() => {
     connect_agents(["n1", "n2"])
-    expect send("ann", "watch n[1-3]!n2\n") == "watching 2\n"
+    expect send("ann", "watch n[1-3]!n2\n") == "watching 2 n[1,3]\n"
     _ = send("n1", "up\n")
     _ = send("n2", "down\n")
     expect receive("ann") == "line n1 up\n"
@@ -33,6 +33,7 @@ test "an operator sees only the nodes that it watches" {
 test "a bad selection is refused with the reason" {
   with_server(() => {
     expect send("ann", "watch n[3-1]\n") == "error a range looks like n[001-016,020]\n"
+    expect send("bob", "watch n1!n1\n") == "error that selects no nodes\n"
   })
 }
 

@@ -16,10 +16,11 @@ pub fn serve(edit connection: listener.Connection, text: Str) {
     return connection.send("error {selection.describe(e)}\n")
   }
 
+  if nodes.is_empty() { return connection.send("error that selects no nodes\n") }
   id = shared_state.change(Hub, (state, _) => state.join(nodes))
     else return connection.send("error too many operators\n")
   seat = Seat { id }
-  connection.send("watching {nodes.size}\n")
+  connection.send("watching {nodes.size} {selection.format(nodes)}\n")
   loop {
     connection.mark_idle()
     line = connection.read_line_or(

@@ -50,3 +50,81 @@ fn expand_numbers(list: Str, limit: Int) -> List<Text> fails Error {
 fn parse_number(digits: Str) -> Int? {
   if digits.size > max_digits { none } else { digits.parse_digits(10) }
 }
+
+// A range that's partly folded. `stem` is the start of a name, and `tail` is the folded remainder.
+data Partial { stem: Str, tail: Text }
+
+// Returns ranges that together stand for the given names, which have to be distinct. Every number
+// in a name can be folded, starting with the last, so a block of racks becomes `r[1-4]n[01-16]`.
+pub fn compact(nodes: [Str]) -> List<Text> {
+  var ranges = List<Text>(), partials = nodes.map(node => Partial { stem: node, tail: "" })
+  while not partials.is_empty() {
+    // Partials that differ only in their last unfolded number share an entry.
+    var families = Map<(Str, Text), List<Str>>()
+    for Partial { stem, tail } in partials {
+      match cut_last_number(stem) {
+        some((before, digits, after)) => {
+          families.get_or_insert((before, "{after}{tail}"), []).push(digits)
+        }
+        none => ranges.push("{stem}{tail}")
+      }
+    }
+
+    partials = families.map(((stem, tail), numbers) => {
+      Partial { stem, tail: "{compact_numbers(numbers)}{tail}" }
+    })
+  }
+
+  ranges.map(range => (natural_key(range), range)).sorted().map(((_, range)) => range)
+}
+
+// Returns the text before a name's last number, that number, and the text after it. A longer run of
+// digits than a range can hold counts as several numbers.
+fn cut_last_number(name: Str) -> (Str, Str, Str)? {
+  end = (try name.bytes.find_last_where(byte => byte.is_digit())) + 1
+  var start = end - 1
+  while start > 0 and end - start < max_digits and name[start - 1].is_digit() { start -= 1 }
+
+  (name[..start], name[start..end], name[end..])
+}
+
+// The consecutive numbers from `first` to `last`.
+data Run { first: Str, last: Str }
+
+// Writes distinct numbers as `7` or `[01-16,20]`.
+fn compact_numbers(numbers: [Str]) -> Text {
+  if numbers is [only] { return only }
+  var runs = List<Run>()
+  for number in numbers.sorted_by(number => (number.size, number)) {
+    if edit runs.last() is some(run) and number == successor(run.last) {
+      run.last = number
+    } else {
+      runs.push(Run { first: number, last: number })
+    }
+  }
+
+  items =
+    runs.map(run => if run.first == run.last { "{run.first}" } else { "{run.first}-{run.last}" })
+  "[{items.join(",")}]"
+}
+
+// The number that follows this one in a range. 009 is followed by 010, and 99 by 100.
+fn successor(number: Str) -> Text {
+  value = parse_number(number) else panic("a number that was cut from a name is valid")
+  (value + 1).zero_pad(number.size)
+}
+
+// Sorting by this puts r2 before r10.
+fn natural_key(range: Str) -> List<u8> {
+  var key = List<u8>()
+  for chunk in range.replace("[", "").bytes.chunks_by(byte => byte.is_digit()) {
+    if chunk[0].is_digit() {
+      key.push('0')
+      key.push(u8(chunk.size))
+    }
+
+    key.extend(chunk)
+  }
+
+  key
+}

@@ -25,6 +25,22 @@ pub fn parse(text: Str) -> Set<Text> {
   apply(steps)
 }
 
+// Writes a set of nodes compactly, as a selection that an operator could paste back.
+pub fn format(nodes: Set<Text>) -> Text {
+  require not nodes.is_empty()
+  claim stands_for(result, nodes)
+
+  text = ranges.compact(nodes.keys().map(node => node[..])).join(",")
+
+  // A wrong label would blame the wrong machine, so each one is expanded again before it's used.
+  if not stands_for(text, nodes) { panic("a range doesn't stand for its nodes") }
+  text
+}
+
+fn stands_for(text: Str, nodes: Set<Text>) -> Bool {
+  (parse(text) catch _ { return false }) == nodes
+}
+
 pub fn describe(error: ranges.Error) -> Text {
   match error {
     :bad_name => "a name is 1 to 64 letters, digits, `-`, `_` or `.`"
