@@ -1,0 +1,59 @@
+import ./fold { fold }
+
+// Each word of a text is a line of one speaker. Returns the folded lines.
+fn folded(texts: [Str], weights: [Size]) -> Text {
+  transcripts = texts.map(text => text.words().list())
+  fold(transcripts, plan(transcripts, weights)).map(group => group.line).join(" ")
+}
+
+test "an extra or a missing line doesn't split the lines after it" {
+  expect folded(["a b c", "a x b c", "a b y c", "a c"], [100, 1, 1, 1]) == "a x b y c"
+  expect folded(["a x b c", "a b c"], [1, 100]) == "a x b c"
+}
+
+test "when speakers disagree about the order, most nodes' order wins" {
+  expect folded(["a b c", "b a c"], [9, 1]) == "a b a c"
+  expect folded(["a b c", "b a c"], [1, 9]) == "b a b c"
+}
+
+test "a speaker who missed one use of a common line shares the others" {
+  expect folded(["a ok b ok c ok", "a b ok c ok"], [9, 1]) == "a ok b ok c ok"
+}
+
+test "a speaker's own lines stay together, so its repeats are counted on one line" {
+  expect folded(["x x x p", "y y y q"], [1, 1]) == "x p y q"
+}
+
+type Word = a | b | c | d
+
+test "a plan takes every line, and only puts the same lines together" (speakers: List<List<Word>>) {
+  transcripts = speakers.map(words => words.map(word => word.name[..]))
+  var said: List<Size> = List.filled(speakers.size, 0)
+  for step in plan(transcripts, List.filled_by(speakers.size, i => Size(i % 3 + 1))) {
+    word = speakers[step[0]][said[step[0]]]
+    expect step.is_sorted()
+    for speaker in step {
+      expect speakers[speaker][said[speaker]] == word
+      said[speaker] += 1
+    }
+  }
+
+  expect said == speakers.map(words => words.size)
+}
+
+test "if speakers agree on the order, each line is shown once, whatever they skip" (
+  masks: List<u8>,
+) {
+  script = "a b c d e f g h".words().list()
+  transcripts = masks.map(mask => {
+    var lines = List<Str>()
+    for bit, line in script {
+      if ((Int(mask) >> bit) & 1) == 1 { lines.push(line) }
+    }
+
+    lines
+  })
+
+  shown = fold(transcripts, plan(transcripts, List.filled(masks.size, 1))).map(group => group.line)
+  expect shown.sorted() == script.filter(line => transcripts.any(lines => lines.has(line)))
+}
