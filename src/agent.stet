@@ -1,8 +1,9 @@
 // An agent's connection. After `node NAME`, all that it sends is that node's console output.
 import shared_state
 import server/listener
-import ./hub { Hub, Post }
+import ./hub { Hub }
 import ./names
+import ./report { Post }
 
 const max_line_size = 8192
 

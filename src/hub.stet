@@ -2,12 +2,10 @@
 // operator has yet to be shown.
 import shared_state { Queue, SharedState, Table, Tx, Visitor }
 import tasks
+import ./report { Post }
 
 const max_operators = 256
 const window_changed = tasks.Notify.new()
-
-// Lines that arrived together from one node. Each ends with a newline.
-pub data Post { node: Text, lines: Text }
 
 // One operator's selection, and the posts in its window, oldest first.
 type Watch { nodes: Frozen<Set<Text>>, posts: Queue<Frozen<Post>> = Queue() }

@@ -26,7 +26,7 @@ test "an operator sees only the nodes that it watches" {
     expect send("ann", "watch n[1-3]!n2\n") == "watching 2 n[1,3]\n"
     _ = send("n1", "up\n")
     _ = send("n2", "down\n")
-    expect receive("ann") == "line n1 up\n"
+    expect receive("ann") == "line 1 n1 x1 up\nend\n"
   })
 }
 

@@ -2,6 +2,7 @@
 import shared_state
 import server/listener
 import ./hub { Hub, OperatorId }
+import ./report
 import ./selection
 
 pub const max_command_size = 1 << 20
@@ -29,8 +30,6 @@ pub fn serve(edit connection: listener.Connection, text: Str) {
       () => shared_state.read(Hub, state => state.has_posts(id)),
     )
     if line is not none { return }
-    for post in shared_state.change(Hub, (state, _) => state.close_window(id)) {
-      connection.send("line {post.node} {post.lines}")
-    }
+    connection.send(report.render(shared_state.change(Hub, (state, _) => state.close_window(id))))
   }
 }

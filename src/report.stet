@@ -1,0 +1,79 @@
+// Turns the posts of one window into the text that an operator reads.
+import ./fold { fold }
+import ./plan { plan }
+import ./selection
+
+// Lines that arrived together from one node. Each ends with a newline.
+pub data Post { node: Text, lines: Text }
+
+// The nodes that sent exactly the same lines in a window. Most of a healthy cluster is one voice,
+// so its lines are folded once and not once for each node.
+data Voice { transcript: Text, nodes: List<Text> }
+
+pub fn render(posts: [Frozen<Post>]) -> Text {
+  var text = ""
+  add_lines(edit text, find_voices(gather(posts)))
+  text.add("end\n")
+  text
+}
+
+spec fn sent_by(posts: [Frozen<Post>], node: Str) -> [u8] {
+  last = posts.last() else return []
+  before = sent_by(posts[..posts.size - 1], node)
+  if last.node == node { before + last.lines.bytes } else { before }
+}
+
+// Returns the transcript of each node that spoke.
+fn gather(posts: [Frozen<Post>]) -> Map<Text, Text> {
+  claim has_gathered(result, posts)
+
+  var transcripts = Map<Text, Text>()
+  for done, post in posts {
+    invariant has_gathered(transcripts, posts[..done])
+
+    transcripts.get_or_insert(post.node, "").add(post.lines)
+  }
+
+  transcripts
+}
+
+spec fn has_gathered(transcripts: Map<Text, Text>, posts: [Frozen<Post>]) -> Bool {
+  every node: Text {
+    match transcripts.get(node) {
+      some(lines) => lines.bytes == sent_by(posts, node) and posts.any(post => post.node == node)
+      none => sent_by(posts, node).size == 0 and posts.all(post => post.node != node)
+    }
+  }
+}
+
+fn find_voices(transcripts: Map<Text, Text>) -> List<Voice> {
+  var nodes_by_transcript = Map<Str, List<Text>>()
+  for node, transcript in transcripts {
+    nodes_by_transcript.get_or_insert(transcript, []).push(node)
+  }
+
+  nodes_by_transcript.map((transcript, nodes) => Voice { transcript, nodes })
+}
+
+fn add_lines(edit text: Text, voices: [Voice]) {
+  transcripts = voices.map(voice => split_lines(voice.transcript))
+  steps = plan(transcripts, voices.map(voice => voice.nodes.size))
+
+  // Many lines have the same speakers, and a label takes much longer to work out than to copy.
+  var labels = Map<List<Size>, Text>()
+  for group in fold(transcripts, steps) {
+    label = labels.get_or_insert_by(group.speakers, () => {
+      label_of(group.speakers.flat_map(speaker => voices[speaker].nodes))
+    })
+
+    text.add("line {label} x{group.times} {group.line}\n")
+  }
+}
+
+// `Str.lines` would drop a byte order mark from the first line.
+fn split_lines(transcript: Str) -> List<Str> {
+  (transcript.strip_suffix("\n") else panic("a post ends with a newline")).split('\n').list()
+}
+
+// The number of nodes, and then their ranges.
+pub fn label_of(nodes: [Text]) -> Text { "{nodes.size} {selection.format(Set.of(nodes))}" }
