@@ -14,6 +14,6 @@ pub fn serve(edit connection: listener.Connection, node: Str) {
     connection.mark_idle()
     line = connection.read_line(max_line_size).utf8_lossy()
     post = Frozen.of(Post { node, lines: "{line}\n" })
-    shared_state.change(Hub, (state, tx) => state.publish(edit tx, post))
+    shared_state.change(Hub, (state, tx) => state.publish(edit tx, post, Clock.monotonic()))
   }
 }

@@ -7,22 +7,33 @@ import ./report { Post }
 const max_operators = 256
 const window_changed = tasks.Notify.new()
 
-// One operator's selection, and the posts in its window, oldest first.
-type Watch { nodes: Frozen<Set<Text>>, posts: Queue<Frozen<Post>> = Queue() }
+// The posts for one operator's next report, oldest first. Each operator has its own window, which
+// opens at the first line from a node that it watches. So other nodes' chatter can't split a burst.
+type Window { posts: Queue<Frozen<Post>> = Queue(), closes_at: MonotonicTime }
+
+type Watch { nodes: Frozen<Set<Text>>, window: Window? = none }
 
 pub type OperatorId = distinct Int
 
-pub type State { watches: Table<OperatorId, Watch> = Table(), joined: Int = 0 }
+pub type State {
+  window_length: Duration,
+  watches: Table<OperatorId, Watch> = Table(),
+  joined: Int = 0,
+}
 
 pub shared port Hub = SharedState<State>
 
-fn Watch.visit_tables(edit self, edit visitor: Visitor) { @posts.visit(edit visitor) }
+fn Watch.visit_tables(edit self, edit visitor: Visitor) {
+  if edit @window is some(window) { window.posts.visit(edit visitor) }
+}
 
 fn State.visit_tables(edit self, edit visitor: Visitor) {
   @watches.visit_with_rows(edit visitor, Watch.visit_tables)
 }
 
-pub fn new() -> SharedState<State> { shared_state.new(State {}, State.visit_tables) }
+pub fn new(window_length: Duration) -> SharedState<State> {
+  shared_state.new(State { window_length }, State.visit_tables)
+}
 
 // Wakes an operator's task when its window may need a report.
 pub fn signal_for(id: OperatorId) -> tasks.Notify { window_changed.derive(Int(id)) }
@@ -39,20 +50,28 @@ pub fn State.join(edit self, nodes: Frozen<Set<Text>>) -> OperatorId? {
 pub fn State.leave(edit self, id: OperatorId) { @watches.remove(id) }
 
 // Adds a post to the window of each operator who watches its node.
-pub fn State.publish(edit self, edit tx: Tx, post: Frozen<Post>) {
+pub fn State.publish(edit self, edit tx: Tx, post: Frozen<Post>, now: MonotonicTime) {
   for id in @watches.keys_where((_, watch) => watch.nodes.has(post.node)) {
     edit watch = @watches.at_to_edit(id)
-    if watch.posts.is_empty() { tx.wake_all(signal_for(id)) }
-    watch.posts.push_back(post)
+    if watch.window is none {
+      watch.window = Window { closes_at: now + @window_length }
+      tx.wake_all(signal_for(id))
+    }
+
+    edit window = watch.window else panic("the window is open")
+    window.posts.push_back(post)
   }
 }
 
-pub fn State.has_posts(self, id: OperatorId) -> Bool { not @watches.at(id).posts.is_empty() }
+// When an operator's next report is due, or none if no window is open.
+pub fn State.due_at(self, id: OperatorId) -> MonotonicTime? { @watches.at(id).window?.closes_at }
 
-// Empties an operator's window, and returns its posts in the order in which they arrived.
+// Closes an operator's window, and returns its posts in the order in which they arrived.
 pub fn State.close_window(edit self, id: OperatorId) -> List<Frozen<Post>> {
-  edit watch = @watches.at_to_edit(id)
   var posts = List<Frozen<Post>>()
-  while watch.posts.pop_front() is some(post) { posts.push(post) }
+  if @watches.at_to_edit(id).window.take() is some(window) {
+    window.posts.each(post => posts.push(post))
+  }
+
   posts
 }

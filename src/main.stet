@@ -1,4 +1,4 @@
-// fanout --listen HOST:PORT
+// fanout --listen HOST:PORT [--window 500ms]
 //
 // A broker that shares the console output of a cluster's nodes with its operators. README.md has
 // the protocol.
@@ -12,13 +12,14 @@ import ./talk
 
 // Shares the console output of a cluster's nodes, with identical lines folded together.
 data Options is cli.Cli {
-  listen: net.Address,  // where agents and operators connect
+  listen: net.Address,       // where agents and operators connect
+  window: Duration = 500ms,  // how long to collect lines before they are folded
 }
 
 // The exit code is 2 for a bad option, and 1 for any other failure.
 fn main() {
-  Options { listen: address } = cli.read<Options>("fanout")
-  with Hub = hub.new() {
+  Options { listen: address, window } = cli.read<Options>("fanout")
+  with Hub = hub.new(window) {
     has_listened = listener.serve(
       address.host,
       address.port,

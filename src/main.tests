@@ -1,11 +1,12 @@
 // These tests run the real main on a simulated network and clock, so a wait takes no time and a
 // race can be repeated.
-import server/scenarios { close, write_bytes }
+import tasks
+import server/scenarios { close, wait, write_bytes }
 
 with scenarios
 
 fn with_server(scenario: fn()) {
-  scenarios.run(main, settings: ["--listen", "127.0.0.1:8090"], scenario)
+  scenarios.run(main, settings: ["--listen", "127.0.0.1:8090", "--window", "1s"], scenario)
 }
 
 // Sends text on the named connection, which stays open, and returns what arrives within the time.
@@ -27,6 +28,55 @@ test "an operator sees only the nodes that it watches" {
     _ = send("n1", "up\n")
     _ = send("n2", "down\n")
     expect receive("ann") == "line 1 n1 x1 up\nend\n"
+  })
+}
+
+test "each operator's labels have only the nodes of its own selection" {
+  with_server(() => {
+    nodes: List<Str> = ["n08", "n09", "n10", "n11"]
+    connect_agents(nodes)
+    _ = send("ann", "watch n[08-11]\n")
+    _ = send("bob", "watch n[08-11]!n10\n")
+    for node in nodes { _ = send(node, "booting\n") }
+
+    expect receive("ann") == "line 4 n[08-11] x1 booting\nend\n"
+    expect receive("bob") == "line 3 n[08-09,11] x1 booting\nend\n"
+  })
+}
+
+test "a window opens at a watched node's line, and later lines go in the next" {
+  with_server(() => {
+    connect_agents(["n1", "other"])
+    _ = send("ann", "watch n1\n")
+    _ = send("other", "noise\n")
+    wait(700ms)
+    _ = send("n1", "up\n")
+    wait(700ms)
+    _ = send("n1", "up\n")
+    expect send("ann", "", 200ms) == ""
+    expect send("ann", "", 200ms) == "line 1 n1 x2 up\nend\n"
+
+    _ = send("n1", "up\n")
+    expect receive("ann") == "line 1 n1 x1 up\nend\n"
+    expect receive("ann") == ""
+  })
+}
+
+test "quiet agents and operators stay connected" {
+  with_server(() => {
+    connect_agents(["n1"])
+    _ = send("ann", "watch n1\n")
+    wait(24h)
+    _ = send("n1", "up\n")
+    expect receive("ann") == "line 1 n1 x1 up\nend\n"
+  })
+}
+
+test "nodes that publish at once are folded, in whatever order the tasks run" {
+  with_server(() => {
+    _ = send("ann", "watch n[0-2]\n")
+    _ = simulate(only: [], () => tasks.map_index(3, i => send("n{i}", "node n{i}\na\nb\nb\n")))
+    expect receive("ann") == "line 3 n[0-2] x1 a\nline 3 n[0-2] x2 b\nend\n"
   })
 }
 
