@@ -27,7 +27,7 @@ test "an operator sees only the nodes that it watches" {
     expect send("ann", "watch n[1-3]!n2\n") == "watching 2 n[1,3]\n"
     _ = send("n1", "up\n")
     _ = send("n2", "down\n")
-    expect receive("ann") == "line 1 n1 x1 up\nend\n"
+    expect receive("ann") == "line 1 n1 x1 up\nsilent 1 n3\nend\n"
   })
 }
 

@@ -23,7 +23,7 @@ pub fn serve(edit connection: listener.Connection, text: Str) {
   seat = Seat { id }
   connection.send("watching {nodes.size} {selection.format(nodes)}\n")
   loop {
-    if is_due(id) { send_report(edit connection, seat.id) }
+    if is_due(id) { send_report(edit connection, seat.id, nodes) }
     if wait_for_command(edit connection, id) is not none { return }
   }
 }
@@ -45,7 +45,7 @@ fn wait_for_command(edit connection: listener.Connection, id: OperatorId) -> Lis
   if has_line { connection.read_line(max_command_size) } else { none }
 }
 
-fn send_report(edit connection: listener.Connection, id: OperatorId) {
+fn send_report(edit connection: listener.Connection, id: OperatorId, nodes: Set<Text>) {
   posts = shared_state.change(Hub, (state, _) => state.close_window(id))
-  connection.send(report.render(posts))
+  connection.send(report.render(nodes, posts))
 }

@@ -1,5 +1,6 @@
 // Turns the posts of one window into the text that an operator reads.
 import ./fold { fold }
+import ./outliers
 import ./plan { plan }
 import ./selection
 
@@ -10,9 +11,18 @@ pub data Post { node: Text, lines: Text }
 // so its lines are folded once and not once for each node.
 data Voice { transcript: Text, nodes: List<Text> }
 
-pub fn render(posts: [Frozen<Post>]) -> Text {
+// `posts` are the window's, which are all from `watched` nodes. A window has at least one.
+pub fn render(watched: Set<Text>, posts: [Frozen<Post>]) -> Text {
+  require not posts.is_empty()
+
+  transcripts = gather(posts)
+  voices = find_voices(transcripts)
+  commonest = voices.max_by(voice => voice.nodes.size) else panic("some node spoke")
+
   var text = ""
-  add_lines(edit text, find_voices(gather(posts)))
+  add_lines(edit text, voices)
+  add_outliers(edit text, "different", outliers.different(transcripts, commonest.transcript))
+  add_outliers(edit text, "silent", outliers.silent(watched, transcripts))
   text.add("end\n")
   text
 }
@@ -70,10 +80,14 @@ fn add_lines(edit text: Text, voices: [Voice]) {
   }
 }
 
+fn add_outliers(edit text: Text, kind: Str, nodes: [Text]) {
+  if not nodes.is_empty() { text.add("{kind} {label_of(nodes)}\n") }
+}
+
 // `Str.lines` would drop a byte order mark from the first line.
 fn split_lines(transcript: Str) -> List<Str> {
   (transcript.strip_suffix("\n") else panic("a post ends with a newline")).split('\n').list()
 }
 
 // The number of nodes, and then their ranges.
-pub fn label_of(nodes: [Text]) -> Text { "{nodes.size} {selection.format(Set.of(nodes))}" }
+fn label_of(nodes: [Text]) -> Text { "{nodes.size} {selection.format(Set.of(nodes))}" }

@@ -1,0 +1,28 @@
+// The nodes that a report points out. `transcripts` has all that each node sent in the window, and
+// no entry for a node that sent nothing.
+
+pub fn silent(watched: Set<Text>, transcripts: Map<Text, Text>) -> List<Text> {
+  claim every node: Text {
+    result.has(node) == (watched.has(node) and not transcripts.has(node))
+  }
+
+  watched.keys().filter(node => not transcripts.has(node))
+}
+
+// Returns the nodes that sent something other than `usual`, provided that more than half of those
+// that spoke sent exactly that. Without such a majority, there's nothing to differ from.
+pub fn different(transcripts: Map<Text, Text>, usual: Str) -> List<Text> {
+  claim if 2 * transcripts.values().count(lines => lines == usual) > transcripts.size {
+    every node: Text {
+      result.has(node) == (transcripts.has(node) and transcripts[node] != usual)
+    }
+  } else {
+    result.is_empty()
+  }
+
+  // Only a minority is ever blamed.
+  claim result.is_empty() or 2 * result.size < transcripts.size
+
+  if 2 * transcripts.count((_, lines) => lines == usual) <= transcripts.size { return [] }
+  transcripts.keys().filter(node => transcripts[node] != usual)
+}
