@@ -1,31 +1,43 @@
-// fanout --listen HOST:PORT [--window 500ms]
+// fanout --listen HOST:PORT [--racks FILE] [--window 500ms]
 //
 // A broker that shares the console output of a cluster's nodes with its operators. README.md has
 // the protocol.
 
 import cli
+import io
 import net
 import tasks
+import server/config
 import server/listener
 import ./hub { Hub }
+import ./racks
+import ./selection { Racks }
 import ./talk
 
 // Shares the console output of a cluster's nodes, with identical lines folded together.
 data Options is cli.Cli {
   listen: net.Address,       // where agents and operators connect
+  racks: cli.File?,          // a file with a line such as "rack01 n[001-032]" for each rack
   window: Duration = 500ms,  // how long to collect lines before they are folded
 }
 
-// The exit code is 2 for a bad option, and 1 for any other failure.
+fn read_racks(file: cli.File) -> Racks {
+  racks.parse(io.read_text(file.path())) catch racks.BadLine(bad) {
+    fail config.exit_error(2, "line {bad.line_number} of {file}: {bad.problem}")
+  }
+}
+
+// The exit code is 2 for a bad option or a mistake in the racks file, and 1 for any other failure.
 fn main() {
-  Options { listen: address, window } = cli.read<Options>("fanout")
+  Options { listen: address, racks: racks_file, window } = cli.read<Options>("fanout")
+  layout = if racks_file is some(file) { read_racks(file) } else { Racks {} }
   with Hub = hub.new(window) {
     has_listened = listener.serve(
       address.host,
       address.port,
       talk.options,
       port => Console.line("listening on {address.line_with_port(port)}"),
-      connection => talk.handle_connection(edit connection),
+      connection => talk.handle_connection(edit connection, layout),
       talk.send_goodbye,
     )
     if not has_listened { tasks.quit(1) }

@@ -1,12 +1,19 @@
 // These tests run the real main on a simulated network and clock, so a wait takes no time and a
 // race can be repeated.
 import tasks
-import server/scenarios { close, wait, write_bytes }
+import server/scenarios { checkpoint, close, start, wait, write_bytes }
 
 with scenarios
 
+const settings: List<Str> = ["--listen", "127.0.0.1:8090", "--racks", "racks.txt", "--window", "1s"]
+
 fn with_server(scenario: fn()) {
-  scenarios.run(main, settings: ["--listen", "127.0.0.1:8090", "--window", "1s"], scenario)
+  scenarios.run(
+    main,
+    settings: settings,
+    files: [("racks.txt", "rack1 n[1-2]\nrack2 n[3-4]\n")],
+    scenario,
+  )
 }
 
 // Sends text on the named connection, which stays open, and returns what arrives within the time.
@@ -78,6 +85,28 @@ test "nodes that publish at once are folded, in whatever order the tasks run" {
     _ = simulate(only: [], () => tasks.map_index(3, i => send("n{i}", "node n{i}\na\nb\nb\n")))
     expect receive("ann") == "line 3 n[0-2] x1 a\nline 3 n[0-2] x2 b\nend\n"
   })
+}
+
+test "an operator can watch racks" {
+  with_server(() => {
+    expect send("ann", "watch @rack[1-2]!n2\n") == "watching 3 n[1,3-4]\n"
+    expect send("bob", "watch @rack3\n") == "error there's no rack called rack3\n"
+  })
+}
+
+test "the broker doesn't start with a bad racks file" {
+  scenarios.run(
+    main,
+    autostart: false,
+    settings: settings,
+    files: [("racks.txt", "a n1\nb\n")],
+    () => {
+      since = checkpoint()
+      start([])
+      expect since.exit_codes() == [2]
+      expect since.was_logged("line 2 of")
+    },
+  )
 }
 
 test "a bad selection is refused with the reason" {

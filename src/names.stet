@@ -1,6 +1,7 @@
 // The names of nodes.
 
 pub const max_name_size = 64
+pub const rule = "a name is 1 to 64 letters, digits, `-`, `_` or `.`"
 
 // A name has no space, bracket or other punctuation that could change how a report reads.
 pub fn is_name(text: Str) -> Bool {

@@ -3,7 +3,7 @@ import shared_state
 import server/listener
 import ./hub { Hub, OperatorId }
 import ./report
-import ./selection
+import ./selection { Racks }
 
 pub const max_command_size = 1 << 20
 
@@ -12,12 +12,11 @@ unique type Seat { id: OperatorId } cleanup leave(id)
 
 fn leave(id: OperatorId) { shared_state.change(Hub, (state, _) => state.leave(id)) }
 
-pub fn serve(edit connection: listener.Connection, text: Str) {
-  nodes = Frozen.of(selection.parse(text)) catch e {
-    return connection.send("error {selection.describe(e)}\n")
+pub fn serve(edit connection: listener.Connection, text: Str, racks: Racks) {
+  nodes = Frozen.of(selection.parse(text, racks)) catch e {
+    return connection.send("error {e.message()}\n")
   }
 
-  if nodes.is_empty() { return connection.send("error that selects no nodes\n") }
   id = shared_state.change(Hub, (state, _) => state.join(nodes))
     else return connection.send("error too many operators\n")
   seat = Seat { id }

@@ -1,10 +1,26 @@
 // What an operator watches: ranges joined by `,` to add nodes and `!` to remove them, applied from
-// left to right, as in `n[001-128]!n[005,007],login1`.
+// left to right. A range that begins with `@` names racks, as in `@rack[01-04]!n[005,007],login1`.
+import ./names
 import ./ranges
 
 // The most names that a selection may mention, including those that it removes. The largest
 // clusters have about 160,000 nodes.
 pub const max_names = 250_000
+
+// The nodes of each rack, by its name.
+pub data Racks { nodes: Map<Text, List<Text>> = Map() }
+
+pub type Error = range(ranges.Error) | unknown_rack(Text) | no_nodes
+
+pub fn Error.message(self) -> Text {
+  match self {
+    :range(:bad_name) => names.rule
+    :range(:bad_range) => "a range looks like n[001-016,020]"
+    :range(:too_many_names) => "a selection may mention at most {max_names} names"
+    :unknown_rack(name) => "there's no rack called {name}"
+    :no_nodes => "that selects no nodes"
+  }
+}
 
 type Operation = add | remove
 
@@ -14,15 +30,32 @@ data Term { operation: Operation, range: Str }
 // A term, with its range expanded.
 data Step { operation: Operation, nodes: List<Text> }
 
-pub fn parse(text: Str) -> Set<Text> {
+pub fn parse(text: Str, racks: Racks = Racks {}) -> Set<Text> fails Error {
   var steps = List<Step>(), room = max_names
   for Term { operation, range } in split_terms(text) {
-    nodes = ranges.expand(range, room)
+    nodes = look_up(range, racks, room)
     room -= nodes.size
     steps.push(Step { operation, nodes })
   }
 
-  apply(steps)
+  selected = apply(steps)
+  if selected.is_empty() { fail Error.no_nodes }
+  selected
+}
+
+// Returns the nodes that a range of nodes or of racks stands for, if there are at most `limit`.
+fn look_up(range: Str, racks: Racks, limit: Int) -> List<Text> fails Error {
+  expanded = ranges.expand(range.trim_prefix("@"), limit) catch e { fail Error.range(e) }
+  if not range.starts_with("@") { return expanded }
+
+  var nodes = List<Text>()
+  for rack in expanded {
+    members = racks.nodes.get(rack) else fail Error.unknown_rack(rack)
+    if nodes.size + members.size > limit { fail Error.range(:too_many_names) }
+    nodes.extend(members)
+  }
+
+  nodes
 }
 
 // Writes a set of nodes compactly, as a selection that an operator could paste back.
@@ -39,14 +72,6 @@ pub fn format(nodes: Set<Text>) -> Text {
 
 fn stands_for(text: Str, nodes: Set<Text>) -> Bool {
   (parse(text) catch _ { return false }) == nodes
-}
-
-pub fn describe(error: ranges.Error) -> Text {
-  match error {
-    :bad_name => "a name is 1 to 64 letters, digits, `-`, `_` or `.`"
-    :bad_range => "a range looks like n[001-016,020]"
-    :too_many_names => "a selection may mention at most {max_names} names"
-  }
 }
 
 // Splits a selection at each `,` and `!` that's outside brackets.

@@ -3,13 +3,14 @@ import net
 import server/listener
 import ./agent
 import ./operator
+import ./selection { Racks }
 
 pub const options: listener.Options = listener.Options {
   shutdown_timeout: 4s,
   files_per_connection: 0,
 }
 
-pub fn handle_connection(edit connection: listener.Connection) {
+pub fn handle_connection(edit connection: listener.Connection, racks: Racks) {
   connection.mark_idle()
   line = connection.read_line(operator.max_command_size).utf8_lossy()
 
@@ -18,7 +19,7 @@ pub fn handle_connection(edit connection: listener.Connection) {
   connection.idle_timeout = forever
   match line.words().list() {
     ["node", name] => agent.serve(edit connection, name)
-    ["watch", selection] => operator.serve(edit connection, selection)
+    ["watch", text] => operator.serve(edit connection, text, racks)
     else => connection.send("error expected `node NAME` or `watch SELECTION`\n")
   }
 }
