@@ -25,7 +25,7 @@ fn receive(connection: Str) -> Text { send(connection, "", 2s) }
 
 // Connects an agent for each node, on a connection that has the node's name.
 fn connect_agents(nodes: [Str]) {
-  for node in nodes { expect send(node, "node {node}\n") == "ok\n" }
+  for node in nodes { expect send(node, "node {node}\n") == "" }
 }
 
 test "an operator sees only the nodes that it watches" {
@@ -87,6 +87,34 @@ test "nodes that publish at once are folded, in whatever order the tasks run" {
   })
 }
 
+test "a line that arrives in pieces is whole, and a node's last words need no newline" {
+  with_server(() => {
+    _ = send("ann", "watch n1\n")
+    _ = send("n1", "node n1\nlog")
+    wait(10m)
+    _ = send("n1", "in\r\nKernel pan")
+    close("n1")
+    expect receive("ann") == "line 1 n1 x1 login\nline 1 n1 x1 Kernel pan\nend\n"
+  })
+}
+
+test "a node can't forge a report, or become an operator" {
+  with_server(() => {
+    _ = send("ann", "watch n1\n")
+    expect send("n1", "node n1\nwatch n1\n\rsilent 1 n2\x1b[K\n", 2s) == ""
+    expect receive("ann") == "line 1 n1 x1 watch n1\nline 1 n1 x1 \\x0dsilent 1 n2\\x1b[K\nend\n"
+  })
+}
+
+test "a rebooted node can connect again while its old connection lingers" {
+  with_server(() => {
+    _ = send("ann", "watch n1\n")
+    _ = send("before", "node n1\ndown\n")
+    _ = send("after", "node n1\nup\n")
+    expect receive("ann") == "line 1 n1 x1 down\nline 1 n1 x1 up\nend\n"
+  })
+}
+
 test "an operator can watch racks" {
   with_server(() => {
     expect send("ann", "watch @rack[1-2]!n2\n") == "watching 3 n[1,3-4]\n"
@@ -123,7 +151,7 @@ test "a bad first line closes the connection" {
     expect reply.is_closed()
 
     refusal = write_bytes("agent", "node n[1-2]\nup\n", 1s)
-    expect refusal.bytes() == "error that isn't a node's name\n"
+    expect refusal.bytes() == "error a name is 1 to 64 letters, digits, `-`, `_` or `.`\n"
     expect refusal.is_closed()
   })
 }

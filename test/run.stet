@@ -12,9 +12,11 @@ fn main() {
     else panic("the server didn't start")
   if Exec.stream(server, :output)?.next() is none { panic("the server didn't start") }
 
-  agent = net.connect("127.0.0.1", port)
-  agent.add("node n1\n".bytes)
-  if (agent.next() else []) != "ok\n" { panic("the agent wasn't accepted") }
+  operator = net.connect("127.0.0.1", port)
+  operator.add("watch n1\n".bytes)
+  if (operator.next() else []) != "watching 1 n1\n" { panic("the operator wasn't accepted") }
+  net.connect("127.0.0.1", port).add("node n1\nup".bytes)
+  if (operator.next() else []) != "line 1 n1 x1 up\nend\n" { panic("the line wasn't reported") }
 
   if exec.stop(server, :term, 10s) is not :exited(0) { panic("the server didn't stop cleanly") }
 }

@@ -1,0 +1,61 @@
+// Turns the bytes from a console, which may be anything, into lines that are safe to show.
+
+// A longer line is passed on in pieces. Each piece but the last ends with a lone backslash.
+pub const max_line_size = 8192
+
+// `lines` are escaped, and each ends with a newline. They came from the first `used` bytes.
+pub data Split { lines: Text, used: Size }
+
+// Takes the lines that have fully arrived. They don't depend on how the network split the input.
+pub fn split(input: [u8]) -> Split {
+  var lines = "", rest = input
+  loop {
+    // Two more bytes tell a line of the greatest size that ends with CR LF from a longer one.
+    (before, after) = rest.first_items(max_line_size + 2).cut('\n')
+    line = before.strip_suffix("\r") else before
+    if line.size > max_line_size {
+      piece = line[..max_line_size].trim_partial_char()
+      lines.add("{escape(piece)}\\\n")
+      rest = rest[piece.size..]
+    } else if after is not none {
+      lines.add("{escape(line)}\n")
+      rest = rest[before.size + 1..]
+    } else {
+      return Split { lines, used: input.size - rest.size }
+    }
+  }
+}
+
+// Returns the lines of the input that was left when its connection ended. A dying node's last words
+// may have no newline.
+pub fn finish(input: [u8]) -> Text {
+  split(if input.is_empty() or input.ends_with("\n") { input } else { concat([input, "\n"]) }).lines
+}
+
+// Writes a backslash as `\\`. Writes each byte that isn't UTF-8, or that belongs to a character
+// that could control a terminal, as in `\x1b`. So lines that differ stay different.
+fn escape(line: [u8]) -> Text {
+  // No control character is left but the tab, so a node can't start a row or an escape sequence.
+  claim every byte in result.bytes { byte == '\t' or (byte >= 0x20 and byte != 0x7f) }
+
+  if line.all(byte => byte is ' '..='~' and byte != '\\') { return line.utf8() else panic("ASCII") }
+  var text = "", at = 0
+  while at < line.size {
+    invariant every byte in text.bytes { byte == '\t' or (byte >= 0x20 and byte != 0x7f) }
+
+    if line[at] == '\\' {
+      text.add("\\\\")
+      at += 1
+    } else if line.decode_char(at) is some((char, size)) and is_shown(char) {
+      text.push_char(char)
+      at += size
+    } else {
+      text.add("\\x{line[at].hex(2)}")
+      at += 1
+    }
+  }
+
+  text
+}
+
+fn is_shown(char: Char) -> Bool { char == '\t' or not char.is_unsafe_to_print() }

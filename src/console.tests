@@ -1,0 +1,60 @@
+test "only whole lines are taken, without their CR" {
+  expect split("a\r\n\nb\nc") == Split { lines: "a\n\nb\n", used: 6 }
+  expect finish("a\nb") == "a\nb\n"
+  expect finish("a\n") == "a\n"
+  expect finish("") == ""
+}
+
+test "what could control a terminal is escaped, and other text is kept" {
+  expect escape("\x1b[2J\rend\0") == `\x1b[2J\x0dend\x00`
+  expect escape("a\\x1b") == `a\\x1b`
+  expect escape([0xff, 'a', 0xc3]) == `\xffa\xc3`
+  expect escape("\u{9b}\u{202e}") == `\xc2\x9b\xe2\x80\xae`
+  expect escape("41°C\tœuf") == "41°C\tœuf"
+}
+
+fn unescape(text: Str) -> List<u8> {
+  var bytes = List<u8>(), at = 0
+  while at < text.size {
+    if text.bytes[at..].starts_with("\\x") {
+      bytes.push(u8(text[at + 2..at + 4].parse_digits(16) else panic("not hex")))
+      at += 4
+    } else {
+      bytes.push(text[at])
+      at += if text[at] == '\\' { 2 } else { 1 }
+    }
+  }
+
+  bytes
+}
+
+test "escaping loses nothing" (line: List<u8>) { expect unescape(escape(line)) == line }
+
+test "a long line comes in marked pieces, which don't cut a character" {
+  longest = "a".repeat(max_line_size)
+  expect finish("{longest}\r\n") == "{longest}\n"
+  expect finish("{longest}b") == "{longest}\\\nb\n"
+  expect finish("{longest[1..]}œ\n") == "{longest[1..]}\\\nœ\n"
+}
+
+table Part    | spelling: Str | count: Size {
+  nearly_full | "a"           | 8191
+  letter      | "b"           | 1
+  accent      | "œ"           | 1
+  cr          | "\r"          | 1
+  lf          | "\n"          | 1
+}
+
+test "the lines are the same however the input arrives" (parts: [Part; 6]) {
+  var lines = "", buffer = List<u8>(), whole = ""
+  for part in parts {
+    whole.add(part.spelling.repeat(part.count))
+    buffer.extend(part.spelling.repeat(part.count))
+    taken = split(buffer)
+    lines.add(taken.lines)
+    buffer.remove_range(0, taken.used)
+    expect buffer.size <= max_line_size + 1
+  }
+
+  expect lines + finish(buffer) == finish(whole)
+}
