@@ -6,20 +6,27 @@ import ./hub { Hub }
 import ./names
 import ./report { Post }
 
+const max_read_size = 64 << 10
+
 // An agent that's accepted gets no reply. If one closed its socket with a reply unread, its system
 // would reset the connection and drop the lines that it hadn't sent yet.
 pub fn serve(edit connection: listener.Connection, node: Str) {
   if not names.is_name(node) { return connection.send("error {names.rule}\n") }
-  loop {
-    console.Split { lines, used } = console.split(connection.buffered())
-    connection.skip(used)
-    publish(node, lines)
 
+  // A console usually rests on a prompt with no newline. If that stayed in the connection's buffer,
+  // the listener would take it for an unfinished request, and a shutdown would wait for it.
+  var pending = List<u8>()
+  loop {
     connection.mark_idle()
-    connection.fill_buffer() catch reason {
-      publish(node, console.finish(connection.buffered()))
+    input = connection.read_some(max_read_size) catch reason {
+      publish(node, console.finish(pending))
       fail reason
     }
+
+    pending.extend(input)
+    console.Split { lines, used } = console.split(pending)
+    pending = copy pending[used..]
+    publish(node, lines)
   }
 }
 

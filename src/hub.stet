@@ -13,6 +13,9 @@ type Window { posts: Queue<Frozen<Post>> = Queue(), closes_at: MonotonicTime }
 
 type Watch { nodes: Frozen<Set<Text>>, window: Window? = none }
 
+// All that a report is made from.
+pub data ClosedWindow { watched: Frozen<Set<Text>>, posts: List<Frozen<Post>> }
+
 pub type OperatorId = distinct Int
 
 pub type State {
@@ -38,12 +41,12 @@ pub fn new(window_length: Duration) -> SharedState<State> {
 // Wakes an operator's task when its window may need a report.
 pub fn signal_for(id: OperatorId) -> tasks.Notify { window_changed.derive(Int(id)) }
 
-// Adds an operator. Returns none if there are too many.
-pub fn State.join(edit self, nodes: Frozen<Set<Text>>) -> OperatorId? {
+// Adds an operator who watches nothing yet. Returns none if there are too many.
+pub fn State.join(edit self) -> OperatorId? {
   if @watches.size() >= max_operators { return none }
   @joined += 1
   id = OperatorId(@joined)
-  @watches.put(id, Watch { nodes })
+  @watches.put(id, Watch { nodes: Frozen.of(Set()) })
   id
 }
 
@@ -66,12 +69,18 @@ pub fn State.publish(edit self, edit tx: Tx, post: Frozen<Post>, now: MonotonicT
 // When an operator's next report is due, or none if no window is open.
 pub fn State.due_at(self, id: OperatorId) -> MonotonicTime? { @watches.at(id).window?.closes_at }
 
-// Closes an operator's window, and returns its posts in the order in which they arrived.
-pub fn State.close_window(edit self, id: OperatorId) -> List<Frozen<Post>> {
+// Closes an operator's window, if one is open.
+pub fn State.close_window(edit self, id: OperatorId) -> ClosedWindow? {
+  edit watch = @watches.at_to_edit(id)
+  window = try watch.window.take()
   var posts = List<Frozen<Post>>()
-  if @watches.at_to_edit(id).window.take() is some(window) {
-    window.posts.each(post => posts.push(post))
-  }
+  window.posts.each(post => posts.push(post))
+  ClosedWindow { watched: watch.nodes, posts }
+}
 
-  posts
+// Replaces an operator's selection. That closes its window, whose posts belong to the old one.
+pub fn State.select(edit self, id: OperatorId, nodes: Frozen<Set<Text>>) -> ClosedWindow? {
+  closed = @close_window(id)
+  @watches.at_to_edit(id).nodes = nodes
+  closed
 }

@@ -1,7 +1,7 @@
 // These tests run the real main on a simulated network and clock, so a wait takes no time and a
 // race can be repeated.
 import tasks
-import server/scenarios { checkpoint, close, start, wait, write_bytes }
+import server/scenarios { checkpoint, close, send_sigterm, start, wait, write_bytes }
 
 with scenarios
 
@@ -135,6 +135,67 @@ test "the broker doesn't start with a bad racks file" {
       expect since.was_logged("line 2 of")
     },
   )
+}
+
+test "a new selection first reports what the old one had collected" {
+  with_server(() => {
+    connect_agents(["n1", "n2", "n3"])
+    _ = send("ann", "watch n[1-2]\n")
+    _ = send("n1", "before\n")
+    expect send("ann", "\nwatch n3\n") == "line 1 n1 x1 before\nsilent 1 n2\nend\nwatching 1 n3\n"
+    for node in ["n1", "n3"] { _ = send(node, "after\n") }
+
+    expect receive("ann") == "line 1 n3 x1 after\nend\n"
+  })
+}
+
+test "a line that races with a new selection is reported exactly once" {
+  with_server(() => {
+    connect_agents(["n1"])
+    _ = send("ann", "watch n1\n")
+    replies = simulate(only: [], () => tasks.map_index(2, i => {
+      if i == 0 { send("ann", "watch n[1-2]\n") } else { send("n1", "up\n") }
+    }))
+
+    expect (replies[0] + receive("ann")).count("line 1 n1 x1 up\n") == 1
+  })
+}
+
+test "a refused selection, or half of a command, leaves the reports coming" {
+  with_server(() => {
+    _ = send("ann", "watch n1\n")
+    expect send("ann", "watch @nowhere\nwat") == "error there's no rack called nowhere\n"
+    _ = send("n1", "node n1\nup\n")
+    expect receive("ann") == "line 1 n1 x1 up\nend\n"
+    expect send("ann", "ch n2\n") == "watching 1 n2\n"
+  })
+}
+
+test "an unknown or endless command closes the connection, after the last report" {
+  with_server(() => {
+    (command, error) = each(
+      ("node n1\n".repeat(1), "expected `watch SELECTION`"),
+      ("n".repeat(2 << 20), "the command is too long"),
+    )
+    _ = send("ann", "watch n1\n")
+    _ = send("n1", "node n1\nup\n")
+    reply = write_bytes("ann", command, 1s)
+    expect reply.bytes() == "line 1 n1 x1 up\nend\nerror {error}\n"
+    expect reply.is_closed()
+  })
+}
+
+test "a shutdown reports the open window, and waits for nobody" {
+  with_server(() => {
+    _ = send("ann", "watch n1\n")
+    _ = send("n1", "node n1\nup\n")
+    _ = send("n2", "node n2\nlogin: ")
+    since = checkpoint()
+    send_sigterm()
+    expect since.exit_codes() == [0]
+    expect checkpoint().at - since.at < 500
+    expect receive("ann") == "line 1 n1 x1 up\nend\nbye\n"
+  })
 }
 
 test "a bad selection is refused with the reason" {

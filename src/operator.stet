@@ -1,7 +1,7 @@
 // An operator's connection. Only this task writes to its socket, so its output stays in order.
 import shared_state
 import server/listener
-import ./hub { Hub, OperatorId }
+import ./hub { ClosedWindow, Hub, OperatorId }
 import ./report
 import ./selection { Racks }
 
@@ -12,19 +12,42 @@ unique type Seat { id: OperatorId } cleanup leave(id)
 
 fn leave(id: OperatorId) { shared_state.change(Hub, (state, _) => state.leave(id)) }
 
-pub fn serve(edit connection: listener.Connection, text: Str, racks: Racks) {
+pub fn serve(edit connection: listener.Connection, first_selection: Str, racks: Racks) {
+  id = shared_state.change(Hub, (state, _) => state.join())
+    else return connection.send("error too many operators\n")
+  seat = Seat { id }
+  watch(edit connection, seat.id, first_selection, racks)
+  loop {
+    if is_due(id) { report_window(edit connection, id) }
+    command = wait_for_command(edit connection, id) catch reason {
+      // The lines that have been collected are still owed, as at a shutdown.
+      report_window(edit connection, id)
+      fail reason
+    }
+
+    line = (command else continue).utf8_lossy()
+    match line.words().list() {
+      [] => {}
+      ["watch", text] => watch(edit connection, id, text, racks)
+      else => {
+        report_window(edit connection, id)
+        return connection.send("error expected `watch SELECTION`\n")
+      }
+    }
+  }
+}
+
+// A selection that's refused leaves the earlier one in place.
+fn watch(edit connection: listener.Connection, id: OperatorId, text: Str, racks: Racks) {
   nodes = Frozen.of(selection.parse(text, racks)) catch e {
     return connection.send("error {e.message()}\n")
   }
 
-  id = shared_state.change(Hub, (state, _) => state.join(nodes))
-    else return connection.send("error too many operators\n")
-  seat = Seat { id }
-  connection.send("watching {nodes.size} {selection.format(nodes)}\n")
-  loop {
-    if is_due(id) { send_report(edit connection, seat.id, nodes) }
-    if wait_for_command(edit connection, id) is not none { return }
+  if shared_state.change(Hub, (state, _) => state.select(id, nodes)) is some(closed) {
+    send_report(edit connection, closed)
   }
+
+  connection.send("watching {nodes.size} {selection.format(nodes)}\n")
 }
 
 fn due_at(id: OperatorId) -> MonotonicTime? { shared_state.read(Hub, state => state.due_at(id)) }
@@ -44,7 +67,12 @@ fn wait_for_command(edit connection: listener.Connection, id: OperatorId) -> Lis
   if has_line { connection.read_line(max_command_size) } else { none }
 }
 
-fn send_report(edit connection: listener.Connection, id: OperatorId, nodes: Set<Text>) {
-  posts = shared_state.change(Hub, (state, _) => state.close_window(id))
-  connection.send(report.render(nodes, posts))
+fn report_window(edit connection: listener.Connection, id: OperatorId) {
+  closed = shared_state.change(Hub, (state, _) => state.close_window(id)) else return
+  send_report(edit connection, closed)
+}
+
+fn send_report(edit connection: listener.Connection, window: ClosedWindow) {
+  connection.send(report.render(window.watched, window.posts))
+  connection.mark_idle()
 }
