@@ -33,5 +33,12 @@ pub fn serve(edit connection: listener.Connection, node: Str) {
 fn publish(node: Str, take lines: Text) {
   if lines.is_empty() { return }
   post = Frozen.of(Post { node, lines })
+
+  // While this waits, TCP slows the agent down, so a flood loses nothing. The wait only fails if
+  // the session is canceled, and then there's no more to come, so the post goes in anyway.
+  _ = hub.room_made.wait_until(
+    forever,
+    () => shared_state.read(Hub, state => state.has_room_for(node)),
+  )
   shared_state.change(Hub, (state, tx) => state.publish(edit tx, post, Clock.monotonic()))
 }

@@ -5,16 +5,24 @@ import tasks
 import ./report { Post }
 
 const max_operators = 256
+
+// A window closes early at this size, and its nodes' agents wait until its operator has taken it.
+// A line counts for more than its bytes, since it may need a label of its own.
+const max_window_size = 64 << 20
+const line_overhead = 64
+
+// Wakes the agents that are waiting for a full window to close.
+pub const room_made = tasks.Notify.new()
 const window_changed = tasks.Notify.new()
 
 // The posts for one operator's next report, oldest first. Each operator has its own window, which
 // opens at the first line from a node that it watches. So other nodes' chatter can't split a burst.
-type Window { posts: Queue<Frozen<Post>> = Queue(), closes_at: MonotonicTime }
+type Window { posts: Queue<Frozen<Post>> = Queue(), size: Size = 0, closes_at: MonotonicTime }
 
 type Watch { nodes: Frozen<Set<Text>>, window: Window? = none }
 
 // All that a report is made from.
-pub data ClosedWindow { watched: Frozen<Set<Text>>, posts: List<Frozen<Post>> }
+pub data ClosedWindow { watched: Frozen<Set<Text>>, posts: List<Frozen<Post>>, size: Size }
 
 pub type OperatorId = distinct Int
 
@@ -25,6 +33,8 @@ pub type State {
 }
 
 pub shared port Hub = SharedState<State>
+
+fn Watch.is_full(self) -> Bool { @window is some(window) and window.size >= max_window_size }
 
 fn Watch.visit_tables(edit self, edit visitor: Visitor) {
   if edit @window is some(window) { window.posts.visit(edit visitor) }
@@ -50,10 +60,21 @@ pub fn State.join(edit self) -> OperatorId? {
   id
 }
 
-pub fn State.leave(edit self, id: OperatorId) { @watches.remove(id) }
+pub fn State.leave(edit self, edit tx: Tx, id: OperatorId) {
+  if @is_full(id) { tx.wake_all(room_made) }
+  @watches.remove(id)
+}
 
-// Adds a post to the window of each operator who watches its node.
+pub fn State.is_full(self, id: OperatorId) -> Bool { @watches.at(id).is_full() }
+
+pub fn State.has_room_for(self, node: Str) -> Bool {
+  not @watches.any((_, watch) => watch.is_full() and watch.nodes.has(node))
+}
+
+// Adds a post to the window of each operator who watches its node. It's never refused, so an agent
+// has to wait for `has_room_for` first.
 pub fn State.publish(edit self, edit tx: Tx, post: Frozen<Post>, now: MonotonicTime) {
+  size = post.lines.size + line_overhead * post.lines.count("\n")
   for id in @watches.keys_where((_, watch) => watch.nodes.has(post.node)) {
     edit watch = @watches.at_to_edit(id)
     if watch.window is none {
@@ -63,6 +84,11 @@ pub fn State.publish(edit self, edit tx: Tx, post: Frozen<Post>, now: MonotonicT
 
     edit window = watch.window else panic("the window is open")
     window.posts.push_back(post)
+    window.size += size
+    if window.size >= max_window_size {
+      window.closes_at = min(window.closes_at, now)
+      tx.wake_all(signal_for(id))
+    }
   }
 }
 
@@ -70,17 +96,23 @@ pub fn State.publish(edit self, edit tx: Tx, post: Frozen<Post>, now: MonotonicT
 pub fn State.due_at(self, id: OperatorId) -> MonotonicTime? { @watches.at(id).window?.closes_at }
 
 // Closes an operator's window, if one is open.
-pub fn State.close_window(edit self, id: OperatorId) -> ClosedWindow? {
+pub fn State.close_window(edit self, edit tx: Tx, id: OperatorId) -> ClosedWindow? {
+  if @is_full(id) { tx.wake_all(room_made) }
   edit watch = @watches.at_to_edit(id)
   window = try watch.window.take()
   var posts = List<Frozen<Post>>()
   window.posts.each(post => posts.push(post))
-  ClosedWindow { watched: watch.nodes, posts }
+  ClosedWindow { watched: watch.nodes, posts, size: window.size }
 }
 
 // Replaces an operator's selection. That closes its window, whose posts belong to the old one.
-pub fn State.select(edit self, id: OperatorId, nodes: Frozen<Set<Text>>) -> ClosedWindow? {
-  closed = @close_window(id)
+pub fn State.select(
+  edit self,
+  edit tx: Tx,
+  id: OperatorId,
+  nodes: Frozen<Set<Text>>,
+) -> ClosedWindow? {
+  closed = @close_window(edit tx, id)
   @watches.at_to_edit(id).nodes = nodes
   closed
 }

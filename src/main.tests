@@ -1,7 +1,9 @@
 // These tests run the real main on a simulated network and clock, so a wait takes no time and a
 // race can be repeated.
 import tasks
-import server/scenarios { checkpoint, close, send_sigterm, start, wait, write_bytes }
+import server/scenarios {
+  checkpoint, close, send_sigterm, start, wait, write_bytes, write_bytes_until,
+}
 
 with scenarios
 
@@ -226,5 +228,67 @@ test "an operator who leaves makes room for another" {
     expect send("late", "watch n1\n") == "error too many operators\n"
     close("operator-0")
     expect send("later", "watch n1\n").starts_with("watching")
+  })
+}
+
+// An empty line counts for 65 bytes, so this is one and a half windows.
+const flood_size = 1_550_000
+
+// Adds up the counts of the empty lines that an operator gets, until it has the flood's.
+fn count_flood(operator: Str) -> Int {
+  count_empty_lines(
+    write_bytes_until(operator, "", 60s, reply => count_empty_lines(reply.bytes()) >= flood_size)
+      .bytes()
+  )
+}
+
+fn count_empty_lines(reports: [u8]) -> Int {
+  reports.utf8_lossy().lines().sum(row => match row.words().list() {
+    ["line", "1", "n1", times] => times[1..].to_int() else panic("no count")
+    else => 0
+  })
+}
+
+test "an operator who stops reading is cut off in a flood, and the others lose nothing" {
+  with_server(() => {
+    connect_agents(["n1", "n2"])
+    _ = send("stuck", "watch n[1-2]\n")
+    _ = send("ann", "watch n1\n")
+    _ = send("bob", "watch n3\n")
+
+    // This is more than the network holds for a client that doesn't read.
+    _ = send("n2", List.filled_by(100, i => "{i}{"x".repeat(2000)}\n").join(""))
+    wait(2s)
+    since = checkpoint()
+    _ = tasks.all(
+      () => send("n1", "\n".repeat(flood_size)),
+      () => {
+        // While n1 is held up, other nodes aren't.
+        wait(1s)
+        _ = send("n3", "node n3\nup\n")
+        expect receive("bob") == "line 1 n3 x1 up\nend\n"
+        expect not since.was_logged("fell too far behind")
+      },
+    )
+
+    expect count_flood("ann") == flood_size
+    expect checkpoint().at - since.at < 8000
+    expect since.was_logged("fell too far behind")
+    rest = write_bytes_until("stuck", "", 5s, _ => false)
+    expect rest.is_closed()
+    expect not rest.bytes().ends_with("end\n")
+  })
+}
+
+test "an operator who pauses without holding anyone up loses nothing" {
+  with_server(() => {
+    _ = send("ann", "watch n1\n")
+    lines = List.filled_by(100, i => "{i}{"x".repeat(2000)}\n")
+    _ = send("n1", "node n1\n{lines.join("")}")
+    wait(20s)
+    _ = send("n1", "up\n")
+    wait(20s)
+    expect receive("ann")
+      == lines.map(line => "line 1 n1 x1 {line}").join("") + "end\nline 1 n1 x1 up\nend\n"
   })
 }

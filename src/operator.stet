@@ -1,5 +1,7 @@
 // An operator's connection. Only this task writes to its socket, so its output stays in order.
+import cores
 import shared_state
+import tasks
 import server/listener
 import ./hub { ClosedWindow, Hub, OperatorId }
 import ./report
@@ -7,10 +9,15 @@ import ./selection { Racks }
 
 pub const max_command_size = 1 << 20
 
+// How long an operator who isn't reading may keep agents waiting, before it's disconnected.
+const max_stall = 5s
+
 // However the connection ends, even in a panic, its Seat is dropped and the watch ends.
 unique type Seat { id: OperatorId } cleanup leave(id)
 
-fn leave(id: OperatorId) { shared_state.change(Hub, (state, _) => state.leave(id)) }
+fn leave(id: OperatorId) {
+  shared_state.change(Hub, (state, tx) => state.leave(edit tx, id))
+}
 
 pub fn serve(edit connection: listener.Connection, first_selection: Str, racks: Racks) {
   id = shared_state.change(Hub, (state, _) => state.join())
@@ -31,7 +38,7 @@ pub fn serve(edit connection: listener.Connection, first_selection: Str, racks: 
       ["watch", text] => watch(edit connection, id, text, racks)
       else => {
         report_window(edit connection, id)
-        return connection.send("error expected `watch SELECTION`\n")
+        return send(edit connection, id, "error expected `watch SELECTION`\n")
       }
     }
   }
@@ -39,15 +46,18 @@ pub fn serve(edit connection: listener.Connection, first_selection: Str, racks: 
 
 // A selection that's refused leaves the earlier one in place.
 fn watch(edit connection: listener.Connection, id: OperatorId, text: Str, racks: Racks) {
-  nodes = Frozen.of(selection.parse(text, racks)) catch e {
-    return connection.send("error {e.message()}\n")
+  (nodes, label) = compute(() => {
+    parsed = selection.parse(text, racks)
+    (Frozen.of(parsed), selection.format(parsed))
+  }) catch selection.Error(e) {
+    return send(edit connection, id, "error {e.message()}\n")
   }
 
-  if shared_state.change(Hub, (state, _) => state.select(id, nodes)) is some(closed) {
-    send_report(edit connection, closed)
+  if shared_state.change(Hub, (state, tx) => state.select(edit tx, id, nodes)) is some(closed) {
+    send_report(edit connection, id, closed)
   }
 
-  connection.send("watching {nodes.size} {selection.format(nodes)}\n")
+  send(edit connection, id, "watching {nodes.size} {label}\n")
 }
 
 fn due_at(id: OperatorId) -> MonotonicTime? { shared_state.read(Hub, state => state.due_at(id)) }
@@ -68,11 +78,40 @@ fn wait_for_command(edit connection: listener.Connection, id: OperatorId) -> Lis
 }
 
 fn report_window(edit connection: listener.Connection, id: OperatorId) {
-  closed = shared_state.change(Hub, (state, _) => state.close_window(id)) else return
-  send_report(edit connection, closed)
+  closed = shared_state.change(Hub, (state, tx) => state.close_window(edit tx, id)) else return
+  send_report(edit connection, id, closed)
 }
 
-fn send_report(edit connection: listener.Connection, window: ClosedWindow) {
-  connection.send(report.render(window.watched, window.posts))
+fn send_report(edit connection: listener.Connection, id: OperatorId, window: ClosedWindow) {
+  // A shutdown cancels the sessions that are between commands, which mustn't lose a report.
+  as_cleanup(() => {
+    connection.reserve_memory(4 * window.size)
+    text = compute(() => Frozen.of(report.render(window.watched, window.posts)))
+    send(edit connection, id, text)
+  })
+}
+
+// Does long work on another thread. On this one, it would delay the agents' lines past the ends of
+// other operators' windows.
+fn compute<R: Copy + Owned, E: Copy>(work: pure fn() -> R fails E) -> R {
+  cores.compute(work) else fail listener.EndReason.aborted  // The session has been canceled.
+}
+
+// Fails if the operator's next window fills up, and it still hasn't taken the text after
+// `max_stall`.
+fn send(edit connection: listener.Connection, id: OperatorId, text: Str) {
+  tasks.cancel_when(
+    () => {
+      connection.send(text)
+      connection.flush()
+    },
+    () => {
+      is_full = hub.signal_for(id)
+        .wait_until(forever, () => shared_state.read(Hub, state => state.is_full(id)))
+      if is_full and tasks.sleep(max_stall) is :woke {
+        Log.line("disconnecting an operator who fell too far behind")
+      }
+    },
+  )
   connection.mark_idle()
 }
