@@ -1,0 +1,155 @@
+#!/usr/bin/env python3
+"""Runs the built broker at full size, and reads its reports with an expander of its own."""
+import collections
+import concurrent.futures
+import itertools
+import os
+import random
+import re
+import resource
+import socket
+import subprocess
+import time
+
+ADDRESS = ("127.0.0.1", int(os.environ["PORT"]))
+RACKS = {f"rack{r}": [f"r{r}n{n:03}" for n in range(64)] for r in range(1, 65)}
+NODES = [node for rack in RACKS.values() for node in rack]
+
+
+def expand(label):
+    names = []
+    for term in re.findall(r"(?:[^,\[]+|\[[^\]]*\])+", label):
+        choices = []
+        for i, part in enumerate(re.split(r"[\[\]]", term)):
+            spans = [item.split("-") for item in part.split(",")]
+            choices.append([part] if i % 2 == 0 else [
+                str(n).zfill(len(span[0]))
+                for span in spans for n in range(int(span[0]), int(span[-1]) + 1)
+            ])
+        names += map("".join, itertools.product(*choices))
+    return names
+
+
+def connect(first_line):
+    client = socket.create_connection(ADDRESS, timeout=120)
+    client.sendall(f"{first_line}\n".encode())
+    return client
+
+
+def watch(selection, nodes):
+    rows = connect(f"watch {selection}").makefile(encoding="utf-8", newline="\n")
+    word, count, label = rows.readline().split()
+    assert (word, int(count)) == ("watching", len(nodes))
+    assert sorted(expand(label)) == sorted(nodes)
+    return rows
+
+
+def check_reports(rows, watched, sent):
+    """Reads until each watched node's lines have all come. Returns the number of rows."""
+    expected = {node: sent[node] for node in watched if node in sent}
+    remaining = sum(map(len, expected.values()))
+    seen, window, outliers = (collections.defaultdict(list) for _ in range(3))
+    for row_count, row in enumerate(rows, 1):
+        if row != "end\n":
+            kind, count, label, *rest = row[:-1].split(" ", 4)
+            nodes = expand(label)
+            assert len(nodes) == len(set(nodes)) == int(count), row
+            if kind == "line":
+                for node in nodes:
+                    window[node] += [rest[1]] * int(rest[0][1:])
+            else:
+                outliers[kind] = nodes
+            continue
+
+        usual, votes = collections.Counter(map(tuple, window.values())).most_common(1)[0]
+        has_majority = 2 * votes > len(window)
+        different = {node for node in window if has_majority and tuple(window[node]) != usual}
+        assert set(outliers["different"]) == different
+        assert set(outliers["silent"]) == set(watched) - set(window)
+        for node, lines in window.items():
+            seen[node] += lines
+            remaining -= len(lines)
+        window.clear()
+        outliers.clear()
+        if remaining <= 0:
+            assert seen == expected
+            return row_count
+    raise AssertionError("the broker closed an operator's connection")
+
+
+def run(title, selections, sent):
+    """Has all the agents connect, and then send their lines, while the operators read."""
+    operators = [(watch(selection, nodes), nodes) for selection, nodes in selections]
+    agents = [(connect(f"node {node}"), "\n".join(lines).encode()) for node, lines in sent.items()]
+    start = time.monotonic()
+    with concurrent.futures.ThreadPoolExecutor(len(operators)) as pool:
+        checks = [pool.submit(check_reports, rows, nodes, sent) for rows, nodes in operators]
+        for agent, output in agents:
+            agent.sendall(output + b"\n")
+            agent.close()
+        row_counts = [check.result() for check in checks]
+    lines, seconds = sum(map(len, sent.values())), time.monotonic() - start
+    print(f"{title}: {lines} lines became at most {max(row_counts)} rows, in {seconds:.1f} s")
+    return max(row_counts)
+
+
+def boot():
+    rng = random.Random(1)
+    script = [f"Started unit {i}" if i % 10 else "[  OK  ]" for i in range(200)]
+    sent = {node: list(script) for node in rng.sample(NODES, len(NODES) - 5)}
+    for node in rng.sample(sorted(sent), 20):
+        at = rng.randrange(len(script))
+        sent[node][at:at + rng.randrange(3)] = ["ECC error"] * rng.randrange(1, 4)
+    selections = [
+        ("@rack[1-64]", NODES),
+        ("r[1-64]n[000-063]!@rack[2-64]", RACKS["rack1"]),
+        ("@rack[1-64]!r[1-64]n[001-009]", [n for n in NODES if not 1 <= int(n[-3:]) <= 9]),
+    ]
+    assert run("a boot", selections, sent) < 4000
+
+
+def largest_selection():
+    numbers = range(0, 500_000, 2)
+    nodes = [f"{'n' * 58}{n:06}" for n in numbers[:125_000]] + [f"m{n}" for n in range(125_000)]
+    odd_ones_out = ",".join(f"{n:06}" for n in numbers[:125_000])
+    selection = f"{'n' * 58}[{odd_ones_out}],m[0-124999]"
+    run("the largest selection", [(selection, nodes)], {nodes[7]: ["x" * 8192], "m7": ["up"]})
+
+
+def flood():
+    """Several full windows of lines that don't fold, with one operator who never reads."""
+    nodes = RACKS["rack1"][:4]
+    stuck = watch("@rack1", RACKS["rack1"])
+    sent = {node: [f"{node} {i:0900}" for i in range(50_000)] for node in nodes}
+    run("a flood", [("@rack1", RACKS["rack1"])], sent)
+    try:
+        stuck.read()
+        raise AssertionError("the stuck operator's connection wasn't reset")
+    except ConnectionResetError:
+        pass
+
+
+def main():
+    _, most_files = resource.getrlimit(resource.RLIMIT_NOFILE)
+    if 0 <= most_files < 8192:
+        with open(os.environ["SKIP_FILE"], "w") as reason:
+            reason.write("4,096 agents need a limit of 8,192 open files")
+        return
+    resource.setrlimit(resource.RLIMIT_NOFILE, (8192, most_files))
+    with open("racks.txt", "w") as file:
+        file.writelines(f"rack{r} r{r}n[000-063]\n" for r in range(1, 65))
+
+    command = [os.environ["PROGRAM"], "--listen", "%s:%d" % ADDRESS, "--racks", "racks.txt"]
+    with subprocess.Popen(command, stdout=subprocess.PIPE) as broker:
+        try:
+            assert broker.stdout.readline().startswith(b"listening on")
+            boot()
+            largest_selection()
+            flood()
+        finally:
+            broker.terminate()
+    assert broker.returncode == 0
+
+
+if __name__ == "__main__":
+    main()
