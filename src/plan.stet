@@ -2,29 +2,35 @@
 //
 // The shortest plan is NP-hard to find, so this is greedy. A line is *ready* when everyone who has
 // yet to say it has it next, and saying it then costs nobody a chance to share it. When no line is
-// ready, the speakers disagree about the order, and the line that most nodes have next goes first.
+// ready, the speakers disagree about the order, and the line that most nodes put earliest goes
+// first.
 
-// A line of a transcript. `is_last` means that its speaker doesn't send that text again.
-data Turn { text_id: Size, is_last: Bool }
+// A line of a transcript. Its speaker has sent the same text `repeat` times before, and `is_last`
+// means that it doesn't send it again.
+data Turn { text_id: Size, repeat: Size, is_last: Bool = false }
+
+// Where a line tends to come in a transcript, averaged over the nodes that sent it.
+data Place { position_sum: Int = 0, node_count: Int = 0 }
+
+fn Place.mean(self) -> F64 { F64(@position_sum) / F64(@node_count) }
 
 // The speakers of one text.
 data Tally {
   unfinished: Size = 0,      // how many have yet to send it for the last time
   waiting: List<Size> = [],  // those who have it next
-  weight: Size = 0,          // the number of nodes that `waiting` stands for
+  places: List<Place> = [],  // one for each repeat
 }
 
-data Candidate { weight: Size, text_id: Size }
+// A speaker whose next line isn't ready. It's out of date once the speaker has fewer turns left.
+data Candidate { position: F64, speaker: Size, turns_left: Size }
 
 type Planner {
   turns: List<List<Turn>> = [],  // each speaker's remaining lines, with the next one last
-  weights: List<Size>,
-  tallies: List<Tally> = [],  // by text id
+  tallies: List<Tally> = [],     // by text id
 
   // Taking the newest first keeps a speaker's own run of lines together.
   ready: List<Size> = [],
 
-  // Has an entry for each text that's waiting but not ready, and some entries that are out of date.
   candidates: Heap<Candidate> = Heap(),
 }
 
@@ -40,18 +46,13 @@ pub fn plan(transcripts: [List<Str>], weights: [Size]) -> List<List<Size>> {
 }
 
 fn Planner.new(transcripts: [List<Str>], weights: [Size]) -> Planner {
-  var planner = Planner { weights }, text_ids = Map<Str, Size>()
-  for lines in transcripts {
-    var turns = List<Turn>(), seen = Set<Size>()
-    for _, line in reverse lines {
-      text_id = text_ids.get_or_insert(line, planner.tallies.size)
-      if text_id == planner.tallies.size { planner.tallies.push(Tally {}) }
-      is_last = seen.add(text_id)
-      if is_last { planner.tallies[text_id].unfinished += 1 }
-      turns.push(Turn { text_id, is_last })
-    }
+  var planner = Planner {}, text_ids = Map<Str, Size>()
+  for speaker, lines in transcripts {
+    var ids = List<Size>()
+    for line in lines { ids.push(text_ids.get_or_insert(line, text_ids.size)) }
 
-    planner.turns.push(turns)
+    planner.tallies.grow_to(text_ids.size, Tally {})
+    planner.add_speaker(ids, weights[speaker])
   }
 
   for speaker in reverse 0..transcripts.size { planner.line_up(speaker) }
@@ -59,29 +60,51 @@ fn Planner.new(transcripts: [List<Str>], weights: [Size]) -> Planner {
   planner
 }
 
+fn Planner.add_speaker(edit self, text_ids: [Size], weight: Size) {
+  var turns = List<Turn>(), latest_turn = Map<Size, Size>()
+  for position, text_id in text_ids {
+    repeat = if latest_turn.get(text_id) is some(at) { turns[at].repeat + 1 } else { 0 }
+    latest_turn[text_id] = position
+    turns.push(Turn { text_id, repeat })
+
+    edit places = @tallies[text_id].places
+    if repeat == places.size { places.push(Place {}) }
+    places[repeat].position_sum += position * weight
+    places[repeat].node_count += weight
+  }
+
+  for text_id, at in latest_turn {
+    turns[at].is_last = true
+    @tallies[text_id].unfinished += 1
+  }
+
+  turns.reverse()
+  @turns.push(turns)
+}
+
 // Has a speaker wait to say its next line, if it has one.
 fn Planner.line_up(edit self, speaker: Size) {
-  Turn { text_id, .. } = @turns[speaker].last() else return
+  Turn { text_id, repeat, .. } = @turns[speaker].last() else return
   edit tally = @tallies[text_id]
   tally.waiting.push(speaker)
-  tally.weight += @weights[speaker]
   if tally.waiting.size == tally.unfinished {
     @ready.push(text_id)
   } else {
-    @candidates.push(Candidate { weight: tally.weight, text_id }, is_heavier)
+    position = tally.places[repeat].mean()
+    @candidates.push(Candidate { position, speaker, turns_left: @turns[speaker].size }, is_earlier)
   }
 }
 
-fn is_heavier(a: Candidate, b: Candidate) -> Bool {
-  a.weight > b.weight or (a.weight == b.weight and a.text_id < b.text_id)
+fn is_earlier(a: Candidate, b: Candidate) -> Bool {
+  (a.position, a.speaker) < (b.position, b.speaker)
 }
 
 // Returns none when every speaker has finished.
 fn Planner.choose_text(edit self) -> Size? {
   if @ready.pop() is some(text_id) { return text_id }
   loop {
-    Candidate { weight, text_id } = try @candidates.pop(is_heavier)
-    if weight == @tallies[text_id].weight { return text_id }
+    Candidate { speaker, turns_left, .. } = try @candidates.pop(is_earlier)
+    if @turns[speaker].size == turns_left { return @turns[speaker][turns_left - 1].text_id }
   }
 }
 
@@ -89,7 +112,6 @@ fn Planner.choose_text(edit self) -> Size? {
 fn Planner.say(edit self, text_id: Size) -> List<Size> {
   edit tally = @tallies[text_id]
   speakers = replace(edit tally.waiting, []).sorted()
-  tally.weight = 0
   for speaker in speakers {
     turn = @turns[speaker].pop() else panic("a waiting speaker has a next line")
     if turn.is_last { tally.unfinished -= 1 }

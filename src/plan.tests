@@ -1,3 +1,4 @@
+import random
 import ./fold { fold }
 
 // Each word of a text is a line of one speaker. Returns the folded lines.
@@ -22,6 +23,23 @@ test "a speaker who missed one use of a common line shares the others" {
 
 test "a speaker's own lines stay together, so its repeats are counted on one line" {
   expect folded(["x x x p", "y y y q"], [1, 1]) == "x p y q"
+}
+
+// Services start in parallel, so real nodes boot in slightly different orders.
+test "a boot that's a little out of order on every node still folds" {
+  script = List.filled_by(200, i => if i % 10 == 0 { "ok" } else { "unit {i}" })
+  var rng = random.new(1), transcripts = List<List<Str>>()
+  for _ in 0..500 {
+    var lines = script.map(line => line[..])
+    for _ in 0..20 {
+      at = rng.below(199)
+      lines.swap(at, at + 1)
+    }
+
+    transcripts.push(lines)
+  }
+
+  expect plan(transcripts, List.filled(500, 1)).size < 800
 }
 
 type Word = a | b | c | d
