@@ -8,6 +8,11 @@ import ./selection { Racks }
 pub const options: listener.Options = listener.Options {
   shutdown_timeout: 4s,
   files_per_connection: 0,
+  memory_per_connection: 96 << 10,  // one read, and an unfinished line
+
+  // Thousands of agents connect at once in a boot, and they don't read replies. One that was turned
+  // away for having waited would lose its lines without knowing.
+  accept_queue_timeout: forever,
 }
 
 pub fn handle_connection(edit connection: listener.Connection, racks: Racks) {
