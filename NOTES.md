@@ -11,4 +11,18 @@
 3. A line that a node repeats is counted each time. While I'm connected, I miss no line of a node that I watch.
 4. A node is called silent exactly when I watch it and it sent nothing in the window. It's called different only when it departs from what most nodes said.
 5. Nothing that a node prints can pass for the broker's own words, or control my terminal.
-6. Another operator who stops reading doesn't stop my reports.
+6. Another operator who stops reading doesn't stop my reports. In a flood, it can delay the nodes that we both watch by 5 s.
+
+## Other rules
+- An operator sees no lines from before its `watch`. A window with no lines gives no report.
+- Lines fold only when their bytes are the same, so an agent should leave out timestamps.
+- Each node's order is kept, but the rows don't show which of two nodes spoke first. If nodes disagree about the order, a line may take more than one row.
+- A new `watch`, an operator's end of input and a shutdown each close the open window early and report it. Lines that the broker reads after a shutdown has done that aren't reported.
+- Several connections may have the same node's name, as after a reboot. Their lines count in the order in which the broker reads them.
+- An unfinished line is held until its newline arrives or its connection ends.
+- A line of over 8,192 bytes is passed on in pieces. Each piece but the last ends with a lone backslash.
+- Agents and operators may be quiet for any length of time once they have sent their first line.
+- There can be 256 operators. A command can be 1 MiB long. A selection has to select some node, and may mention 250,000 names, counting those that it removes. A number in brackets can have 18 digits.
+- A window closes early at 64 MiB, counting 64 bytes extra for each line. Until its operator has taken it, the agents of its nodes are slowed down, and lose nothing.
+- An operator's connection is reset if its next window has been full for 5 s and it still hasn't read the last report, or if it reads nothing of a report for 60 s. A report that's cut off has no `end`.
+- The racks file is read once, at the start. A mistake in it stops the broker with exit code 2.
