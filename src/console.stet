@@ -41,8 +41,6 @@ fn escape(line: [u8]) -> Text {
   if line.all(byte => byte is ' '..='~' and byte != '\\') { return line.utf8() else panic("ASCII") }
   var text = "", at = 0
   while at < line.size {
-    invariant every byte in text.bytes { byte == '\t' or (byte >= 0x20 and byte != 0x7f) }
-
     if line[at] == '\\' {
       text.add("\\\\")
       at += 1

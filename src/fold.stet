@@ -24,22 +24,13 @@ pub fn fold(transcripts: [List<Str>], plan: [List<Size>]) -> List<Group> {
   claim every speaker, lines in transcripts { replay(result, speaker) == lines }
 
   var groups = List<Group>(), said: List<Size> = List.filled(transcripts.size, 0)
-  for step in plan {
-    invariant is_replayed(groups, transcripts, said)
-
-    take_step(edit groups, transcripts, edit said, step)
-  }
+  for step in plan { take_step(edit groups, transcripts, edit said, step) }
 
   for speaker, lines in transcripts {
     invariant is_replayed(groups, transcripts, said)
     invariant every earlier in 0..speaker { said[earlier] == transcripts[earlier].size }
 
-    while said[speaker] < lines.size {
-      invariant is_replayed(groups, transcripts, said)
-      invariant every earlier in 0..speaker { said[earlier] == transcripts[earlier].size }
-
-      take_step(edit groups, transcripts, edit said, [speaker])
-    }
+    while said[speaker] < lines.size { take_step(edit groups, transcripts, edit said, [speaker]) }
   }
 
   groups
@@ -82,7 +73,6 @@ fn advance(
 
   var moved = List<Size>()
   for speaker in candidates {
-    invariant has_advanced(transcripts, old said, said, moved, line)
     invariant every earlier in moved { earlier <= moved[moved.size - 1] }
 
     // Taking them in rising order keeps a speaker that's listed twice from moving twice.

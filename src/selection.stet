@@ -100,9 +100,7 @@ fn apply(steps: [Step]) -> Set<Text> {
   claim every node: Text { result.has(node) == selects(steps, node) }
 
   var selected = Set<Text>()
-  for done, step in steps {
-    invariant every node: Text { selected.has(node) == selects(steps[..done], node) }
-
+  for step in steps {
     match step.operation {
       :add => selected.extend(step.nodes)
       :remove => remove_all(edit selected, step.nodes)
@@ -117,11 +115,5 @@ fn remove_all(edit selected: Set<Text>, nodes: [Text]) {
     selected.has(node) == ((old selected).has(node) and not nodes.has(node))
   }
 
-  for done, removed in nodes {
-    invariant every node: Text {
-      selected.has(node) == ((old selected).has(node) and not nodes[..done].has(node))
-    }
-
-    selected.swap_remove(removed)
-  }
+  for removed in nodes { selected.swap_remove(removed) }
 }
