@@ -2,7 +2,7 @@
 // race can be repeated.
 import tasks
 import server/scenarios {
-  checkpoint, close, send_sigterm, start, wait, write_bytes, write_bytes_until,
+  checkpoint, close, main_host, send_sigterm, start, wait, write_bytes, write_bytes_until,
 }
 
 with scenarios
@@ -114,6 +114,61 @@ test "a rebooted node can connect again while its old connection lingers" {
     _ = send("before", "node n1\ndown\n")
     _ = send("after", "node n1\nup\n")
     expect receive("ann") == "line 1 n1 x1 down\nline 1 n1 x1 up\nend\n"
+  })
+}
+
+// Connects, writes and closes, as a boot script does.
+fn say(node: Str, output: Str) {
+  _ = send("script", "node {node}\n{output}", 0s)
+  close("script")
+}
+
+test "connections that follow one another keep their order while the broker is held up" {
+  with_server(() => {
+    _ = send("ann", "watch n1\n")
+    simulate(only: [], () => {
+      main_host().pause(500ms)
+      for output in ["a\n", "b\n", "c\n"] { say("n1", output) }
+      expect receive("ann") == "line 1 n1 x1 a\nline 1 n1 x1 b\nline 1 n1 x1 c\nend\n"
+    })
+  })
+}
+
+test "a node's last words come before the lines of its next connection" {
+  with_server(() => {
+    _ = send("ann", "watch n1\n")
+    simulate(only: [], () => {
+      main_host().pause(each(0s, 500ms))
+      say("n1", "Kernel pan")
+      say("n1", "Booting\n")
+      expect receive("ann") == "line 1 n1 x1 Kernel pan\nline 1 n1 x1 Booting\nend\n"
+    })
+  })
+}
+
+test "nodes that report each step on a new connection are folded, and none is different" {
+  with_server(() => {
+    _ = send("ann", "watch n[1-20]\n")
+    main_host().pause(500ms)
+    for node in 1..=20 {
+      for step in 1..=3 { say("n{node}", "step {step}\n") }
+    }
+
+    expect receive("ann")
+      == [1, 2, 3].map(step => "line 20 n[1-20] x1 step {step}\n").join("") + "end\n"
+  })
+}
+
+test "a lingering connection and a silent stranger don't delay a node's new lines" {
+  with_server(() => {
+    _ = send("ann", "watch n1\n")
+    _ = send("before", "node n1\ndown\n")
+    _ = send("stranger", each("", "node n"))
+    _ = send("after", "node n1\nup\n")
+    expect send("ann", "", 1s) == "line 1 n1 x1 down\nline 1 n1 x1 up\nend\n"
+
+    _ = send("later", "node n1\nagain\n", 0s)
+    expect send("ann", "", 1005ms) == "line 1 n1 x1 again\nend\n"
   })
 }
 
@@ -277,6 +332,22 @@ test "an operator who stops reading is cut off in a flood, and the others lose n
     rest = write_bytes_until("stuck", "", 5s, _ => false)
     expect rest.is_closed()
     expect not rest.bytes().ends_with("end\n")
+  })
+}
+
+test "a node's connections keep their order while its agents are slowed" {
+  with_server(() => {
+    connect_agents(["n2"])
+    _ = send("stuck", "watch n[1-2]\n")
+    _ = send("ann", "watch n1\n")
+    _ = send("n2", List.filled_by(100, i => "{i}{"x".repeat(2000)}\n").join(""))
+    wait(2s)
+    _ = send("n2", "\n".repeat(1_040_000))  // This just fills a window.
+    for output in ["a\n", "b\n", "c\n", "d\ne", "f\n"] { say("n1", output) }
+
+    expect receive("ann") == ""
+    expect send("ann", "", 5s)
+      == ["a", "b", "c", "d", "e", "f"].map(line => "line 1 n1 x1 {line}\n").join("") + "end\n"
   })
 }
 
