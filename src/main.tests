@@ -172,6 +172,56 @@ test "a lingering connection and a silent stranger don't delay a node's new line
   })
 }
 
+// A connection of n1 or n2, or of a stranger who never finishes a first line.
+type Caller = n1 | n2 | stranger
+type Visit { caller: Caller, has_two_lines: Bool, ending: Ending, finds_broker_held_up: Bool }
+type Ending = closes | closes_mid_line | lingers
+type Visits = List<Visit> where it.size <= 6
+
+// Makes the connection, and returns the lines that it sent. No other visit has the same ones.
+fn Visit.play(self, number: Int) -> List<Text> {
+  if @finds_broker_held_up { main_host().pause(100ms) }
+  lines = List.filled_by(if @has_two_lines { 2 } else { 1 }, i => "{number}.{i}")
+  first_line = if @caller is :stranger { "node n" } else { "node {@caller.name}\n" }
+  output = lines.join("\n") + if @ending is :closes_mid_line { "" } else { "\n" }
+  _ = send(
+    "visit-{number}",
+    if @caller is :stranger { first_line } else { first_line + output },
+    0s,
+  )
+  if @ending is not :lingers { close("visit-{number}") }
+  if @caller is :stranger { [] } else { lines }
+}
+
+test "however nodes come and go, no line is lost or overtakes a connection that had ended" (
+  visits: Visits,
+) {
+  with_server(() => {
+    _ = send("ann", "watch n[1-2]\n")
+    var sent = List<List<Text>>()
+    reports = simulate(only: [], () => {
+      for number, visit in visits { sent.push(visit.play(number)) }
+      write_bytes_until("ann", "", 5s, _ => false).bytes().utf8_lossy()
+    })
+
+    for node in [Caller.n1, Caller.n2] {
+      var unread = reports.lines().filter_map(row => {
+        if row.strip_prefix("line 1 {node.name} x1 ") is some(line) { Text(line) } else { none }
+      })
+
+      for number, visit in visits {
+        if visit.caller != node { continue }
+        lines = sent[number]
+        expect unread.filter(line => lines.has(line)) == lines
+        if visit.ending is not :lingers { expect unread.first_items(lines.size) == lines }
+        unread.retain(line => not lines.has(line))
+      }
+
+      expect unread.is_empty()
+    }
+  })
+}
+
 test "an operator can watch racks" {
   with_server(() => {
     expect send("ann", "watch @rack[1-2]!n2\n") == "watching 3 n[1,3-4]\n"
