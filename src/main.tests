@@ -25,6 +25,11 @@ fn send(connection: Str, text: Str, timeout: Duration = 10ms) -> Text {
 
 fn receive(connection: Str) -> Text { send(connection, "", 2s) }
 
+// Like `receive`, but it reads on through pauses.
+fn receive_all(connection: Str) -> Text {
+  write_bytes_until(connection, "", 5s, _ => false).bytes().utf8_lossy()
+}
+
 // Connects an agent for each node, on a connection that has the node's name.
 fn connect_agents(nodes: [Str]) {
   for node in nodes { expect send(node, "node {node}\n") == "" }
@@ -201,7 +206,7 @@ test "however nodes come and go, no line is lost or overtakes a connection that 
     var sent = List<List<Text>>()
     reports = simulate(only: [], () => {
       for number, visit in visits { sent.push(visit.play(number)) }
-      write_bytes_until("ann", "", 5s, _ => false).bytes().utf8_lossy()
+      receive_all("ann")
     })
 
     for node in [Caller.n1, Caller.n2] {
@@ -264,7 +269,7 @@ test "a line that races with a new selection is reported exactly once" {
       if i == 0 { send("ann", "watch n[1-2]\n") } else { send("n1", "up\n") }
     }))
 
-    expect (replies[0] + receive("ann")).count("line 1 n1 x1 up\n") == 1
+    expect (replies[0] + receive_all("ann")).count("line 1 n1 x1 up\n") == 1
   })
 }
 
