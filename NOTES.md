@@ -7,18 +7,20 @@
 
 ## Rules that must always hold
 1. Expanding a printed range gives exactly the nodes that I watch and that sent that line, with their leading zeros.
-2. I read each node's lines in the order in which it sent them.
+2. I read each node's lines in the order in which it sent them, also across connections that follow one another, and lose none.
 3. A line that a node repeats is counted each time. While I'm connected, I miss no line of a node that I watch.
 4. A node is called silent exactly when I watch it and it sent nothing in the window. It's called different only when it departs from what most nodes said.
 5. Nothing that a node prints can pass for the broker's own words, or control my terminal.
 6. Another operator who stops reading doesn't stop my reports. In a flood, it can delay the nodes that we both watch by 5 s.
+7. A connection that lingers, or never sends its first line, doesn't keep a node's new lines from me.
 
 ## Other rules
 - An operator sees no lines from before its `watch`. A window with no lines gives no report.
 - Lines fold only when their bytes are the same, so an agent should leave out timestamps.
 - Each node's order is kept, but the rows don't show which of two nodes spoke first. If nodes disagree about the order, a line may take more than one row.
 - A new `watch`, an operator's end of input and a shutdown each close the open window early and report it. Lines that the broker reads after a shutdown has done that aren't reported.
-- Several connections may have the same node's name, as after a reboot. Their lines count in the order in which the broker reads them.
+- Several connections may have the same node's name, as after a reboot. README.md says when their order is kept. An earlier connection that's still open, and has unread input that may be the same node's, delays a new one's first lines by about 10 ms.
+- If the broker is full while some connections are waiting for earlier ones, new clients wait to be accepted and aren't turned away. A shutdown drops those.
 - An unfinished line is held until its newline arrives or its connection ends.
 - A line of over 8,192 bytes is passed on in pieces. Each piece but the last ends with a lone backslash.
 - Agents and operators may be quiet for any length of time once they have sent their first line.

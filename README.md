@@ -40,6 +40,8 @@ Lines end with LF or CR LF. A connection's first line says what it is.
 
 **An agent** sends `node NAME`, and all that follows is that node's console output. It gets no reply unless something is wrong or the broker is stopping. A name is 1 to 64 letters, digits, `-`, `_` or `.`.
 
+A node may connect many times. If all of one connection's input, and its end, reach the broker's machine before the node's next connection does, its lines come first, however busy the broker is. That includes an unfinished last line. But if two connections are open at once, or the earlier one's input is still on the network, the broker can't know the order, and only each connection's own is kept. Closing a socket doesn't wait for the network. So to be sure, an agent can keep to one connection, or shut down its sending side and wait for the broker to close before it connects again.
+
 **An operator** sends `watch SELECTION`, and may send it again to change the selection. It keeps its sending side open for as long as it wants reports.
 
 | Selection | Nodes |
@@ -75,4 +77,4 @@ In TEXT, a backslash is written `\\`. Control characters other than tabs, and by
 
 **Checked on every call:** a range is expanded again before it's printed, and has to give exactly the nodes that it was made from. The tests also read reports with a separate expander.
 
-**Only tested:** which lines reach which window, how well lines fold, splitting input into lines, racks, slow operators and shutdown. test/load.py runs the built broker with 4,096 agents, the largest selection and a flood.
+**Only tested:** the order of a node's lines across its connections, which lines reach which window, how well lines fold, splitting input into lines, racks, slow operators and shutdown. test/load.py runs the built broker with 4,096 agents, the largest selection and a flood, and test/reconnect.py with agents that connect again and again.

@@ -1,6 +1,7 @@
 // An agent's connection. After `node NAME`, all that it sends is that node's console output.
 import shared_state
 import server/listener
+import ./arrivals { Place }
 import ./console
 import ./hub { Hub }
 import ./names
@@ -10,13 +11,20 @@ const max_read_size = 64 << 10
 
 // An agent that's accepted gets no reply. If one closed its socket with a reply unread, its system
 // would reset the connection and drop the lines that it hadn't sent yet.
-pub fn serve(edit connection: listener.Connection, node: Str) {
+pub fn serve(edit connection: listener.Connection, place: Place, node: Str) {
   if not names.is_name(node) { return connection.send("error {names.rule}\n") }
+  place.wait_for_turn(node)
 
   // A console usually rests on a prompt with no newline. If that stayed in the connection's buffer,
   // the listener would take it for an unfinished request, and a shutdown would wait for it.
-  var pending = List<u8>()
+  var pending = copy connection.buffered()
+  connection.skip(pending.size)
   loop {
+    // This comes first, since a read could let the next connection's turn overtake this one's.
+    console.Split { lines, used } = console.split(pending)
+    pending = copy pending[used..]
+    publish(node, lines)
+
     connection.mark_idle()
     input = connection.read_some(max_read_size) catch reason {
       publish(node, console.finish(pending))
@@ -24,9 +32,6 @@ pub fn serve(edit connection: listener.Connection, node: Str) {
     }
 
     pending.extend(input)
-    console.Split { lines, used } = console.split(pending)
-    pending = copy pending[used..]
-    publish(node, lines)
   }
 }
 

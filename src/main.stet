@@ -6,9 +6,10 @@
 import cli
 import io
 import net
-import tasks
+import serving
 import server/config
 import server/listener
+import ./arrivals { Arrivals }
 import ./hub { Hub }
 import ./racks
 import ./selection { Racks }
@@ -31,15 +32,17 @@ fn read_racks(file: cli.File) -> Racks {
 fn main() {
   Options { listen: address, racks: racks_file, window } = cli.read<Options>("fanout")
   layout = if racks_file is some(file) { read_racks(file) } else { Racks {} }
-  with Hub = hub.new(window) {
-    has_listened = listener.serve(
-      address.host,
-      address.port,
+  _serving = serving.begin()
+  socket = net.listen(address.host, address.port)
+  port = LocalPort.of_conn(socket) else panic("a TCP socket has a port")
+  Console.line("listening on {address.line_with_port(port)}")
+  with Hub = hub.new(window), Arrivals = arrivals.new(talk.options.effective_max_connections()) {
+    listener.serve_on(
+      socket,
       talk.options,
-      port => Console.line("listening on {address.line_with_port(port)}"),
+      () => arrivals.accept(socket),
       connection => talk.handle_connection(edit connection, layout),
       talk.send_goodbye,
     )
-    if not has_listened { tasks.quit(1) }
   }
 }

@@ -2,6 +2,7 @@
 import net
 import server/listener
 import ./agent
+import ./arrivals
 import ./operator
 import ./selection { Racks }
 
@@ -13,9 +14,13 @@ pub const options: listener.Options = listener.Options {
   // Thousands of agents connect at once in a boot, and they don't read replies. One that was turned
   // away for having waited would lose its lines without knowing.
   accept_queue_timeout: forever,
+
+  // This would hold some new sessions back, and with them every later agent that waits for one.
+  queues_new_callers: false,
 }
 
 pub fn handle_connection(edit connection: listener.Connection, racks: Racks) {
+  place = arrivals.place_of(connection.socket)
   connection.mark_idle()
   line = connection.read_line(operator.max_command_size).utf8_lossy()
 
@@ -23,8 +28,11 @@ pub fn handle_connection(edit connection: listener.Connection, racks: Racks) {
   // that has gone.
   connection.idle_timeout = forever
   match line.words().list() {
-    ["node", name] => agent.serve(edit connection, name)
-    ["watch", text] => operator.serve(edit connection, text, racks)
+    ["node", name] => agent.serve(edit connection, place, name)
+    ["watch", text] => {
+      place.step_aside()
+      operator.serve(edit connection, text, racks)
+    }
     else => connection.send("error expected `node NAME` or `watch SELECTION`\n")
   }
 }

@@ -3,15 +3,19 @@
 import collections
 import contextlib
 import os
+import resource
 import signal
 import socket
+import struct
 import subprocess
+import threading
 import time
 
 from load import ADDRESS, connect, expand, watch
 
 NODES = [f"n{n}" for n in range(1, 1001)]
 STEPS = ["step 1", "step 2", "step 3"]
+MAX_FILES = 1024  # The broker then has about 700 slots.
 
 
 def say(node, output):
@@ -104,20 +108,106 @@ def slowed_agents(_, rows):
         expect_lines(rows, list("abcdef"))
 
 
-def main():
+def long_queue(broker, rows):
+    """More of one node's connections than the broker has slots."""
+    lines = [str(i) for i in range(3000)]
+    with stopped(broker):
+        for line in lines:
+            say("n1", line)
+    expect_lines(rows, lines)
+
+
+def shutdown_in_long_queue(broker, rows):
+    with stopped(broker):
+        for i in range(3000):
+            say("n1", f"{i}\n")
+    start = time.monotonic()
+    broker.terminate()
+    *reports, last_row = rows
+    lines = [int(row.split()[-1]) for row in reports if row.startswith("line ")]
+    assert lines == sorted(lines) and last_row == "bye\n"
+    rows.close()
+    broker.wait()
+    assert time.monotonic() - start < 3  # Sessions that were stuck would get 3.4 s.
+
+
+def ends_behind_input(broker, rows):
+    """A close or a reset, with input still to be read before it."""
+    sent = []
+    with stopped(broker):
+        for i in range(20):
+            lines = [f"{i}.{j:0100}" for j in range(500)]
+            sent += lines
+            with connect("node n1") as agent:
+                agent.setsockopt(socket.IPPROTO_TCP, socket.TCP_NODELAY, 1)
+                agent.setsockopt(socket.SOL_SOCKET, socket.SO_LINGER, struct.pack("ii", i % 2, 0))
+                agent.sendall("\n".join(lines).encode())
+    expect_lines(rows, sent)
+
+
+def careful_agent(_, rows):
+    """README.md's way to be sure, with more output than the network holds."""
+    lines = [f"{i:01000}" for i in range(15_000)]
+    for start in range(0, len(lines), 5000):
+        with connect("node n1") as agent:
+            agent.sendall("\n".join(lines[start:start + 5000]).encode())
+            agent.shutdown(socket.SHUT_WR)
+            assert agent.recv(1) == b""
+    expect_lines(rows, lines)
+
+
+def flooding_connection(_, rows):
+    """An earlier connection that's never quiet doesn't hold up the next."""
+    done = threading.Event()
+
+    def flood(agent):
+        while not done.is_set():
+            agent.sendall(b"\x01" * 100_000)
+
+    with connect("node n1") as agent:
+        thread = threading.Thread(target=flood, args=[agent])
+        thread.start()
+        try:
+            rows.readline()
+            say("n1", "up\n")
+            deadline = time.monotonic() + 20
+            while rows.readline() != "line 1 n1 x1 up\n":
+                assert time.monotonic() < deadline
+        finally:
+            done.set()
+            thread.join()
+
+
+def crowd_of_strangers(broker, rows):
+    with contextlib.ExitStack() as strangers:
+        for _ in range(300):
+            strangers.enter_context(socket.create_connection(ADDRESS))
+        whole_cluster(broker, rows)
+
+
+def limit_files():
+    resource.setrlimit(resource.RLIMIT_NOFILE, (MAX_FILES, MAX_FILES))
+
+
+def run(case):
     command = [os.environ["PROGRAM"], "--listen", "%s:%d" % ADDRESS, "--window", "1s"]
-    with subprocess.Popen(command, stdout=subprocess.PIPE) as broker:
+    with subprocess.Popen(command, stdout=subprocess.PIPE, preexec_fn=limit_files) as broker:
         try:
             assert broker.stdout.readline().startswith(b"listening on")
-            for case in [
-                boot_script, stopped_broker, unfinished_line, whole_cluster,
-                lingering_connections, slowed_agents,
-            ]:
-                with watch("n[1-1000]", NODES) as rows:
-                    case(broker, rows)
+            with watch("n[1-1000]", NODES) as rows:
+                case(broker, rows)
         finally:
             broker.terminate()
     assert broker.returncode == 0
+
+
+def main():
+    for case in [
+        boot_script, stopped_broker, unfinished_line, whole_cluster, lingering_connections,
+        slowed_agents, long_queue, shutdown_in_long_queue, ends_behind_input, careful_agent,
+        flooding_connection, crowd_of_strangers,
+    ]:
+        run(case)
 
 
 if __name__ == "__main__":

@@ -1,0 +1,211 @@
+// Keeps a node's connections in the order in which they arrived, though their tasks run in any.
+//
+// An agent waits for each earlier connection whose end has reached this machine, unless that turns
+// out not to be its node's. Such a connection has all of its input, so it's sure to finish. One
+// that's still open may never finish, so it only gets a head start.
+must only panic explicitly
+
+import net
+import tasks
+import server/listener
+
+// How long an earlier connection that's still open may take to read the input that it has.
+const head_start = 10ms
+
+// How often to look for what comes with no wake, such as the listener turning a connection away.
+const recheck_interval = 10ms
+
+// Looking at more sockets than this takes longer than serving a connection does.
+const many_unknown = 100
+
+const changed = tasks.Notify.new()
+
+// Until its first line has been read, a connection may be any node's.
+type Caller = unknown | agent(node: Text) | operator
+
+type Arrival {
+  number: Int,
+  socket: net.ConnId,
+  open_through: Int = 0,  // Its end hadn't come when the connections up to this one arrived.
+}
+
+// An earlier connection that may have lines of the same node to publish.
+type Ahead { number: Int, socket: net.ConnId, is_unknown: Bool, is_waiting: Bool }
+
+pub type State {
+  slots: Int,
+  newest: Int = 0,
+  callers: Map<Int, Caller> = Map(),
+  queues: Map<Caller, List<Arrival>> = Map(),  // oldest first
+  waiting: Set<Int> = Set(),                   // the agents that haven't had their turn
+}
+
+pub shared port Arrivals = State {
+  can_accept,
+  add,
+  number_of,
+  identify,
+  count_unknown,
+  find_ahead,
+  mark_open,
+  stop_waiting,
+  remove,
+}
+
+// `slots` is the number of connections that the listener can hold.
+pub fn new(slots: Int) -> State { State { slots } }
+
+// Connections are numbered here, since the listener may start their sessions in another order.
+pub fn accept(listening: net.Conn) -> Net.accept {
+  while not Arrivals.can_accept() {
+    if listener.is_stopping() { return :closed }  // A pause would keep it from draining.
+    if tasks.sleep(recheck_interval) is not :woke { return :canceled }
+  }
+
+  outcome = Net.accept(listening)
+  if outcome is :ok(socket) { Arrivals.add(socket.id()) }
+  outcome
+}
+
+// Later connections may wait for this one until its Place is dropped, even by a panic.
+pub unique type Place { number: Int } cleanup Arrivals.remove(number)
+
+pub fn place_of(socket: net.ConnId) -> Place {
+  Place { number: Arrivals.number_of(socket) else panic("the socket came from `accept`") }
+}
+
+// Says that the connection is an operator's, so that no agent waits for it.
+pub fn Place.step_aside(self) { Arrivals.identify(@number, :operator) }
+
+// Returns once the connection may publish as `node`. Fails if a shutdown cancels the wait.
+pub fn Place.wait_for_turn(self, node: Str) {
+  Arrivals.identify(@number, :agent(node))
+
+  // One look at a socket serves all the agents that have arrived by then, so let some more arrive.
+  if Arrivals.count_unknown() > many_unknown { _ = tasks.sleep(1ms) }
+
+  while Arrivals.find_ahead(@number, node) is some(ahead) {
+    signal_for(ahead.number).watch(watch => @wait_for(ahead, watch))
+    if tasks.is_canceled() { fail listener.EndReason.draining }
+  }
+
+  Arrivals.stop_waiting(@number)
+}
+
+// Waits until `ahead` has moved on, or has been open throughout its head start.
+fn Place.wait_for(self, ahead: Ahead, watch: tasks.Watch) {
+  if not ahead.is_waiting {
+    // This sees a close or a reset even behind unread input. It's a race, because on a broker
+    // that's held up, a time limit could run out before the socket had been looked at.
+    (end, close) = tasks.race(() => watch.wait(head_start), () => Net.wait_for_close(ahead.socket))
+    if close is not :closed {
+      if end is :timed_out { Arrivals.mark_open(ahead.number, through: @number) }
+      return
+    }
+  }
+
+  _ = watch.wait(if ahead.is_unknown { recheck_interval } else { forever })
+}
+
+// Wakes the agents that are waiting for this connection.
+fn signal_for(number: Int) -> tasks.Notify { changed.derive(number) }
+
+// A full listener turns agents away, and their lines are lost. If some of its slots are only held
+// by agents that are waiting for their turn, new clients are better off in the system's queue.
+fn State.can_accept(edit self) -> Bool {
+  if @callers.size >= @slots { @forget_turned_away() }
+  @callers.size < @slots or @waiting.is_empty()
+}
+
+fn State.add(edit self, socket: net.ConnId) {
+  @newest += 1
+  @enqueue(Arrival { number: @newest, socket }, :unknown)
+}
+
+// A connection that never got a session has no Place to remove it.
+fn State.forget_turned_away(edit self) {
+  unknown = @queues.get(:unknown) else return
+  for arrival in unknown.filter(arrival => not Net.is_open(arrival.socket)) {
+    @remove(arrival.number)
+  }
+}
+
+fn State.number_of(self, socket: net.ConnId) -> Int? {
+  @queues.get(:unknown)?.last_where(arrival => arrival.socket == socket)?.number
+}
+
+fn State.identify(edit self, number: Int, caller: Caller) {
+  arrival = @dequeue(number) else return
+  @enqueue(arrival, caller)
+  if caller is :agent(_) { @waiting.add(number) }
+}
+
+fn State.count_unknown(self) -> Size { @queues.get(:unknown)?.size else 0 }
+
+// It looks from the latest back, so that a node's connections wake one another in a chain.
+fn State.find_ahead(edit self, number: Int, node: Str) -> Ahead? {
+  for caller in [Caller.agent(node), Caller.unknown] {
+    edit queue = @queues.get(caller) else continue
+    for i in reverse 0..count_before(queue, number) {
+      edit earlier = queue[i]
+      if earlier.open_through >= number or not Net.is_open(earlier.socket) { continue }
+
+      // A socket whose end has come is never quiet, even once that has been read.
+      is_waiting = @waiting.has(earlier.number)
+      if is_waiting or Net.peek(earlier.socket) is not :quiet {
+        is_unknown = caller is :unknown
+        return Ahead { number: earlier.number, socket: earlier.socket, is_unknown, is_waiting }
+      }
+
+      earlier.open_through = @newest
+    }
+  }
+
+  none
+}
+
+fn State.mark_open(edit self, number: Int, through: Int) {
+  caller = @callers.get(number) else return  // It has gone since.
+  edit queue = @queues.get(caller) else panic("the connection's caller has a queue")
+  edit arrival = queue[position(queue, number)]
+  arrival.open_through = max(arrival.open_through, through)
+}
+
+fn State.stop_waiting(edit self, number: Int) {
+  @waiting.swap_remove(number)
+  signal_for(number).wake_all()
+}
+
+fn State.remove(edit self, number: Int) {
+  _ = @dequeue(number)
+  @stop_waiting(number)
+}
+
+fn State.enqueue(edit self, arrival: Arrival, caller: Caller) {
+  @callers[arrival.number] = caller
+  edit queue = @queues.get_or_insert(caller, [])
+  queue.insert(count_before(queue, arrival.number), arrival)
+}
+
+fn State.dequeue(edit self, number: Int) -> Arrival? {
+  caller = try @callers.swap_remove(number)
+  edit queue = @queues.get(caller) else panic("the connection's caller has a queue")
+  arrival = queue.remove(position(queue, number))
+  if queue.is_empty() { @queues.swap_remove(caller) }
+  signal_for(number).wake_all()
+  arrival
+}
+
+fn position(queue: [Arrival], number: Int) -> Size {
+  claim result < queue.size
+
+  at = count_before(queue, number)
+  if queue.get(at)?.number != number { panic("the connection is in its caller's queue") }
+  at
+}
+
+fn count_before(queue: [Arrival], number: Int) -> Size {
+  claim result <= queue.size
+
+  queue.partition_point(arrival => arrival.number < number)
+}
