@@ -178,6 +178,19 @@ def flooding_connection(_, rows):
             thread.join()
 
 
+def departing_operator(_, rows):
+    """An operator whose end has come, but who isn't reading its last report, holds nobody up."""
+    with connect("watch noisy") as operator:
+        operator.recv(100)
+        say("noisy", "".join(f"{i:0900}\n" for i in range(20_000)))
+        operator.recv(1)
+        operator.shutdown(socket.SHUT_WR)
+        start = time.monotonic()
+        say("n1", "up\n")
+        expect_lines(rows, ["up"])
+        assert time.monotonic() - start < 10
+
+
 def crowd_of_strangers(broker, rows):
     with contextlib.ExitStack() as strangers:
         for _ in range(300):
@@ -205,7 +218,7 @@ def main():
     for case in [
         boot_script, stopped_broker, unfinished_line, whole_cluster, lingering_connections,
         slowed_agents, long_queue, shutdown_in_long_queue, ends_behind_input, careful_agent,
-        flooding_connection, crowd_of_strangers,
+        flooding_connection, departing_operator, crowd_of_strangers,
     ]:
         run(case)
 
