@@ -418,3 +418,37 @@ test "an operator who pauses without holding anyone up loses nothing" {
       == lines.map(line => "line 1 n1 x1 {line}").join("") + "end\nline 1 n1 x1 up\nend\n"
   })
 }
+
+// Has n1 fill a report for `operator` with more than the network holds. Returns that report.
+fn send_large_report(operator: Str) -> Text {
+  _ = send(operator, "watch n1\n")
+  lines = List.filled_by(100, i => "{i}{"x".repeat(2000)}\n")
+  _ = send("n1", "node n1\n{lines.join("")}")
+  lines.map(line => "line 1 n1 x1 {line}").join("") + "end\n"
+}
+
+// In these two, the window closes after 1 s, and the operator's 60 s start then.
+test "an operator who reads nothing of a report for just under 60 s still gets it" {
+  with_server(() => {
+    report = send_large_report("ann")
+    wait(60s)
+    reply = write_bytes_until("ann", "", 5s, _ => false)
+    expect reply.bytes() == report
+    expect not reply.is_closed()
+  })
+}
+
+test "an operator who reads nothing of a report for 60 s is cut off, and the others aren't" {
+  with_server(() => {
+    _ = send("bob", "watch n1\n")
+    report = send_large_report("stuck")
+    expect receive("bob") == report
+    wait(61s)
+    rest = write_bytes_until("stuck", "", 5s, _ => false)
+    expect rest.is_closed()
+    expect report.bytes.starts_with(rest.bytes()) and rest.bytes().size < report.size
+
+    _ = send("n1", "up\n")
+    expect receive("bob") == "line 1 n1 x1 up\nend\n"
+  })
+}

@@ -8,6 +8,7 @@ import ./selection { Racks }
 
 pub const options: listener.Options = listener.Options {
   shutdown_timeout: 4s,
+  write_timeout: 60s,  // for an operator who reads nothing of a report
   files_per_connection: 0,
   memory_per_connection: 96 << 10,  // one read, and an unfinished line
 
