@@ -12,6 +12,8 @@ const max_read_size = 64 << 10
 // An agent that's accepted gets no reply. If one closed its socket with a reply unread, its system
 // would reset the connection and drop the lines that it hadn't sent yet.
 pub fn serve(edit connection: listener.Connection, place: Place, node: Str) {
+  claim before publish(name, _) { name == node and Place.wait_for_turn(_, node) returned _ }
+
   if not names.is_name(node) { return connection.send("error {names.rule}\n") }
   place.wait_for_turn(node)
 

@@ -39,6 +39,27 @@ pub type State {
   queues: Map<Caller, List<Arrival>> = Map(),  // oldest first
   waiting: Set<Int> = Set(),                   // the agents that haven't had their turn
 }
+  // Each connection is in its caller's queue, once, and in no other.
+  claim every number, caller in @callers {
+    number <= @newest and @queues.get(caller) is some(queue) and has_number(queue, number)
+  }
+  claim every caller, queue in @queues {
+    every arrival in queue { @callers.get(arrival.number) == caller }
+  }
+  claim every _, queue in @queues { not queue.is_empty() and is_oldest_first(queue) }
+
+  // A connection that has gone isn't thought to be waiting.
+  claim every number in @waiting { @callers.get(number) is some(:agent(_)) }
+
+spec fn has_number(queue: [Arrival], number: Int) -> Bool {
+  any arrival in queue { arrival.number == number }
+}
+
+spec fn is_oldest_first(queue: [Arrival]) -> Bool {
+  every j in 0..queue.size {
+    every i in 0..j { queue[i].number < queue[j].number }
+  }
+}
 
 pub shared port Arrivals = State {
   can_accept,
@@ -107,7 +128,7 @@ fn Place.wait_for(self, ahead: Ahead, watch: tasks.Watch) {
   _ = watch.wait(if ahead.is_unknown { recheck_interval } else { forever })
 }
 
-// Wakes the agents that are waiting for this connection.
+// What the agents that are waiting for this connection listen to.
 fn signal_for(number: Int) -> tasks.Notify { changed.derive(number) }
 
 // A full listener turns agents away, and their lines are lost. If some of its slots are only held
@@ -118,6 +139,9 @@ fn State.can_accept(edit self) -> Bool {
 }
 
 fn State.add(edit self, socket: net.ConnId) {
+  claim @newest == old @newest + 1 and @callers.get(@newest) is some(:unknown)
+  claim @leaves_others(old self, @newest)
+
   @newest += 1
   @enqueue(Arrival { number: @newest, socket }, :unknown)
 }
@@ -135,6 +159,12 @@ fn State.number_of(self, socket: net.ConnId) -> Int? {
 }
 
 fn State.identify(edit self, number: Int, caller: Caller) {
+  claim if (old @callers).has(number) {
+    @callers.get(number) == caller and @waiting.has(number) == (caller is :agent(_))
+  }
+
+  claim @leaves_others(old self, number)
+
   arrival = @dequeue(number) else return
   @enqueue(arrival, caller)
   if caller is :agent(_) { @waiting.add(number) }
@@ -144,6 +174,16 @@ fn State.count_unknown(self) -> Size { @queues.get(:unknown)?.size else 0 }
 
 // It looks from the latest back, so that a node's connections wake one another in a chain.
 fn State.find_ahead(edit self, number: Int, node: Str) -> Ahead? {
+  // An agent only waits for an earlier connection that's still here and may be its node's. So no
+  // agents wait for each other in a circle.
+  claim if result is some(ahead) {
+    ahead.number < number
+      and @callers.get(ahead.number) == if ahead.is_unknown { Caller.unknown } else { :agent(node) }
+      and ahead.is_waiting == @waiting.has(ahead.number)
+  }
+
+  claim identical(@callers, old @callers) and identical(@waiting, old @waiting)
+
   for caller in [Caller.agent(node), Caller.unknown] {
     edit queue = @queues.get(caller) else continue
     for i in reverse 0..count_before(queue, number) {
@@ -165,47 +205,70 @@ fn State.find_ahead(edit self, number: Int, node: Str) -> Ahead? {
 }
 
 fn State.mark_open(edit self, number: Int, through: Int) {
+  claim identical(@callers, old @callers) and identical(@waiting, old @waiting)
+
   caller = @callers.get(number) else return  // It has gone since.
-  edit queue = @queues.get(caller) else panic("the connection's caller has a queue")
+  edit queue = @queues[caller]
   edit arrival = queue[position(queue, number)]
   arrival.open_through = max(arrival.open_through, through)
 }
 
 fn State.stop_waiting(edit self, number: Int) {
+  claim not @waiting.has(number) and has_woken(number)
+  claim @leaves_others(old self, number)
+
   @waiting.swap_remove(number)
-  signal_for(number).wake_all()
+  wake_those_behind(number)
 }
 
 fn State.remove(edit self, number: Int) {
+  claim not @callers.has(number) and has_woken(number)
+  claim @leaves_others(old self, number)
+
   _ = @dequeue(number)
-  @stop_waiting(number)
 }
 
 fn State.enqueue(edit self, arrival: Arrival, caller: Caller) {
+  proved require arrival.number <= @newest and not @callers.has(arrival.number)
+
   @callers[arrival.number] = caller
   edit queue = @queues.get_or_insert(caller, [])
   queue.insert(count_before(queue, arrival.number), arrival)
 }
 
 fn State.dequeue(edit self, number: Int) -> Arrival? {
+  @stop_waiting(number)
   caller = try @callers.swap_remove(number)
-  edit queue = @queues.get(caller) else panic("the connection's caller has a queue")
+  edit queue = @queues[caller]
   arrival = queue.remove(position(queue, number))
   if queue.is_empty() { @queues.swap_remove(caller) }
-  signal_for(number).wake_all()
   arrival
 }
 
-fn position(queue: [Arrival], number: Int) -> Size {
-  claim result < queue.size
+// No connection but `number` has come, gone, changed its caller, or begun or stopped waiting.
+spec fn State.leaves_others(self, before: State, number: Int) -> Bool {
+  every other: Int {
+    other == number
+      or (@callers.get(other) == before.callers.get(other)
+        and @waiting.has(other) == before.waiting.has(other))
+  }
+}
 
-  at = count_before(queue, number)
-  if queue.get(at)?.number != number { panic("the connection is in its caller's queue") }
-  at
+fn wake_those_behind(number: Int) { signal_for(number).wake_all() }
+
+spec fn has_woken(number: Int) -> Bool { wake_those_behind(number) called }
+
+fn position(queue: [Arrival], number: Int) -> Size {
+  proved require is_oldest_first(queue) and has_number(queue, number)
+  claim result < queue.size and queue[result].number == number
+
+  count_before(queue, number)
 }
 
 fn count_before(queue: [Arrival], number: Int) -> Size {
+  proved require is_oldest_first(queue)
   claim result <= queue.size
+  claim every i, arrival in queue { (i < result) == (arrival.number < number) }
 
   queue.partition_point(arrival => arrival.number < number)
 }
