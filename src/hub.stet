@@ -20,9 +20,47 @@ const window_changed = tasks.Notify.new()
 type Window { posts: Queue<Frozen<Post>> = Queue(), size: Size = 0, closes_at: MonotonicTime }
 
 type Watch { nodes: Frozen<Set<Text>>, window: Window? = none }
+  // An open window has some posts, and they're all from watched nodes.
+  claim if @window is some(window) {
+    window.posts.size() > 0 and every at: Int {
+      match window.posts.get(at) {
+        some(post) => 0 <= at < window.posts.size() and @nodes.has(post.node)
+        none => not (0 <= at < window.posts.size())
+      }
+    }
+  }
+
+spec fn Watch.post_count(self) -> Int {
+  if @window is some(window) { window.posts.size() } else { 0 }
+}
+
+spec fn Watch.post_at(self, at: Int) -> Frozen<Post>? {
+  if @window is some(window) { window.posts.get(at) } else { none }
+}
+
+// The watch is as it was `before`, with one more post at the end of its window.
+spec fn Watch.has_added(self, before: Watch, post: Frozen<Post>) -> Bool {
+  identical(@nodes, before.nodes)
+    and @post_count() == before.post_count() + 1
+    and @post_at(before.post_count()) == post
+    and every at in 0..before.post_count() { @post_at(at) == before.post_at(at) }
+}
+
+// `closed` has the watch's selection and all of its posts, in order. It's none if there are none.
+spec fn Watch.closes_as(self, closed: ClosedWindow?) -> Bool {
+  window = closed else return @post_count() == 0
+  identical(window.watched, @nodes)
+    and window.posts.size == @post_count()
+    and every at, post in window.posts { @post_at(at) == post }
+}
 
 // All that a report is made from.
-pub data ClosedWindow { watched: Frozen<Set<Text>>, posts: List<Frozen<Post>>, size: Size }
+pub type ClosedWindow {
+  pub readonly watched: Frozen<Set<Text>>,
+  pub readonly posts: List<Frozen<Post>>,
+  pub readonly size: Size,
+}
+  claim not @posts.is_empty() and every post in @posts { @watched.has(post.node) }
 
 pub type OperatorId = distinct Int
 
@@ -30,6 +68,16 @@ pub type State {
   window_length: Duration,
   watches: Table<OperatorId, Watch> = Table(),
   joined: Int = 0,
+}
+  // So a new operator never takes over another's watch.
+  claim every id: OperatorId {
+    if @watches.has(id) { Int(id) <= @joined }
+  }
+
+spec fn State.leaves_others(self, before: State, id: OperatorId) -> Bool {
+  every other: OperatorId {
+    other == id or identical(@watches.get(other), before.watches.get(other))
+  }
 }
 
 pub shared port Hub = SharedState<State>
@@ -53,6 +101,14 @@ pub fn signal_for(id: OperatorId) -> tasks.Notify { window_changed.derive(Int(id
 
 // Adds an operator who watches nothing yet. Returns none if there are too many.
 pub fn State.join(edit self) -> OperatorId? {
+  claim if result is some(id) {
+    not (old @watches).has(id)
+      and @watches.at(id).post_count() == 0
+      and @leaves_others(old self, id)
+  } else {
+    identical(self, old self) and @watches.size() >= 256
+  }
+
   if @watches.size() >= max_operators { return none }
   @joined += 1
   id = OperatorId(@joined)
@@ -61,6 +117,8 @@ pub fn State.join(edit self) -> OperatorId? {
 }
 
 pub fn State.leave(edit self, edit tx: Tx, id: OperatorId) {
+  claim not @watches.has(id) and @leaves_others(old self, id)
+
   if @is_full(id) { tx.wake_all(room_made) }
   @watches.remove(id)
 }
@@ -74,22 +132,59 @@ pub fn State.has_room_for(self, node: Str) -> Bool {
 // Adds a post to the window of each operator who watches its node. It's never refused, so an agent
 // has to wait for `has_room_for` first.
 pub fn State.publish(edit self, edit tx: Tx, post: Frozen<Post>, now: MonotonicTime) {
-  size = post.lines.size + line_overhead * post.lines.count("\n")
-  for id in @watches.keys_where((_, watch) => watch.nodes.has(post.node)) {
-    edit watch = @watches.at_to_edit(id)
-    if watch.window is none {
-      watch.window = Window { closes_at: now + @window_length }
-      tx.wake_all(signal_for(id))
-    }
-
-    edit window = watch.window else panic("the window is open")
-    window.posts.push_back(post)
-    window.size += size
-    if window.size >= max_window_size {
-      window.closes_at = min(window.closes_at, now)
-      tx.wake_all(signal_for(id))
+  claim every id: OperatorId {
+    if (old @watches).get(id) is some(before) and before.nodes.has(post.node) {
+      @watches.get(id) is some(after) and after.has_added(before, post)
+    } else {
+      identical(@watches.get(id), (old @watches).get(id))
     }
   }
+
+  size = post.lines.size + line_overhead * post.lines.count("\n")
+  watchers = @watchers_of(post.node)
+  for id in watchers {
+    invariant @joined == old @joined
+    invariant every other: OperatorId {
+      if watchers.has(other) and not _rest.has(other) {
+        (old @watches).get(other) is some(before)
+          and @watches.get(other) is some(after)
+          and after.has_added(before, post)
+      } else {
+        identical(@watches.get(other), (old @watches).get(other))
+      }
+    }
+
+    edit watch = @watches.at_to_edit(id)
+    was_open = watch.window is not none
+    watch.add(post, size, now, @window_length)
+    if not was_open or watch.is_full() { tx.wake_all(signal_for(id)) }
+  }
+}
+
+// It's a Set because a Table doesn't claim that it lists each key only once.
+fn State.watchers_of(self, node: Str) -> Set<OperatorId> {
+  claim every id: OperatorId {
+    result.has(id) == (@watches.get(id) is some(watch) and watch.nodes.has(node))
+  }
+
+  ids = @watches.keys_where((_, watch) => watch.nodes.has(node))
+  prove every id in ids { @watches.get(id) is some(watch) and watch.nodes.has(node) }
+  prove every id: OperatorId {
+    if @watches.get(id) is some(watch) and watch.nodes.has(node) { ids.has(id) }
+  }
+
+  Set.of(ids)
+}
+
+fn Watch.add(edit self, post: Frozen<Post>, size: Size, now: MonotonicTime, length: Duration) {
+  proved require @nodes.has(post.node)
+  claim @has_added(old self, post)
+
+  if @window is none { @window = Window { closes_at: now + length } }
+  edit window = @window else panic("the window is open")
+  window.posts.push_back(post)
+  window.size += size
+  if window.size >= max_window_size { window.closes_at = min(window.closes_at, now) }
 }
 
 // When an operator's next report is due, or none if no window is open.
@@ -97,11 +192,14 @@ pub fn State.due_at(self, id: OperatorId) -> MonotonicTime? { @watches.at(id).wi
 
 // Closes an operator's window, if one is open.
 pub fn State.close_window(edit self, edit tx: Tx, id: OperatorId) -> ClosedWindow? {
+  claim (old @watches).at(id).closes_as(result) and @watches.at(id).post_count() == 0
+  claim identical(@watches.at(id).nodes, (old @watches).at(id).nodes)
+  claim @leaves_others(old self, id)
+
   if @is_full(id) { tx.wake_all(room_made) }
   edit watch = @watches.at_to_edit(id)
   window = try watch.window.take()
-  var posts = List<Frozen<Post>>()
-  window.posts.each(post => posts.push(post))
+  posts = List.filled_by(window.posts.size(), at => copy (window.posts.get(at) else never))
   ClosedWindow { watched: watch.nodes, posts, size: window.size }
 }
 
@@ -112,6 +210,10 @@ pub fn State.select(
   id: OperatorId,
   nodes: Frozen<Set<Text>>,
 ) -> ClosedWindow? {
+  claim (old @watches).at(id).closes_as(result) and @watches.at(id).post_count() == 0
+  claim identical(@watches.at(id).nodes, nodes)
+  claim @leaves_others(old self, id)
+
   closed = @close_window(edit tx, id)
   @watches.at_to_edit(id).nodes = nodes
   closed

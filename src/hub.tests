@@ -1,0 +1,101 @@
+// The claims are about one change of a State. These tests go through the port, which commits them.
+with Hub = new(1s)
+
+fn join() -> OperatorId {
+  shared_state.change(Hub, (state, _) => state.join()) else panic("there's room")
+}
+
+fn select(id: OperatorId, nodes: [Text]) -> ClosedWindow? {
+  shared_state.change(Hub, (state, tx) => state.select(edit tx, id, Frozen.of(Set.of(nodes))))
+}
+
+fn publish(node: Str, lines: Str) {
+  post = Frozen.of(Post { node, lines })
+  shared_state.change(Hub, (state, tx) => state.publish(edit tx, post, Clock.monotonic()))
+}
+
+fn close_window(id: OperatorId) -> ClosedWindow? {
+  shared_state.change(Hub, (state, tx) => state.close_window(edit tx, id))
+}
+
+fn leave(id: OperatorId) {
+  shared_state.change(Hub, (state, tx) => state.leave(edit tx, id))
+}
+
+fn due_at(id: OperatorId) -> MonotonicTime? { shared_state.read(Hub, state => state.due_at(id)) }
+
+fn has_room_for(node: Str) -> Bool { shared_state.read(Hub, state => state.has_room_for(node)) }
+
+type Node = n1 | n01 | n2
+type Seat = ann | bob
+type Step = post(Node) | watch(Seat, List<Node>) | report(Seat) | reconnect(Seat)
+
+// What an operator watches, the lines that it's owed, and when.
+data Owed { nodes: List<Text> = [], lines: List<Text> = [], due: MonotonicTime? = none }
+
+fn Owed.settle(edit self, closed: ClosedWindow?) {
+  if closed is some(window) {
+    expect window.posts.map(post => "{post.node} {post.lines}") == @lines
+    expect window.watched.keys().sorted() == Set.of(@nodes).keys().sorted()
+  } else {
+    expect @lines.is_empty()
+  }
+
+  @lines.clear()
+  @due = none
+}
+
+test "each window has its nodes' posts, once and in order, and is due 1 s after the first" (
+  steps: List<Step>,
+) {
+  var ids = [join(), join()], model = [Owed {}, Owed {}]
+  for number, step in steps {
+    match step {
+      :post(node) => {
+        publish(node.name, "{number}\n")
+        for edit owed in model {
+          if not owed.nodes.has(node.name) { continue }
+          owed.lines.push("{node.name} {number}\n")
+          owed.due = owed.due else (Clock.monotonic() + 1s)
+        }
+      }
+      :watch(seat, nodes) => {
+        names = nodes.map(node => "{node.name}")
+        model[Int(seat)].settle(select(ids[Int(seat)], names))
+        model[Int(seat)].nodes = names
+      }
+      :report(seat) => model[Int(seat)].settle(close_window(ids[Int(seat)]))
+      :reconnect(seat) => {
+        leave(ids[Int(seat)])
+        ids[Int(seat)] = join()
+        model[Int(seat)] = Owed {}
+      }
+    }
+
+    expect ids.map(id => due_at(id)) == model.map(owed => owed.due)
+    _ = tasks.sleep(300ms)
+  }
+
+  for seat, id in ids { model[seat].settle(close_window(id)) }
+}
+
+test "a window is full at 64 MiB, counting 64 bytes extra a line, and holds up just its own nodes" {
+  ann = join()
+  _ = select(ann, ["n1", "n2"])
+  kilobyte = "x".repeat(1024 - 64 - 1) + "\n"
+  for _ in 0..64 * 1024 / 128 - 1 { publish("n1", kilobyte.repeat(128)) }
+  publish("n1", kilobyte.repeat(128)[66..])  // This leaves room for "x\n".
+  expect has_room_for("n1") and due_at(ann) == Clock.monotonic() + 1s
+
+  publish("n1", "x\n")
+  expect not has_room_for("n1") and not has_room_for("n2") and has_room_for("n3")
+  expect due_at(ann) == Clock.monotonic()
+
+  match each("report", "watch", "leave") {
+    "report" => expect close_window(ann)?.size == 64 << 20
+    "watch" => expect select(ann, ["n1"])?.size == 64 << 20
+    else => leave(ann)
+  }
+
+  expect has_room_for("n1")
+}
