@@ -3,6 +3,9 @@
 // The first number of `a-b` sets the width, so `08-10` is 08, 09, 10, and `8-10` is 8, 9, 10. Names
 // that differ only in their leading zeros are different nodes.
 import ./names
+import ./notation
+
+part proofs/ranges
 
 const max_digits = 18  // Any number of this many digits fits in an Int.
 
@@ -10,38 +13,99 @@ pub type Error = bad_name | bad_range | too_many_names
 
 // Returns the names that a range stands for. It fails before it builds more than `limit` of them.
 pub fn expand(range: Str, limit: Int) -> List<Text> fails Error {
+  claim if succeeds {
+    every name: Text { result.has(name) == notation.covers(range, name) }
+  }
+
   if limit < 1 { fail Error.too_many_names }
   var stems: List<Text> = [""], rest = range
   loop {
+    invariant every name: Text {
+      notation.covers(range, name) == any_continues(stems, rest, name)
+    }
+
     (literal, bracketed) = rest.cut('[')
-    for edit stem in stems {
-      if stem.size + literal.size > names.max_name_size { fail Error.bad_name }
-      stem.add(literal)
+    spec before = stems
+    spec unread = rest
+    add_literal(edit stems, literal)
+    if bracketed is none {
+      prove every name: Text { stems.has(name) == any_continues(before, unread, name) } by {
+        last_step(before, unread, stems, name)
+      }
     }
 
     (inside, after) = (bracketed else break).cut(']')
     rest = after else fail Error.bad_range
     numbers = expand_numbers(inside, limit / stems.size)
-    stems = stems.flat_map(stem => numbers.map(number => "{stem}{number}"))
+    spec heads = stems
+    stems = add_numbers(stems, numbers)
+    prove every name: Text {
+      any_continues(stems, rest, name) == any_continues(before, unread, name)
+    } by {
+      next_step(before, unread, literal, inside, rest, heads, numbers, stems, name)
+    }
   }
 
   if not stems.all(stem => names.is_name(stem)) { fail Error.bad_name }
   stems
 }
 
+fn add_literal(edit stems: List<Text>, literal: Str) fails Error {
+  claim if succeeds { has_added(old stems, literal, stems) }
+
+  for edit stem in stems {
+    if stem.size + literal.size > names.max_name_size { fail Error.bad_name }
+    stem.add(literal)
+  }
+}
+
+fn add_numbers(stems: [Text], numbers: [Text]) -> List<Text> {
+  claim are_all_pairs(stems, numbers, result)
+
+  stems.flat_map(stem => numbers.map(number => "{stem}{number}"))
+}
+
 // Expands what's between two brackets, such as `01-16,20`.
 fn expand_numbers(list: Str, limit: Int) -> List<Text> fails Error {
-  var numbers = List<Text>()
-  for item in list.split(',') {
-    (first, after_dash) = item.cut('-')
-    last = after_dash else first
-    low = parse_number(first) else fail Error.bad_range
-    high = parse_number(last) else fail Error.bad_range
+  claim if succeeds {
+    every digits: List<u8> { has_digits(result, digits) == notation.lists(list, digits) }
+  }
 
-    // In `1-010` or `001-10`, the last number as it's written wouldn't be in the range.
-    if high < low or high.zero_pad(first.size) != last { fail Error.bad_range }
-    if high - low >= limit - numbers.size { fail Error.too_many_names }
-    for value in low..=high { numbers.push(value.zero_pad(first.size)) }
+  var numbers = List<Text>()
+  spans = list.split(',').list()
+  for done, span in spans {
+    invariant every digits: List<u8> {
+      has_digits(numbers, digits)
+        == any earlier in spans[..done] { notation.spans(earlier, digits) }
+    }
+
+    numbers.append(expand_span(span, limit - numbers.size))
+  }
+
+  numbers
+}
+
+// Expands `01-16` or `20`.
+fn expand_span(span: Str, limit: Int) -> List<Text> fails Error {
+  claim if succeeds {
+    every digits: List<u8> { has_digits(result, digits) == notation.spans(span, digits) }
+  }
+
+  (first, after_dash) = span.cut('-')
+  last = after_dash else first
+  low = parse_number(first) else fail Error.bad_range
+  high = parse_number(last) else fail Error.bad_range
+
+  // In `1-010` or `001-10`, the last number as it's written wouldn't be in the range.
+  if high < low or high.zero_pad(first.size) != last { fail Error.bad_range }
+  if high - low >= limit { fail Error.too_many_names }
+  numbers = List.filled_by(high - low + 1, i => (low + i).zero_pad(first.size))
+  prove every i, number in numbers { notation.spans(span, number) } by {
+    padded_value(low + i, first.size)
+  }
+
+  prove every digits: List<u8> {
+    if notation.spans(span, digits) { numbers[value_of_digits(digits, 10) - low].bytes == digits }
   }
 
   numbers
