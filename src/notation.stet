@@ -3,6 +3,44 @@
 // The parser lists a range's names, and this asks whether a given name fits it. They share no code,
 // and have to stay that way, or one slip could change both.
 
+// Whether a range that the broker printed has this node. It may be several ranges, with commas.
+pub spec fn has_node(label: [u8], node: Text) -> Bool { selects(label, Map(), node) }
+
+// The last term that mentions a node decides whether it's selected.
+pub spec fn selects(selection: [u8], racks: Map<Text, List<Text>>, node: Text) -> Bool {
+  decreases selection.size
+
+  at = last_separator(selection) else return mentions(selection, racks, node)
+  if mentions(selection[at + 1..], racks, node) {
+    selection[at] == ','
+  } else {
+    selects(selection[..at], racks, node)
+  }
+}
+
+// Where the last `,` or `!` is that's outside brackets.
+pub spec fn last_separator(text: [u8]) -> Int? {
+  claim if result is some(at) { 0 <= at < text.size }
+
+  last = text.last() else return none
+  before = text[..text.size - 1]
+  if last is ',' | '!' and not ends_in_brackets(before) {
+    before.size
+  } else {
+    last_separator(before)
+  }
+}
+
+pub spec fn ends_in_brackets(text: [u8]) -> Bool {
+  last = text.last() else return false
+  if last is '[' | ']' { last == '[' } else { ends_in_brackets(text[..text.size - 1]) }
+}
+
+pub spec fn mentions(term: [u8], racks: Map<Text, List<Text>>, node: Text) -> Bool {
+  range = term.strip_prefix("@") else return covers(term, node)
+  any rack, members in racks { covers(range, rack) and members.has(node) }
+}
+
 // Whether a range, such as `r[1-4]n[01-16,20]`, stands for this name.
 pub spec fn covers(range: [u8], name: [u8]) -> Bool {
   decreases range.size

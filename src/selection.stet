@@ -1,7 +1,10 @@
 // What an operator watches: ranges joined by `,` to add nodes and `!` to remove them, applied from
 // left to right. A range that begins with `@` names racks, as in `@rack[01-04]!n[005,007],login1`.
 import ./names
+import ./notation
 import ./ranges
+
+part proofs/selection
 
 // The most names that a selection may mention, including those that it removes. The largest
 // clusters have about 160,000 nodes.
@@ -31,8 +34,19 @@ data Term { operation: Operation, range: Str }
 data Step { operation: Operation, nodes: List<Text> }
 
 pub fn parse(text: Str, racks: Racks = Racks {}) -> Set<Text> fails Error {
+  claim if succeeds {
+    every node: Text {
+      result.has(node) == notation.selects(text, racks.nodes, node)
+    }
+  }
+
+  terms = split_terms(text)
   var steps = List<Step>(), room = max_names
-  for Term { operation, range } in split_terms(text) {
+  for done, Term { operation, range } in terms {
+    invariant every node: Text {
+      selects(steps, node) == terms_select(terms[..done], racks, node)
+    }
+
     nodes = look_up(range, racks, room)
     room -= nodes.size
     steps.push(Step { operation, nodes })
@@ -45,11 +59,22 @@ pub fn parse(text: Str, racks: Racks = Racks {}) -> Set<Text> fails Error {
 
 // Returns the nodes that a range of nodes or of racks stands for, if there are at most `limit`.
 fn look_up(range: Str, racks: Racks, limit: Int) -> List<Text> fails Error {
+  claim if succeeds {
+    every node: Text {
+      result.has(node) == notation.mentions(range, racks.nodes, node)
+    }
+  }
+
   expanded = ranges.expand(range.trim_prefix("@"), limit) catch e { fail Error.range(e) }
   if not range.starts_with("@") { return expanded }
 
   var nodes = List<Text>()
-  for rack in expanded {
+  for done, rack in expanded {
+    invariant every earlier in expanded[..done] { racks.nodes.has(earlier) }
+    invariant every node: Text {
+      nodes.has(node) == any earlier in expanded[..done] { racks.nodes[earlier].has(node) }
+    }
+
     members = racks.nodes.get(rack) else fail Error.unknown_rack(rack)
     if nodes.size + members.size > limit { fail Error.range(:too_many_names) }
     nodes.extend(members)
@@ -61,7 +86,7 @@ fn look_up(range: Str, racks: Racks, limit: Int) -> List<Text> fails Error {
 // Writes a set of nodes compactly, as a selection that an operator could paste back.
 pub fn format(nodes: Set<Text>) -> Text {
   require not nodes.is_empty()
-  claim stands_for(result, nodes)
+  claim every node: Text { notation.has_node(result, node) == nodes.has(node) }
 
   text = ranges.compact(nodes.keys().map(node => node[..])).join(",")
 
@@ -71,13 +96,27 @@ pub fn format(nodes: Set<Text>) -> Text {
 }
 
 fn stands_for(text: Str, nodes: Set<Text>) -> Bool {
+  claim if result {
+    every node: Text { notation.has_node(text, node) == nodes.has(node) }
+  }
+
   (parse(text) catch _ { return false }) == nodes
 }
 
 // Splits a selection at each `,` and `!` that's outside brackets.
 fn split_terms(text: Str) -> List<Term> {
+  claim are_terms_of(result, text)
+
   var terms = List<Term>(), operation = Operation.add, start = 0, is_in_brackets = false
   for at, byte in text.bytes {
+    invariant start <= at and is_in_brackets == notation.ends_in_brackets(text.bytes[..at])
+    invariant match notation.last_separator(text.bytes[..at]) {
+      some(separator) => start == separator + 1
+        and (operation is :add) == (text[separator] == ',')
+        and are_terms_of(terms, text.bytes[..separator])
+      none => start == 0 and operation is :add and terms.is_empty()
+    }
+
     if byte is '[' | ']' { is_in_brackets = byte == '[' }
     if byte is ',' | '!' and not is_in_brackets {
       terms.push(Term { operation, range: text[start..at] })
