@@ -9,10 +9,15 @@ pub fn silent(watched: Set<Text>, transcripts: Map<Text, Text>) -> List<Text> {
   watched.keys().filter(node => not transcripts.has(node))
 }
 
+// How many nodes sent exactly these lines.
+pub spec fn votes_for(transcripts: Map<Text, Text>, lines: Str) -> Int {
+  transcripts.values().count(each => each == lines)
+}
+
 // Returns the nodes that sent something other than `usual`, provided that more than half of those
 // that spoke sent exactly that. Without such a majority, there's nothing to differ from.
 pub fn different(transcripts: Map<Text, Text>, usual: Str) -> List<Text> {
-  claim if 2 * transcripts.values().count(lines => lines == usual) > transcripts.size {
+  claim if 2 * votes_for(transcripts, usual) > transcripts.size {
     every node: Text {
       result.has(node) == (transcripts.has(node) and transcripts[node] != usual)
     }

@@ -17,11 +17,11 @@ pub fn render(watched: Set<Text>, posts: [Frozen<Post>]) -> Text {
 
   transcripts = gather(posts)
   voices = find_voices(transcripts)
-  commonest = voices.max_by(voice => voice.nodes.size) else panic("some node spoke")
+  usual = commonest(proof_only(transcripts), voices)
 
   var text = ""
   add_lines(edit text, voices)
-  add_outliers(edit text, "different", outliers.different(transcripts, commonest.transcript))
+  add_outliers(edit text, "different", outliers.different(transcripts, usual))
   add_outliers(edit text, "silent", outliers.silent(watched, transcripts))
   text.add("end\n")
   text
@@ -56,13 +56,56 @@ spec fn has_gathered(transcripts: Map<Text, Text>, posts: [Frozen<Post>]) -> Boo
   }
 }
 
+// The voice has exactly the nodes that sent its transcript, and each just once.
+spec fn is_voice(transcripts: Map<Text, Text>, transcript: Str, nodes: [Text]) -> Bool {
+  nodes.size == outliers.votes_for(transcripts, transcript)
+    and every node: Text { nodes.has(node) == (transcripts.get(node) == transcript) }
+}
+
+// Each node that spoke is in one voice, with the others that sent the same.
+spec fn are_voices(transcripts: Map<Text, Text>, voices: [Voice]) -> Bool {
+  voices.all_distinct(voice => voice.transcript)
+    and (every voice in voices { is_voice(transcripts, voice.transcript, voice.nodes) })
+    and every _, transcript in transcripts {
+      any voice in voices { voice.transcript == transcript }
+    }
+}
+
 fn find_voices(transcripts: Map<Text, Text>) -> List<Voice> {
+  claim are_voices(transcripts, result)
+
   var nodes_by_transcript = Map<Str, List<Text>>()
   for node, transcript in transcripts {
+    invariant every lines: Text {
+      (nodes_by_transcript.get(lines)?.size else 0)
+          + _rest.entry_list().count(entry => entry.value == lines)
+        == outliers.votes_for(transcripts, lines)
+    }
+
+    invariant every lines, nodes in nodes_by_transcript {
+      every other: Text {
+        nodes.has(other) == (transcripts.get(other) == lines and not _rest.has(other))
+      }
+    }
+
+    invariant every other, lines in transcripts {
+      _rest.has(other) or nodes_by_transcript.has(lines)
+    }
+
     nodes_by_transcript.get_or_insert(transcript, []).push(node)
   }
 
   nodes_by_transcript.map((transcript, nodes) => Voice { transcript, nodes })
+}
+
+// Returns the transcript that the most nodes sent.
+fn commonest(transcripts: ProofOnly<Map<Text, Text>>, voices: [Voice]) -> Str {
+  proved require are_voices(transcripts, voices)
+  claim every other: Text {
+    outliers.votes_for(transcripts, other) <= outliers.votes_for(transcripts, result)
+  }
+
+  (voices.max_by(voice => voice.nodes.size) else panic("some node spoke")).transcript
 }
 
 fn add_lines(edit text: Text, voices: [Voice]) {
