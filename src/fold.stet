@@ -14,7 +14,7 @@ pub spec fn replay(groups: [Group], speaker: Size) -> [Str] {
   if last.speakers.has(speaker) { before + repeated(last.line, last.times) } else { before }
 }
 
-spec fn repeated(line: Str, times: Int) -> [Str] {
+pub spec fn repeated(line: Str, times: Int) -> [Str] {
   if times <= 0 { [] } else { repeated(line, times - 1) + [line] }
 }
 
@@ -22,18 +22,26 @@ spec fn repeated(line: Str, times: Int) -> [Str] {
 // who have it next too. Any lines that the plan leaves out come at the end, unshared.
 pub fn fold(transcripts: [List<Str>], plan: [List<Size>]) -> List<Group> {
   claim every speaker, lines in transcripts { replay(result, speaker) == lines }
+  claim are_from(result, transcripts)
 
   var groups = List<Group>(), said: List<Size> = List.filled(transcripts.size, 0)
   for step in plan { take_step(edit groups, transcripts, edit said, step) }
 
   for speaker, lines in transcripts {
-    invariant is_replayed(groups, transcripts, said)
+    invariant is_replayed(groups, transcripts, said) and are_from(groups, transcripts)
     invariant every earlier in 0..speaker { said[earlier] == transcripts[earlier].size }
 
     while said[speaker] < lines.size { take_step(edit groups, transcripts, edit said, [speaker]) }
   }
 
   groups
+}
+
+// No group has a line that nobody sent.
+pub spec fn are_from(groups: [Group], transcripts: [List<Str>]) -> Bool {
+  every group in groups {
+    any lines in transcripts { lines.has(group.line) }
+  }
 }
 
 // The groups hold exactly the first `said[speaker]` lines of each speaker.
@@ -51,8 +59,8 @@ fn take_step(
 ) {
   from transcripts
 
-  proved require is_replayed(groups, transcripts, said)
-  claim is_replayed(groups, transcripts, said)
+  proved require is_replayed(groups, transcripts, said) and are_from(groups, transcripts)
+  claim is_replayed(groups, transcripts, said) and are_from(groups, transcripts)
   claim every speaker in 0..said.size { said[speaker] >= (old said)[speaker] }
 
   leader = step.first() else return
@@ -108,6 +116,7 @@ spec fn has_advanced(
 fn add_line(edit groups: List<Group>, line: Str, speakers: [Size]) {
   from line
 
+  claim every i, group in groups { group.line == ((old groups).get(i)?.line else line) }
   claim every speaker: Size {
     replay(groups, speaker)
       == replay(old groups, speaker) + if speakers.has(speaker) { [line] } else { [] }

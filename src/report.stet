@@ -1,8 +1,12 @@
 // Turns the posts of one window into the text that an operator reads.
-import ./fold { fold }
+import ./fold { Group, Times, fold, repeated, replay }
+import ./notation
 import ./outliers
 import ./plan { plan }
+import ./reading { Row, credited_to, lines_of, read_row, rows_of }
 import ./selection
+
+part proofs/report
 
 // Lines that arrived together from one node. Each ends with a newline.
 pub data Post { node: Text, lines: Text }
@@ -19,8 +23,7 @@ pub fn render(watched: Set<Text>, posts: [Frozen<Post>]) -> Text {
   voices = find_voices(transcripts)
   usual = commonest(proof_only(transcripts), voices)
 
-  var text = ""
-  add_lines(edit text, voices)
+  var text = write_lines(proof_only(transcripts), voices)
   add_outliers(edit text, "different", outliers.different(transcripts, usual))
   add_outliers(edit text, "silent", outliers.silent(watched, transcripts))
   text.add("end\n")
@@ -108,29 +111,98 @@ fn commonest(transcripts: ProofOnly<Map<Text, Text>>, voices: [Voice]) -> Str {
   (voices.max_by(voice => voice.nodes.size) else panic("some node spoke")).transcript
 }
 
-fn add_lines(edit text: Text, voices: [Voice]) {
-  transcripts = voices.map(voice => split_lines(voice.transcript))
-  steps = plan(transcripts, voices.map(voice => voice.nodes.size))
+// Returns the `line` rows.
+fn write_lines(transcripts: ProofOnly<Map<Text, Text>>, voices: [Voice]) -> Text {
+  proved require are_voices(transcripts, voices)
+  claim is_whole(result) and every row in rows_of(result) { is_line_row(row, transcripts) }
+  claim every node, transcript in transcripts {
+    credited_to(rows_of(result), node) == lines_of(transcript)
+  }
+
+  lines = voices.map(voice => split_lines(voice.transcript))
+  groups = fold(lines, plan(lines, voices.map(voice => voice.nodes.size)))
+  prove every group in groups { not group.line.has('\n') }
 
   // Many lines have the same speakers, and a label takes much longer to work out than to copy.
-  var labels = Map<List<Size>, Text>()
-  for group in fold(transcripts, steps) {
-    label = labels.get_or_insert_by(group.speakers, () => {
-      label_of(group.speakers.flat_map(speaker => voices[speaker].nodes))
-    })
+  var text = "", labels = Map<List<Size>, Label>()
+  for done, group in groups {
+    invariant every speakers, label in labels { has_speakers(label.range, voices, speakers) }
+    invariant is_whole(text) and every row in rows_of(text) { is_line_row(row, transcripts) }
+    invariant shows(rows_of(text), groups[..done], voices)
 
-    text.add("line {label} x{group.times} {group.line}\n")
+    label = labels.get_or_insert_by(group.speakers, () => label_speakers(voices, group.speakers))
+    spec before = rows_of(text)
+    spec row = Row {
+      kind: "line",
+      count: label.count,
+      range: label.range,
+      times: group.times,
+      text: group.line,
+    }
+
+    add_line_row(edit text, label, group.times, group.line)
+    proof shows_one_more(before, row, groups[..done], group, transcripts, voices)
+    prove groups[..done + 1] == groups[..done] + [group]
   }
+
+  proof shows_all(rows_of(text), groups, transcripts, voices)
+  text
+}
+
+fn label_speakers(voices: [Voice], speakers: [Size]) -> Label {
+  claim has_speakers(result.range, voices, speakers)
+
+  label_of(speakers.flat_map(speaker => voices[speaker].nodes))
+}
+
+fn add_line_row(edit text: Text, label: Label, times: Times, line: Str) {
+  proved require is_whole(text) and not line.has('\n')
+  claim is_whole(text)
+  claim rows_of(text)
+    == rows_of(old text)
+      + [Row { kind: "line", count: label.count, range: label.range, times, text: line }]
+
+  spec row = "line "
+    + signed_decimal(label.count)
+    + " "
+    + label.range.bytes
+    + " x"
+    + signed_decimal(times)
+    + " "
+    + line.bytes
+  proof line_row_reads_back(label.count, label.range, times, line, row)
+  proof one_more_line(text, row)
+  text.add("line {label.count} {label.range} x{times} {line}\n")
+  prove text.bytes == (old text).bytes + row + ['\n']
 }
 
 fn add_outliers(edit text: Text, kind: Str, nodes: [Text]) {
-  if not nodes.is_empty() { text.add("{kind} {label_of(nodes)}\n") }
+  if nodes.is_empty() { return }
+  label = label_of(nodes)
+  text.add("{kind} {label.count} {label.range}\n")
 }
 
 // `Str.lines` would drop a byte order mark from the first line.
 fn split_lines(transcript: Str) -> List<Str> {
+  claim result == lines_of(transcript) and every line in result { not line.has('\n') }
+
   (transcript.strip_suffix("\n") else panic("a post ends with a newline")).split('\n').list()
 }
 
-// The number of nodes, and then their ranges.
-fn label_of(nodes: [Text]) -> Text { "{nodes.size} {selection.format(Set.of(nodes))}" }
+// Some nodes, as a row shows them.
+type Label { count: Size, range: Text }
+  claim is_word(@range) and is_count_of(@range, @count)
+
+// The range expands to this many nodes.
+spec fn is_count_of(range: [u8], count: Int) -> Bool {
+  any nodes: Set<Text> {
+    nodes.size == count and every node: Text { nodes.has(node) == notation.has_node(range, node) }
+  }
+}
+
+fn label_of(nodes: [Text]) -> Label {
+  claim every node: Text { notation.has_node(result.range, node) == nodes.has(node) }
+
+  distinct_nodes = Set.of(nodes)
+  Label { count: distinct_nodes.size, range: selection.format(distinct_nodes) }
+}

@@ -87,11 +87,13 @@ fn look_up(range: Str, racks: Racks, limit: Int) -> List<Text> fails Error {
 pub fn format(nodes: Set<Text>) -> Text {
   require not nodes.is_empty()
   claim every node: Text { notation.has_node(result, node) == nodes.has(node) }
+  claim not result.has(' ') and not result.has('\n')
 
   text = ranges.compact(nodes.keys().map(node => node[..])).join(",")
 
   // A wrong label would blame the wrong machine, so each one is expanded again before it's used.
   if not stands_for(text, nodes) { panic("a range doesn't stand for its nodes") }
+  if text.has(' ') or text.has('\n') { panic("a range would break its row") }
   text
 }
 

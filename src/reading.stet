@@ -1,0 +1,48 @@
+// How an operator reads a report's text, as README.md describes it. Only claims use this, and it
+// shares no code with what writes a report.
+import ./notation
+
+// `KIND COUNT RANGE xTIMES TEXT`. A row that's shorter has empty fields.
+pub spec data Row { kind: [u8], count: Int?, range: [u8], times: Int, text: [u8] }
+
+pub spec fn rows_of(report: [u8]) -> [Row] { lines_of(report).map(line => read_row(line)) }
+
+// The lines that end with a newline, without it.
+pub spec fn lines_of(text: [u8]) -> [[u8]] {
+  parts = text.parts('\n')
+  parts[..parts.size - 1]
+}
+
+pub spec fn read_row(line: [u8]) -> Row {
+  (kind, from_count) = next_word(line)
+  (count, from_range) = next_word(from_count)
+  (range, from_times) = next_word(from_range)
+  (times, text) = next_word(from_times)
+  Row {
+    kind,
+    count: parsed_int(count),
+    range,
+    times: parsed_int(times.strip_prefix("x") else []) else 0,
+    text,
+  }
+}
+
+pub spec fn next_word(text: [u8]) -> ([u8], [u8]) {
+  (word, rest) = text.cut(' ')
+  (word, rest else [])
+}
+
+// The lines that the rows say a node sent, in order and with each repeat written out.
+pub spec fn credited_to(rows: [Row], node: Text) -> [[u8]] {
+  last = rows.last() else return []
+  before = credited_to(rows[..rows.size - 1], node)
+  if last.kind == "line" and notation.has_node(last.range, node) {
+    before + copies(last.text, last.times)
+  } else {
+    before
+  }
+}
+
+pub spec fn copies(text: [u8], times: Int) -> [[u8]] {
+  if times <= 0 { [] } else { copies(text, times - 1) + [text] }
+}
