@@ -2,7 +2,7 @@
 // operator has yet to be shown.
 import shared_state { Queue, SharedState, Table, Tx, Visitor }
 import tasks
-import ./report { Post }
+import ./report { Post, render }
 
 const max_operators = 256
 
@@ -61,6 +61,8 @@ pub type ClosedWindow {
   pub readonly size: Size,
 }
   claim not @posts.is_empty() and every post in @posts { @watched.has(post.node) }
+
+pub fn ClosedWindow.report(self) -> Text { render(@watched, @posts) }
 
 pub type OperatorId = distinct Int
 

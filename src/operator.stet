@@ -4,7 +4,6 @@ import shared_state
 import tasks
 import server/listener
 import ./hub { ClosedWindow, Hub, OperatorId }
-import ./report
 import ./selection { Racks }
 
 pub const max_command_size = 1 << 20
@@ -86,7 +85,7 @@ fn send_report(edit connection: listener.Connection, id: OperatorId, window: Clo
   // A shutdown cancels the sessions that are between commands, which mustn't lose a report.
   as_cleanup(() => {
     connection.reserve_memory(4 * window.size)
-    text = compute(() => Frozen.of(report.render(window.watched, window.posts)))
+    text = compute(() => Frozen.of(window.report()))
     send(edit connection, id, text)
   })
 }

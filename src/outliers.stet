@@ -31,3 +31,29 @@ pub fn different(transcripts: Map<Text, Text>, usual: Str) -> List<Text> {
   if 2 * transcripts.count((_, lines) => lines == usual) <= transcripts.size { return [] }
   transcripts.keys().filter(node => transcripts[node] != usual)
 }
+
+// More than half of the nodes that spoke sent the same lines, and this one sent something else.
+pub spec fn is_different(transcripts: Map<Text, Text>, node: Text) -> Bool {
+  transcripts.get(node) is some(lines) and any _, usual in transcripts {
+    2 * votes_for(transcripts, usual) > transcripts.size and lines != usual
+  }
+}
+
+// So it's enough to compare with the lines that the most nodes sent.
+pub proof fn majority_is_commonest(transcripts: Map<Text, Text>, commonest: Str, node: Text) {
+  require every other: Text {
+    votes_for(transcripts, other) <= votes_for(transcripts, commonest)
+  }
+
+  claim is_different(transcripts, node)
+    == (2 * votes_for(transcripts, commonest) > transcripts.size
+      and transcripts.get(node) is some(lines)
+      and lines != commonest)
+
+  count_range(transcripts.values(), each => each == commonest)
+  prove every _, usual in transcripts {
+    if 2 * votes_for(transcripts, usual) > transcripts.size { usual == commonest }
+  } by {
+    counts_overlap(transcripts.values(), each => each == usual, each => each == commonest)
+  }
+}

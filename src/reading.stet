@@ -46,3 +46,8 @@ pub spec fn credited_to(rows: [Row], node: Text) -> [[u8]] {
 pub spec fn copies(text: [u8], times: Int) -> [[u8]] {
   if times <= 0 { [] } else { copies(text, times - 1) + [text] }
 }
+
+// Whether a row of this kind, such as `silent`, has the node.
+pub spec fn is_called(rows: [Row], kind: [u8], node: Text) -> Bool {
+  any row in rows { row.kind == kind and notation.has_node(row.range, node) }
+}

@@ -3,7 +3,7 @@ import ./fold { Group, Times, fold, repeated, replay }
 import ./notation
 import ./outliers
 import ./plan { plan }
-import ./reading { Row, credited_to, lines_of, read_row, rows_of }
+import ./reading { Row, credited_to, is_called, lines_of, read_row, rows_of }
 import ./selection
 
 part proofs/report
@@ -15,19 +15,73 @@ pub data Post { node: Text, lines: Text }
 // so its lines are folded once and not once for each node.
 data Voice { transcript: Text, nodes: List<Text> }
 
-// `posts` are the window's, which are all from `watched` nodes. A window has at least one.
+// The claims are about the text itself, as an operator reads it.
 pub fn render(watched: Set<Text>, posts: [Frozen<Post>]) -> Text {
   require not posts.is_empty()
+  proved require every post in posts { watched.has(post.node) }
+  spec rows = rows_of(result)
+
+  // Each node is credited with exactly the lines that it sent, in order and with every repeat.
+  claim every node: Text { credited_to(rows, node) == lines_of(sent_by(posts, node)) }
+
+  // Nodes that sent the same lines are never split between rows.
+  claim every row in rows {
+    if row.kind == "line" { keeps_together(row.range, gather(posts)) }
+  }
+
+  claim every node: Text {
+    is_called(rows, "silent", node) == (watched.has(node) and posts.all(post => post.node != node))
+  }
+
+  claim every node: Text {
+    is_called(rows, "different", node) == outliers.is_different(gather(posts), node)
+  }
+
+  // Whatever the nodes print, there's one `end`, and every other row has a true label.
+  claim result.ends_with("end\n") and rows.size > 0 and rows[rows.size - 1].kind == "end"
+  claim every row in rows[..rows.size - 1] { is_labeled(row, watched) }
 
   transcripts = gather(posts)
   voices = find_voices(transcripts)
   usual = commonest(proof_only(transcripts), voices)
+  different = outliers.different(transcripts, usual)
+  prove every node: Text {
+    different.has(node) == outliers.is_different(transcripts, node)
+  } by {
+    outliers.majority_is_commonest(transcripts, usual, node)
+  }
 
   var text = write_lines(proof_only(transcripts), voices)
-  add_outliers(edit text, "different", outliers.different(transcripts, usual))
+  spec line_rows = rows_of(text)
+  prove every node: Text {
+    credited_to(line_rows, node) == lines_of(sent_by(posts, node))
+  } by {
+    only_named_are_credited(line_rows, node)
+  }
+
+  add_outliers(edit text, "different", different)
   add_outliers(edit text, "silent", outliers.silent(watched, transcripts))
-  text.add("end\n")
+  prove every row in rows_of(text) { is_labeled(row, watched) }
+  add_end(edit text)
   text
+}
+
+// The row is one of the broker's kinds, and its range has only watched nodes, as many as it says.
+spec fn is_labeled(row: Row, watched: Set<Text>) -> Bool {
+  ((row.kind == "line" and row.times >= 1) or row.kind == "different" or row.kind == "silent")
+    and row.count is some(count)
+    and is_count_of(row.range, count)
+    and every node: Text {
+      if notation.has_node(row.range, node) { watched.has(node) }
+    }
+}
+
+spec fn keeps_together(range: [u8], transcripts: Map<Text, Text>) -> Bool {
+  every a, a_sent in transcripts {
+    every b, b_sent in transcripts {
+      if a_sent == b_sent { notation.has_node(range, a) == notation.has_node(range, b) }
+    }
+  }
 }
 
 spec fn sent_by(posts: [Frozen<Post>], node: Str) -> [u8] {
@@ -177,9 +231,34 @@ fn add_line_row(edit text: Text, label: Label, times: Times, line: Str) {
 }
 
 fn add_outliers(edit text: Text, kind: Str, nodes: [Text]) {
+  proved require is_whole(text) and is_word(kind) and kind != "line"
+  claim is_whole(text)
+  claim if nodes.is_empty() {
+    text == old text
+  } else {
+    adds_row(rows_of(old text), rows_of(text), kind)
+      and has_just(rows_of(text)[rows_of(old text).size], nodes)
+  }
+
   if nodes.is_empty() { return }
   label = label_of(nodes)
+  spec row = kind.bytes + " " + signed_decimal(label.count) + " " + label.range.bytes
+  proof outlier_row_reads_back(kind, label.count, label.range, row)
+  proof one_more_line(text, row)
   text.add("{kind} {label.count} {label.range}\n")
+  prove text.bytes == (old text).bytes + row + ['\n']
+  prove rows_of(text) == rows_of(old text) + [read_row(row)]
+}
+
+fn add_end(edit text: Text) {
+  proved require is_whole(text)
+  claim text.ends_with("end\n") and adds_row(rows_of(old text), rows_of(text), "end")
+
+  proof one_more_line(text, "end")
+  proof first_word("end", [])
+  text.add("end\n")
+  prove text.bytes == (old text).bytes + "end" + ['\n']
+  prove rows_of(text) == rows_of(old text) + [read_row("end")]
 }
 
 // `Str.lines` would drop a byte order mark from the first line.

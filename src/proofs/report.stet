@@ -70,13 +70,7 @@ spec fn is_line_row(row: Row, transcripts: Map<Text, Text>) -> Bool {
     and (every node: Text {
       if notation.has_node(row.range, node) { transcripts.has(node) }
     })
-    and every a, lines in transcripts {
-      every b, other in transcripts {
-        if lines == other {
-          notation.has_node(row.range, a) == notation.has_node(row.range, b)
-        }
-      }
-    }
+    and keeps_together(row.range, transcripts)
 }
 
 // The rows give each node what the groups give its voice.
@@ -118,4 +112,38 @@ proof fn shows_all(rows: [Row], groups: [Group], transcripts: Map<Text, Text>, v
   require are_voices(transcripts, voices), shows(rows, groups, voices)
   require every speaker, voice in voices { replay(groups, speaker) == lines_of(voice.transcript) }
   claim every node, transcript in transcripts { credited_to(rows, node) == lines_of(transcript) }
+}
+
+proof fn only_named_are_credited(rows: [Row], node: Text) {
+  claim credited_to(rows, node).size == 0 or is_called(rows, "line", node)
+}
+
+// `after` has one more row, of this kind, which credits no node with a line.
+spec fn adds_row(before: [Row], after: [Row], kind: [u8]) -> Bool {
+  after.size == before.size + 1
+    and after[..before.size] == before
+    and after[before.size].kind == kind
+    and every node: Text { credited_to(after, node) == credited_to(before, node) }
+}
+
+spec fn has_just(row: Row, nodes: [Text]) -> Bool {
+  row.count is some(count)
+    and is_count_of(row.range, count)
+    and every node: Text { notation.has_node(row.range, node) == nodes.has(node) }
+}
+
+proof fn outlier_row_reads_back(kind: [u8], count: Size, range: [u8], line: [u8]) {
+  require is_word(kind), is_word(range)
+  require line == kind + " " + signed_decimal(count) + " " + range
+  claim not line.has('\n')
+  claim read_row(line).kind == kind
+    and read_row(line).count == count
+    and read_row(line).range == range
+
+  number_is_word(count)
+  from_count = signed_decimal(count) + [' '] + range
+  prove line == kind + [' '] + from_count
+  first_word(kind, from_count)
+  first_word(signed_decimal(count), range)
+  first_word(range, [])
 }
