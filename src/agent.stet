@@ -13,6 +13,7 @@ const max_read_size = 64 << 10
 // would reset the connection and drop the lines that it hadn't sent yet.
 pub fn serve(edit connection: listener.Connection, place: Place, node: Str) {
   claim before publish(name, _) { name == node and Place.wait_for_turn(_, node) returned _ }
+  claim before publish(_, lines) { console.is_safe(lines) }
 
   if not names.is_name(node) { return connection.send("error {names.rule}\n") }
   place.wait_for_turn(node)

@@ -6,10 +6,24 @@ pub const max_line_size = 8192
 // `lines` are escaped, and each ends with a newline. They came from the first `used` bytes.
 pub data Split { lines: Text, used: Size }
 
+// Whole lines, with no ASCII control character in them but the tab.
+pub spec fn is_safe(lines: [u8]) -> Bool {
+  (lines.size == 0 or lines[lines.size - 1] == '\n')
+    and every byte in lines { byte is '\t' | '\n' or (byte >= 0x20 and byte != 0x7f) }
+}
+
 // Takes the lines that have fully arrived. They don't depend on how the network split the input.
 pub fn split(input: [u8]) -> Split {
+  claim is_safe(result.lines)
+
+  // What's held back is less than a whole line.
+  claim result.used <= input.size and not input[result.used..].has('\n')
+  claim input.size - result.used <= max_line_size + 1
+
   var lines = "", rest = input
   loop {
+    invariant is_safe(lines) and rest.size <= input.size and rest == input[input.size - rest.size..]
+
     // Two more bytes tell a line of the greatest size that ends with CR LF from a longer one.
     (before, after) = rest.first_items(max_line_size + 2).cut('\n')
     line = before.strip_suffix("\r") else before
@@ -29,6 +43,8 @@ pub fn split(input: [u8]) -> Split {
 // Returns the lines of the input that was left when its connection ended. A dying node's last words
 // may have no newline.
 pub fn finish(input: [u8]) -> Text {
+  claim is_safe(result)
+
   split(if input.is_empty() or input.ends_with("\n") { input } else { concat([input, "\n"]) }).lines
 }
 

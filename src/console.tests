@@ -58,3 +58,18 @@ test "the lines are the same however the input arrives" (parts: [Part; 6]) {
 
   expect lines + finish(buffer) == finish(whole)
 }
+
+test "the pieces of any input join up to its lines" (parts: [Part; 6]) {
+  input = parts.map(part => part.spelling.repeat(part.count)).join("") + "\n"
+  expect unescape(finish(input).replace("\\\n", "")) == input.replace("\r\n", "\n").bytes
+}
+
+// These are Unicode's C1 controls, its line and paragraph separators, and what reorders a line.
+test "no control character beyond ASCII is shown" {
+  for (first, last) in [(0x80, 0x9f), (0x2028, 0x202e), (0x2066, 0x2069)] {
+    for code in first..=last {
+      char = Char.of(u32(code)) else panic("it's a character")
+      expect escape("a{char}b").bytes.is_ascii()
+    }
+  }
+}
