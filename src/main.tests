@@ -297,6 +297,29 @@ test "an unknown or endless command closes the connection, after the last report
   })
 }
 
+test "a command can be exactly 1 MiB long" {
+  with_server(() => {
+    _ = send("ann", "watch n1\n")
+    longest = "watch n2".pad_end(1 << 20)
+    expect send("ann", "{longest}{each("\n", "\r\n")}", 1s) == "watching 1 n2\n"
+    expect send("ann", "{longest} \n", 1s) == "error the command is too long\n"
+  })
+}
+
+test "an operator sees no lines from before its watch, nor from a node that it has dropped" {
+  with_server(() => {
+    connect_agents(["n1", "n2"])
+    _ = send("bob", "watch n[1-2]\n")
+    _ = send("ann", "watch n2\n")
+    _ = send("n1", "early\n")
+    expect send("ann", "watch n1\n") == "watching 1 n1\n"
+    for node in ["n1", "n2"] { _ = send(node, "late\n") }
+
+    expect receive("ann") == "line 1 n1 x1 late\nend\n"
+    expect receive("bob") == "line 1 n1 x1 early\nline 2 n[1-2] x1 late\nend\n"
+  })
+}
+
 test "a shutdown reports the open window, and waits for nobody" {
   with_server(() => {
     _ = send("ann", "watch n1\n")
@@ -314,6 +337,9 @@ test "a bad selection is refused with the reason" {
   with_server(() => {
     expect send("ann", "watch n[3-1]\n") == "error a range looks like n[001-016,020]\n"
     expect send("bob", "watch n1!n1\n") == "error that selects no nodes\n"
+    expect send("cy", "watch n[0-250000]\n")
+      == "error a selection may mention at most 250000 names\n"
+    expect send("di", "watch n/1\n") == "error a name is 1 to 64 letters, digits, `-`, `_` or `.`\n"
   })
 }
 

@@ -108,6 +108,13 @@ def boot():
     assert run("a boot", selections, sent) < 4000
 
 
+def most_operators():
+    """All 256 operators' reports are due at once."""
+    nodes = RACKS["rack1"] + RACKS["rack2"]
+    sent = {node: [f"unit {i % (2 + n % 3)}" for i in range(20)] for n, node in enumerate(nodes)}
+    run("the most operators", [("@rack[1-2]", nodes)] * 256, sent)
+
+
 def largest_selection():
     numbers = range(0, 500_000, 2)
     nodes = [f"{'n' * 58}{n:06}" for n in numbers[:125_000]] + [f"m{n}" for n in range(125_000)]
@@ -129,6 +136,18 @@ def flood():
         pass
 
 
+def with_broker(*cases):
+    command = [os.environ["PROGRAM"], "--listen", "%s:%d" % ADDRESS, "--racks", "racks.txt"]
+    with subprocess.Popen(command, stdout=subprocess.PIPE) as broker:
+        try:
+            assert broker.stdout.readline().startswith(b"listening on")
+            for case in cases:
+                case()
+        finally:
+            broker.terminate()
+    assert broker.returncode == 0
+
+
 def main():
     _, most_files = resource.getrlimit(resource.RLIMIT_NOFILE)
     if 0 <= most_files < 8192:
@@ -139,16 +158,8 @@ def main():
     with open("racks.txt", "w") as file:
         file.writelines(f"rack{r} r{r}n[000-063]\n" for r in range(1, 65))
 
-    command = [os.environ["PROGRAM"], "--listen", "%s:%d" % ADDRESS, "--racks", "racks.txt"]
-    with subprocess.Popen(command, stdout=subprocess.PIPE) as broker:
-        try:
-            assert broker.stdout.readline().startswith(b"listening on")
-            boot()
-            largest_selection()
-            flood()
-        finally:
-            broker.terminate()
-    assert broker.returncode == 0
+    with_broker(boot, largest_selection, flood)
+    with_broker(most_operators)  # It needs every seat, and an earlier operator may not have left.
 
 
 if __name__ == "__main__":

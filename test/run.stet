@@ -18,5 +18,15 @@ fn main() {
   net.connect("127.0.0.1", port).add("node n1\nup".bytes)
   if (operator.next() else []) != "line 1 n1 x1 up\nend\n" { panic("the line wasn't reported") }
 
+  // The broker closes an agent's connection once it has taken its lines.
+  agent = net.connect("127.0.0.1", port)
+  agent.add("node n1\ndown".bytes)
+  _ = Net.shutdown(agent)
+  if agent.next() is not none { panic("the agent got a reply") }
+  _ = Net.shutdown(operator)
+  if (operator.next() else []) != "line 1 n1 x1 down\nend\n" {
+    panic("the end of the operator's input lost its open window")
+  }
+
   if exec.stop(server, :term, 10s) is not :exited(0) { panic("the server didn't stop cleanly") }
 }
