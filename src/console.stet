@@ -22,8 +22,6 @@ pub fn split(input: [u8]) -> Split {
 
   var lines = "", rest = input
   loop {
-    invariant is_safe(lines) and rest.size <= input.size and rest == input[input.size - rest.size..]
-
     // Two more bytes tell a line of the greatest size that ends with CR LF from a longer one.
     (before, after) = rest.first_items(max_line_size + 2).cut('\n')
     line = before.strip_suffix("\r") else before

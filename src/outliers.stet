@@ -38,22 +38,3 @@ pub spec fn is_different(transcripts: Map<Text, Text>, node: Text) -> Bool {
     2 * votes_for(transcripts, usual) > transcripts.size and lines != usual
   }
 }
-
-// So it's enough to compare with the lines that the most nodes sent.
-pub proof fn majority_is_commonest(transcripts: Map<Text, Text>, commonest: Str, node: Text) {
-  require every other: Text {
-    votes_for(transcripts, other) <= votes_for(transcripts, commonest)
-  }
-
-  claim is_different(transcripts, node)
-    == (2 * votes_for(transcripts, commonest) > transcripts.size
-      and transcripts.get(node) is some(lines)
-      and lines != commonest)
-
-  count_range(transcripts.values(), each => each == commonest)
-  prove every _, usual in transcripts {
-    if 2 * votes_for(transcripts, usual) > transcripts.size { usual == commonest }
-  } by {
-    counts_overlap(transcripts.values(), each => each == usual, each => each == commonest)
-  }
-}

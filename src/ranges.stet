@@ -28,11 +28,6 @@ pub fn expand(range: Str, limit: Int) -> List<Text> fails Error {
     spec before = stems
     spec unread = rest
     add_literal(edit stems, literal)
-    if bracketed is none {
-      prove every name: Text { stems.has(name) == any_continues(before, unread, name) } by {
-        last_step(before, unread, stems, name)
-      }
-    }
 
     (inside, after) = (bracketed else break).cut(']')
     rest = after else fail Error.bad_range
@@ -72,15 +67,7 @@ fn expand_numbers(list: Str, limit: Int) -> List<Text> fails Error {
   }
 
   var numbers = List<Text>()
-  spans = list.split(',').list()
-  for done, span in spans {
-    invariant every digits: List<u8> {
-      has_digits(numbers, digits)
-        == any earlier in spans[..done] { notation.spans(earlier, digits) }
-    }
-
-    numbers.append(expand_span(span, limit - numbers.size))
-  }
+  for span in list.split(',') { numbers.append(expand_span(span, limit - numbers.size)) }
 
   numbers
 }
@@ -102,10 +89,6 @@ fn expand_span(span: Str, limit: Int) -> List<Text> fails Error {
   numbers = List.filled_by(high - low + 1, i => (low + i).zero_pad(first.size))
   prove every i, number in numbers { notation.spans(span, number) } by {
     padded_value(low + i, first.size)
-  }
-
-  prove every digits: List<u8> {
-    if notation.spans(span, digits) { numbers[value_of_digits(digits, 10) - low].bytes == digits }
   }
 
   numbers

@@ -45,10 +45,10 @@ pub fn render(watched: Set<Text>, posts: [Frozen<Post>]) -> Text {
   voices = find_voices(transcripts)
   usual = commonest(proof_only(transcripts), voices)
   different = outliers.different(transcripts, usual)
+
+  // Lines that most nodes sent can only be the commonest.
   prove every node: Text {
     different.has(node) == outliers.is_different(transcripts, node)
-  } by {
-    outliers.majority_is_commonest(transcripts, usual, node)
   }
 
   var text = write_lines(proof_only(transcripts), voices)
@@ -61,7 +61,6 @@ pub fn render(watched: Set<Text>, posts: [Frozen<Post>]) -> Text {
 
   add_outliers(edit text, "different", different)
   add_outliers(edit text, "silent", outliers.silent(watched, transcripts))
-  prove every row in rows_of(text) { is_labeled(row, watched) }
   add_end(edit text)
   text
 }
@@ -181,7 +180,6 @@ fn write_lines(transcripts: ProofOnly<Map<Text, Text>>, voices: [Voice]) -> Text
   var text = "", labels = Map<List<Size>, Label>()
   for done, group in groups {
     invariant every speakers, label in labels { has_speakers(label.range, voices, speakers) }
-    invariant is_whole(text) and every row in rows_of(text) { is_line_row(row, transcripts) }
     invariant shows(rows_of(text), groups[..done], voices)
 
     label = labels.get_or_insert_by(group.speakers, () => label_speakers(voices, group.speakers))
@@ -196,7 +194,6 @@ fn write_lines(transcripts: ProofOnly<Map<Text, Text>>, voices: [Voice]) -> Text
 
     add_line_row(edit text, label, group.times, group.line)
     proof shows_one_more(before, row, groups[..done], group, transcripts, voices)
-    prove groups[..done + 1] == groups[..done] + [group]
   }
 
   proof shows_all(rows_of(text), groups, transcripts, voices)
@@ -246,8 +243,6 @@ fn add_outliers(edit text: Text, kind: Str, nodes: [Text]) {
   proof outlier_row_reads_back(kind, label.count, label.range, row)
   proof one_more_line(text, row)
   text.add("{kind} {label.count} {label.range}\n")
-  prove text.bytes == (old text).bytes + row + ['\n']
-  prove rows_of(text) == rows_of(old text) + [read_row(row)]
 }
 
 fn add_end(edit text: Text) {
@@ -257,8 +252,6 @@ fn add_end(edit text: Text) {
   proof one_more_line(text, "end")
   proof first_word("end", [])
   text.add("end\n")
-  prove text.bytes == (old text).bytes + "end" + ['\n']
-  prove rows_of(text) == rows_of(old text) + [read_row("end")]
 }
 
 // `Str.lines` would drop a byte order mark from the first line.

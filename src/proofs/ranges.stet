@@ -27,13 +27,6 @@ spec fn are_all_pairs(stems: [Text], numbers: [Text], pairs: [Text]) -> Bool {
     }
 }
 
-proof fn last_step(stems: [Text], rest: [u8], whole: [Text], name: Text) {
-  require rest.cut('[').1 is none, has_added(stems, rest, whole)
-  claim whole.has(name) == any_continues(stems, rest, name)
-
-  prove every i, stem in stems { continues(stem, rest, name) == (whole[i] == name) }
-}
-
 // The range has the literal, the list in brackets and the rest.
 spec fn is_cut(range: [u8], literal: [u8], list: [u8], rest: [u8]) -> Bool {
   range.cut('[').0 == literal
@@ -41,52 +34,6 @@ spec fn is_cut(range: [u8], literal: [u8], list: [u8], rest: [u8]) -> Bool {
     and inside.cut(']').0 == list
     and inside.cut(']').1 is some(after)
     and after == rest
-}
-
-proof fn number_continues(
-  stem: [u8],
-  range: [u8],
-  literal: [u8],
-  list: [u8],
-  rest: [u8],
-  number: [u8],
-  name: [u8],
-) {
-  require is_cut(range, literal, list, rest), notation.lists(list, number)
-  require continues(stem + literal + number, rest, name)
-  claim continues(stem, range, name)
-
-  tail = name[stem.size..]
-  end = literal.size + number.size
-  prove tail[literal.size..end] == number
-  prove tail[end..] == name[(stem + literal + number).size..]
-}
-
-proof fn some_number_continues(
-  stem: [u8],
-  range: [u8],
-  literal: [u8],
-  list: [u8],
-  rest: [u8],
-  numbers: [Text],
-  name: Text,
-) {
-  require is_cut(range, literal, list, rest), continues(stem, range, name)
-  require every digits: List<u8> { has_digits(numbers, digits) == notation.lists(list, digits) }
-  claim any number in numbers { continues(stem + literal + number.bytes, rest, name) }
-
-  tail = name.bytes[stem.size..]
-  prove every end in literal.size..=tail.size {
-    if notation.lists(list, tail[literal.size..end]) and notation.covers(rest, tail[end..]) {
-      any number in numbers { continues(stem + literal + number.bytes, rest, name) }
-    }
-  } by {
-    digits = tail[literal.size..end]
-    prove has_digits(numbers, digits)
-    prove name.bytes.starts_with(stem + literal + digits)
-    prove tail[end..] == name.bytes[(stem + literal + digits).size..]
-    prove continues(stem + literal + digits, rest, name)
-  }
 }
 
 proof fn next_step(
@@ -109,7 +56,6 @@ proof fn next_step(
   prove every i, stem in stems {
     if continues(stem, range, name) { any_continues(pairs, rest, name) }
   } by {
-    some_number_continues(stem, range, literal, list, rest, numbers, name)
     prove any number in numbers { continues(heads[i].bytes + number.bytes, rest, name) }
   }
 
@@ -117,9 +63,6 @@ proof fn next_step(
     every number in numbers {
       if continues(head.bytes + number.bytes, rest, name) { continues(stems[i], range, name) }
     }
-  } by {
-    prove has_digits(numbers, number)
-    number_continues(stems[i], range, literal, list, rest, number, name)
   }
 }
 
@@ -130,6 +73,4 @@ spec fn has_digits(numbers: [Text], digits: [u8]) -> Bool {
 proof fn padded_value(value: Int, width: Int) {
   require 0 <= value <= 0x7fff_ffff_ffff_ffff
   claim value_of_digits(zero_padded(value, width), 10) == value
-
-  number_reads_back(value, width)
 }

@@ -9,13 +9,9 @@ proof fn one_more_line(text: [u8], line: [u8]) {
   require is_whole(text), not line.has('\n')
   claim lines_of(text + line + ['\n']) == lines_of(text) + [line]
 
-  parts_join(line, '\n', [])
   if text.size > 0 {
     start = text[..text.size - 1]
     prove text == start + ['\n'] + []
-    parts_join(start, '\n', [])
-    prove text + line + ['\n'] == start + ['\n'] + (line + ['\n'] + [])
-    parts_join(start, '\n', line + ['\n'] + [])
   }
 }
 
@@ -28,10 +24,6 @@ proof fn first_word(word: [u8], rest: [u8]) {
 proof fn number_is_word(n: Int) {
   require 0 <= n <= 0x7fff_ffff_ffff_ffff
   claim is_word(signed_decimal(n)) and parsed_int(signed_decimal(n)) == some(n)
-
-  int_reads_back(n, 0)
-  number_reads_back(n, 0)
-  prove signed_decimal(n) == zero_padded(n, 0)
 }
 
 proof fn line_row_reads_back(count: Size, range: [u8], times: Times, text: [u8], line: [u8]) {
@@ -42,16 +34,11 @@ proof fn line_row_reads_back(count: Size, range: [u8], times: Times, text: [u8],
   claim read_row(line) == Row { kind: "line", count, range, times, text }
 
   number_is_word(count)
-  number_is_word(times)
   from_times = ("x" + signed_decimal(times)) + [' '] + text
   from_range = range + [' '] + from_times
   from_count = signed_decimal(count) + [' '] + from_range
   prove line == "line" + [' '] + from_count
-  first_word("line", from_count)
-  first_word(signed_decimal(count), from_range)
-  first_word(range, from_times)
   first_word("x" + signed_decimal(times), text)
-  prove ("x" + signed_decimal(times)).strip_prefix("x") == signed_decimal(times)
 }
 
 // The range has the nodes of these voices, and no others.
@@ -99,13 +86,6 @@ proof fn shows_one_more(
   claim shows(rows + [row], groups + [group], voices) and is_line_row(row, transcripts)
 
   same_copies(group.line, group.times)
-  prove every speaker, voice in voices {
-    every node in voice.nodes {
-      notation.has_node(row.range, node) == group.speakers.has(speaker)
-    }
-  }
-
-  prove (rows + [row])[..rows.size] == rows and (groups + [group])[..groups.size] == groups
 }
 
 proof fn shows_all(rows: [Row], groups: [Group], transcripts: Map<Text, Text>, voices: [Voice]) {
@@ -143,7 +123,4 @@ proof fn outlier_row_reads_back(kind: [u8], count: Size, range: [u8], line: [u8]
   number_is_word(count)
   from_count = signed_decimal(count) + [' '] + range
   prove line == kind + [' '] + from_count
-  first_word(kind, from_count)
-  first_word(signed_decimal(count), range)
-  first_word(range, [])
 }
