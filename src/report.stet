@@ -1,10 +1,10 @@
 // Turns the posts of one window into the text that an operator reads.
-import ./fold { Group, Times, fold, repeated, replay }
+import ./fold { Group, fold, repeated, replay }
 import ./notation
 import ./outliers
 import ./plan { plan }
-import ./reading { Row, credited_to, is_called, lines_of, read_row, rows_of }
-import ./selection
+import ./reading { Row, credited_to, is_called, lines_of, rows_of }
+import ./writing { Label, add_end, add_line_row, add_outliers, is_count_of, is_whole, label_of }
 
 part proofs/report
 
@@ -206,75 +206,9 @@ fn label_speakers(voices: [Voice], speakers: [Size]) -> Label {
   label_of(speakers.flat_map(speaker => voices[speaker].nodes))
 }
 
-fn add_line_row(edit text: Text, label: Label, times: Times, line: Str) {
-  proved require is_whole(text) and not line.has('\n')
-  claim is_whole(text)
-  claim rows_of(text)
-    == rows_of(old text)
-      + [Row { kind: "line", count: label.count, range: label.range, times, text: line }]
-
-  spec row = "line "
-    + signed_decimal(label.count)
-    + " "
-    + label.range.bytes
-    + " x"
-    + signed_decimal(times)
-    + " "
-    + line.bytes
-  proof line_row_reads_back(label.count, label.range, times, line, row)
-  proof one_more_line(text, row)
-  text.add("line {label.count} {label.range} x{times} {line}\n")
-  prove text.bytes == (old text).bytes + row + ['\n']
-}
-
-fn add_outliers(edit text: Text, kind: Str, nodes: [Text]) {
-  proved require is_whole(text) and is_word(kind) and kind != "line"
-  claim is_whole(text)
-  claim if nodes.is_empty() {
-    text == old text
-  } else {
-    adds_row(rows_of(old text), rows_of(text), kind)
-      and has_just(rows_of(text)[rows_of(old text).size], nodes)
-  }
-
-  if nodes.is_empty() { return }
-  label = label_of(nodes)
-  spec row = kind.bytes + " " + signed_decimal(label.count) + " " + label.range.bytes
-  proof outlier_row_reads_back(kind, label.count, label.range, row)
-  proof one_more_line(text, row)
-  text.add("{kind} {label.count} {label.range}\n")
-}
-
-fn add_end(edit text: Text) {
-  proved require is_whole(text)
-  claim text.ends_with("end\n") and adds_row(rows_of(old text), rows_of(text), "end")
-
-  proof one_more_line(text, "end")
-  proof first_word("end", [])
-  text.add("end\n")
-}
-
 // `Str.lines` would drop a byte order mark from the first line.
 fn split_lines(transcript: Str) -> List<Str> {
   claim result == lines_of(transcript) and every line in result { not line.has('\n') }
 
   (transcript.strip_suffix("\n") else panic("a post ends with a newline")).split('\n').list()
-}
-
-// Some nodes, as a row shows them.
-type Label { count: Size, range: Text }
-  claim is_word(@range) and is_count_of(@range, @count)
-
-// The range expands to this many nodes.
-spec fn is_count_of(range: [u8], count: Int) -> Bool {
-  any nodes: Set<Text> {
-    nodes.size == count and every node: Text { nodes.has(node) == notation.has_node(range, node) }
-  }
-}
-
-fn label_of(nodes: [Text]) -> Label {
-  claim every node: Text { notation.has_node(result.range, node) == nodes.has(node) }
-
-  distinct_nodes = Set.of(nodes)
-  Label { count: distinct_nodes.size, range: selection.format(distinct_nodes) }
 }

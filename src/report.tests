@@ -1,3 +1,5 @@
+import ./selection
+
 fn rendered(watched: Str, posts: [(Str, Str)]) -> List<Text> {
   frozen = posts.map(((node, lines)) => Frozen.of(Post { node, lines }))
   render(selection.parse(watched), frozen).lines().map(line => "{line}")
