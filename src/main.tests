@@ -416,6 +416,20 @@ test "an operator who stops reading is cut off in a flood, and the others lose n
   })
 }
 
+test "an operator who holds up a flood for under 5 s loses nothing, and its agents then go on" {
+  with_server(() => {
+    report = send_large_report("ann")
+    wait(2s)
+    _ = send("n1", "\n".repeat(1_040_000))  // This just fills a window.
+    _ = send("n1", "up\n")
+    wait(4500ms)
+    reports = receive_all("ann")
+    expect reports.starts_with(report)
+    expect count_empty_lines(reports) == 1_040_000
+    expect reports.ends_with("line 1 n1 x1 up\nend\n")
+  })
+}
+
 test "a node's connections keep their order while its agents are slowed" {
   with_server(() => {
     connect_agents(["n2"])
