@@ -174,12 +174,13 @@ fn write_lines(transcripts: ProofOnly<Map<Text, Text>>, voices: [Voice]) -> Text
 
   lines = voices.map(voice => split_lines(voice.transcript))
   groups = fold(lines, plan(lines, voices.map(voice => voice.nodes.size)))
-  prove every group in groups { not group.line.has('\n') }
 
   // Many lines have the same speakers, and a label takes much longer to work out than to copy.
   var text = "", labels = Map<List<Size>, Label>()
   for done, group in groups {
     invariant every speakers, label in labels { has_speakers(label.range, voices, speakers) }
+
+    // The rows so far read as the groups so far, which `fold` has proved right.
     invariant shows(rows_of(text), groups[..done], voices)
 
     label = labels.get_or_insert_by(group.speakers, () => label_speakers(voices, group.speakers))

@@ -4,11 +4,6 @@ part of writing
 proof fn one_more_line(text: [u8], line: [u8]) {
   require is_whole(text), not line.has('\n')
   claim lines_of(text + line + ['\n']) == lines_of(text) + [line]
-
-  if text.size > 0 {
-    start = text[..text.size - 1]
-    prove text == start + ['\n'] + []
-  }
 }
 
 proof fn first_word(word: [u8], rest: [u8]) {
