@@ -68,13 +68,21 @@ An operator's window opens at the first line from a node that it watches. When t
 In TEXT, a backslash is written `\\`. Control characters other than tabs, and bytes that aren't UTF-8, are written as in `\x1b`. NOTES.md has the limits, and what happens in a flood.
 
 ## What's proved, and what isn't
-**Proved,** for calls that return:
-- Gathering a window's input by node, and folding the lines, each keep every node's lines in order, with every repeat and with none added. Grouping the nodes that sent the same lines between those two steps, and writing the rows afterward, are only tested.
+The claims about text use two short definitions that share no code with the broker. src/notation.stet says what a range or a selection means, and src/reading.stet says how a report is read. The proofs are for calls that return, so they don't rule out a panic. One in making a report would end that operator's connection.
+
+**Proved of a report's text,** given the window that it's made from:
+- Reading the `line` rows gives each node exactly the lines that it sent in the window, in order and with every repeat. Nodes that sent the same lines throughout are always in the same rows. How well other nodes' lines fold is only tested.
+- Every range has only watched nodes, and COUNT is how many. This and the other points rest on the check of ranges below.
 - The silent nodes are exactly the watched ones with no input in the window.
-- Nodes are called different only when more than half of those that spoke sent the same lines, and then they are exactly the others that spoke. Finding those most common lines is only tested.
-- A selection holds a node exactly when the last term that mentions it adds it. Reading the terms and expanding them is only tested.
-- Escaped text has no ASCII control character but the tab. Unicode's control characters are only tested.
+- A node is called different exactly when more than half of those that spoke sent the same lines, and it sent something else.
+- There's one `end`, which comes last, and every other row is a `line`, `different` or `silent` row, whatever the nodes print.
 
-**Checked on every call:** a range is expanded again before it's printed, and has to give exactly the nodes that it was made from. The tests also read reports with a separate expander.
+**Proved of the rest:**
+- Lines that an agent hands over go once to the end of the window of each operator who watches that node, and to no other. Closing a window gives all of its lines in order, with the selection that they were collected under. No operator's joining, leaving, report or new selection changes another's window. That the connections make these calls, at the right times, and send the report is only tested.
+- A selection that's accepted holds a node exactly when the last term that mentions it adds it, with leading zeros as described above. Which selections are refused, and reading the racks file, are only tested.
+- An agent hands over only whole lines, with no ASCII control character but the tab. That splitting and escaping lose nothing, and Unicode's control characters, are only tested.
+- An agent hands over nothing until it has waited for its turn. It's only told to wait for an earlier connection that's still there and may be its node's, so agents never wait for each other in a circle. Each connection is in exactly one queue, in order of arrival, and no index into those queues can be out of range. That it waits for every connection that it should, and is woken afterward, is only tested.
 
-**Only tested:** the order of a node's lines across its connections, which lines reach which window, how well lines fold, splitting input into lines, racks, slow operators and shutdown. test/load.py runs the built broker with 4,096 agents, the largest selection and a flood, and test/reconnect.py with agents that connect again and again.
+**Checked on every call:** a range is expanded again before it's printed, and has to give exactly the nodes that it was made from, with no space or newline in it. The parser that does this is proved to follow the notation, so a wrong range can't be printed. A range that failed would end the operator's connection. That none does, and that ranges are compact, is only tested.
+
+**Only tested:** the order of a node's lines across its connections, when a window closes, the limits, floods, slow operators (both the 5 s and the 60 s) and shutdown. That order also assumes that a close which has already arrived is noticed before the 10 ms that an open connection gets are over. test/load.py runs the built broker with 4,096 agents, 256 operators, the largest selection and a flood, and reads its reports with a separate expander. test/reconnect.py runs it with agents that connect again and again.
