@@ -27,4 +27,5 @@
 - There can be 256 operators. A command can be 1 MiB long. A selection has to select some node, and may mention 250,000 names, counting those that it removes. A number in brackets can have 18 digits.
 - A window closes early at 64 MiB, counting 64 bytes extra for each line. Until its operator has taken it, the agents of its nodes are slowed down, and lose nothing.
 - An operator's connection is reset if its next window has been full for 5 s and it still hasn't read the last report, or if it reads nothing of a report for 60 s. A report that's cut off has no `end`.
+- Reports take turns at memory. If one gets none for 30 s, its operator is told that the broker is full and is disconnected.
 - The racks file is read once, at the start. A mistake in it stops the broker with exit code 2.

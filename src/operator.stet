@@ -11,6 +11,9 @@ pub const max_command_size = 1 << 20
 // How long an operator who isn't reading may keep agents waiting, before it's disconnected.
 const max_stall = 5s
 
+// How long a report keeps asking for memory. It's as long as the listener waits by itself.
+const max_memory_wait = 30s
+
 // However the connection ends, even in a panic, its Seat is dropped and the watch ends.
 unique type Seat { id: OperatorId } cleanup leave(id)
 
@@ -84,10 +87,24 @@ fn report_window(edit connection: listener.Connection, id: OperatorId) {
 fn send_report(edit connection: listener.Connection, id: OperatorId, window: ClosedWindow) {
   // A shutdown cancels the sessions that are between commands, which mustn't lose a report.
   as_cleanup(() => {
-    connection.reserve_memory(4 * window.size)
+    wait_for_memory(edit connection, 4 * window.size)
     text = compute(() => Frozen.of(window.report()))
     send(edit connection, id, text)
   })
+}
+
+// The listener gives up its wait as soon as the operator's input ends. The report is still owed
+// then, so this asks again.
+fn wait_for_memory(edit connection: listener.Connection, size: Int) {
+  deadline = Clock.monotonic() + max_memory_wait
+  loop {
+    connection.reserve_memory(size) catch :full {
+      if Clock.monotonic() < deadline and tasks.sleep(10ms) is :woke { continue }
+      fail listener.EndReason.full
+    }
+
+    return
+  }
 }
 
 // Does long work on another thread. On this one, it would delay the agents' lines past the ends of
