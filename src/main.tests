@@ -446,6 +446,25 @@ test "a node's connections keep their order while its agents are slowed" {
   })
 }
 
+// Has an operator of n1 to n3 stop reading, and n1 fill its window. That holds them up for 5 s.
+fn stall_agents() {
+  _ = send("stuck", "watch n[1-3]\n")
+  _ = send("n1", "node n1\n" + List.filled_by(100, i => "{i}{"x".repeat(2000)}\n").join(""))
+  wait(2s)
+  _ = send("n1", "\n".repeat(1_040_000))  // This just fills a window.
+}
+
+test "a node that the broker is holding back isn't called silent" {
+  with_server(() => {
+    _ = send("ann", "watch n[3-5]\n")
+    stall_agents()
+    _ = send("n3", "node n3\nECC error\n")
+    _ = send("n4", "node n4\nup\n")
+    expect receive("ann") == "line 1 n4 x1 up\nsilent 1 n5\nend\n"
+    expect send("ann", "", 5s) == "line 1 n3 x1 ECC error\nsilent 2 n[4-5]\nend\n"
+  })
+}
+
 test "an operator who pauses without holding anyone up loses nothing" {
   with_server(() => {
     _ = send("ann", "watch n1\n")
