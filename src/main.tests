@@ -465,6 +465,38 @@ test "a node that the broker is holding back isn't called silent" {
   })
 }
 
+// How n3 behaves while agents are held up.
+type Output = nothing | line | line_and_close | last_words | two_connections
+
+test "in a stall, a node is called silent exactly when it has sent nothing that's still owed" {
+  with_server(() => {
+    output = each(Output.all)
+    joins_late = each(false, true)
+    stall_agents()
+    if not joins_late { _ = send("ann", "watch n[2-4]\n") }
+    match output {
+      :nothing => {}
+      :line => _ = send("n3", "node n3\na\n")
+      :line_and_close => say("n3", "a\n")
+      :last_words => say("n3", "a")
+      :two_connections => for _ in 0..2 { say("n3", "a\n") }
+    }
+
+    wait(100ms)
+    if joins_late { _ = send("ann", "watch n[2-4]\n") }
+    _ = send("n4", "node n4\nup\n")
+    silent = if output is :nothing { "2 n[2-3]" } else { "1 n2" }
+    closing_command = each("", "watch n[2-4]\n")
+    expect send("ann", closing_command, 2s).starts_with("line 1 n4 x1 up\nsilent {silent}\nend\n")
+
+    // Once its lines have been reported, it can be silent again.
+    wait(5s)
+    expect receive("ann").starts_with("line 1 n3 ") == (output is not :nothing)
+    _ = send("n4", "up\n")
+    expect receive("ann") == "line 1 n4 x1 up\nsilent 2 n[2-3]\nend\n"
+  })
+}
+
 test "an operator who pauses without holding anyone up loses nothing" {
   with_server(() => {
     _ = send("ann", "watch n1\n")
