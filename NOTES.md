@@ -9,7 +9,7 @@
 1. Expanding a printed range gives exactly the nodes that I watch and that sent that line, with their leading zeros.
 2. I read each node's lines in the order in which it sent them, also across connections that follow one another, and lose none.
 3. A line that a node repeats is counted each time. While I'm connected, I miss no line of a node that I watch.
-4. A node is called silent exactly when I watch it and it sent nothing in the window. It's called different only when it departs from what most nodes said.
+4. A node is called silent exactly when I watch it and it sent no line in the window, and has none that the broker is holding back in a flood. It's called different only when it departs from what most nodes said.
 5. Nothing that a node prints can pass for the broker's own words, or control my terminal.
 6. Another operator who stops reading doesn't stop my reports. In a flood, it can delay the nodes that we both watch by 5 s.
 7. A connection that lingers, or never sends its first line, doesn't keep a node's new lines from me.

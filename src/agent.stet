@@ -41,12 +41,21 @@ pub fn serve(edit connection: listener.Connection, place: Place, node: Str) {
 fn publish(node: Str, take lines: Text) {
   if lines.is_empty() { return }
   post = Frozen.of(Post { node, lines })
-
-  // While this waits, TCP slows the agent down, so a flood loses nothing. The wait only fails if
-  // the session is canceled, and then there's no more to come, so the post goes in anyway.
-  _ = hub.room_made.wait_until(
-    forever,
-    () => shared_state.read(Hub, state => state.has_room_for(node)),
-  )
+  if not has_room_for(node) { wait_for_room(node) }
   shared_state.change(Hub, (state, tx) => state.publish(edit tx, post, Clock.monotonic()))
+}
+
+fn has_room_for(node: Str) -> Bool { shared_state.read(Hub, state => state.has_room_for(node)) }
+
+// However the wait ends, its Hold is dropped, and the node can be called silent again.
+unique type Hold { node: Text } cleanup release(node)
+
+fn release(node: Str) { shared_state.change(Hub, (state, _) => state.release(node)) }
+
+// While this waits, TCP slows the agent down, so a flood loses nothing. The wait only fails if the
+// session is canceled, and then there's no more to come, so the post can go in anyway.
+fn wait_for_room(node: Str) {
+  shared_state.change(Hub, (state, _) => state.hold(node))
+  _hold = Hold { node }
+  _ = hub.room_made.wait_until(forever, () => has_room_for(node))
 }

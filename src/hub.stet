@@ -58,11 +58,12 @@ spec fn Watch.closes_as(self, closed: ClosedWindow?) -> Bool {
 pub type ClosedWindow {
   pub readonly watched: Frozen<Set<Text>>,
   pub readonly posts: List<Frozen<Post>>,
+  pub readonly held: Set<Text>,  // the nodes whose lines were waiting for room as it closed
   pub readonly size: Size,
 }
   claim not @posts.is_empty() and every post in @posts { @watched.has(post.node) }
 
-pub fn ClosedWindow.report(self) -> Text { render(@watched, @posts) }
+pub fn ClosedWindow.report(self) -> Text { render(@watched, @posts, @held) }
 
 pub type OperatorId = distinct Int
 
@@ -70,6 +71,7 @@ pub type State {
   window_length: Duration,
   watches: Table<OperatorId, Watch> = Table(),
   joined: Int = 0,
+  held: Table<Text, Int> = Table(),  // how many of a node's agents are waiting for room, if any are
 }
   // So a new operator never takes over another's watch.
   claim every id: OperatorId {
@@ -92,6 +94,7 @@ fn Watch.visit_tables(edit self, edit visitor: Visitor) {
 
 fn State.visit_tables(edit self, edit visitor: Visitor) {
   @watches.visit_with_rows(edit visitor, Watch.visit_tables)
+  @held.visit(edit visitor)
 }
 
 pub fn new(window_length: Duration) -> SharedState<State> {
@@ -129,6 +132,14 @@ pub fn State.is_full(self, id: OperatorId) -> Bool { @watches.at(id).is_full() }
 
 pub fn State.has_room_for(self, node: Str) -> Bool {
   not @watches.any((_, watch) => watch.is_full() and watch.nodes.has(node))
+}
+
+// Notes that one of a node's agents has lines that are waiting for room, so the node isn't silent.
+pub fn State.hold(edit self, node: Str) { @held.get_or_insert(node, 0) += 1 }
+
+pub fn State.release(edit self, node: Str) {
+  @held.at_to_edit(node) -= 1
+  if @held.at(node) == 0 { @held.remove(node) }
 }
 
 // Adds a post to the window of each operator who watches its node. It's never refused, so an agent
@@ -197,12 +208,15 @@ pub fn State.close_window(edit self, edit tx: Tx, id: OperatorId) -> ClosedWindo
   claim (old @watches).at(id).closes_as(result) and @watches.at(id).post_count() == 0
   claim identical(@watches.at(id).nodes, (old @watches).at(id).nodes)
   claim @leaves_others(old self, id)
+  claim if result is some(closed) {
+    every node: Text { closed.held.has(node) == (old @held).has(node) }
+  }
 
   if @is_full(id) { tx.wake_all(room_made) }
   edit watch = @watches.at_to_edit(id)
   window = try watch.window.take()
   posts = List.filled_by(window.posts.size(), at => copy (window.posts.get(at) else never))
-  ClosedWindow { watched: watch.nodes, posts, size: window.size }
+  ClosedWindow { watched: watch.nodes, posts, held: Set.of(@held.keys()), size: window.size }
 }
 
 // Replaces an operator's selection. That closes its window, whose posts belong to the old one.

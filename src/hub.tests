@@ -79,6 +79,17 @@ test "each window has its nodes' posts, once and in order, and is due 1 s after 
   for seat, id in ids { model[seat].settle(close_window(id)) }
 }
 
+test "a node is held until the last of its agents has been released" {
+  ann = join()
+  _ = select(ann, ["n1", "n2"])
+  for _ in 0..2 { shared_state.change(Hub, (state, _) => state.hold("n2")) }
+  for silent in ["", "", "silent 1 n2\n"] {
+    publish("n1", "up\n")
+    expect close_window(ann)?.report() == "line 1 n1 x1 up\n{silent}end\n"
+    if silent == "" { shared_state.change(Hub, (state, _) => state.release("n2")) }
+  }
+}
+
 test "a window is full at 64 MiB, counting 64 bytes extra a line, and holds up just its own nodes" {
   ann = join()
   _ = select(ann, ["n1", "n2"])

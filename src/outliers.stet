@@ -1,12 +1,13 @@
 // The nodes that a report points out. `transcripts` has all that each node sent in the window, and
 // no entry for a node that sent nothing.
 
-pub fn silent(watched: Set<Text>, transcripts: Map<Text, Text>) -> List<Text> {
+// A node in `held` has sent lines that will be in a later window.
+pub fn silent(watched: Set<Text>, transcripts: Map<Text, Text>, held: Set<Text>) -> List<Text> {
   claim every node: Text {
-    result.has(node) == (watched.has(node) and not transcripts.has(node))
+    result.has(node) == (watched.has(node) and not transcripts.has(node) and not held.has(node))
   }
 
-  watched.keys().filter(node => not transcripts.has(node))
+  watched.keys().filter(node => not transcripts.has(node) and not held.has(node))
 }
 
 // How many nodes sent exactly these lines.

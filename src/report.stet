@@ -15,8 +15,9 @@ pub data Post { node: Text, lines: Text }
 // so its lines are folded once and not once for each node.
 data Voice { transcript: Text, nodes: List<Text> }
 
-// The claims are about the text itself, as an operator reads it.
-pub fn render(watched: Set<Text>, posts: [Frozen<Post>]) -> Text {
+// `held` has the nodes whose lines the broker is keeping for a later window. The claims are about
+// the text itself, as an operator reads it.
+pub fn render(watched: Set<Text>, posts: [Frozen<Post>], held: Set<Text>) -> Text {
   require not posts.is_empty()
   proved require every post in posts { watched.has(post.node) }
   spec rows = rows_of(result)
@@ -30,7 +31,8 @@ pub fn render(watched: Set<Text>, posts: [Frozen<Post>]) -> Text {
   }
 
   claim every node: Text {
-    is_called(rows, "silent", node) == (watched.has(node) and posts.all(post => post.node != node))
+    is_called(rows, "silent", node)
+      == (watched.has(node) and not held.has(node) and posts.all(post => post.node != node))
   }
 
   claim every node: Text {
@@ -60,7 +62,7 @@ pub fn render(watched: Set<Text>, posts: [Frozen<Post>]) -> Text {
   }
 
   add_outliers(edit text, "different", different)
-  add_outliers(edit text, "silent", outliers.silent(watched, transcripts))
+  add_outliers(edit text, "silent", outliers.silent(watched, transcripts, held))
   add_end(edit text)
   text
 }

@@ -2,7 +2,7 @@ import ./selection
 
 fn rendered(watched: Str, posts: [(Str, Str)]) -> List<Text> {
   frozen = posts.map(((node, lines)) => Frozen.of(Post { node, lines }))
-  render(selection.parse(watched), frozen).lines().map(line => "{line}")
+  render(selection.parse(watched), frozen, Set()).lines().map(line => "{line}")
 }
 
 test "identical lines fold, however the nodes' posts were split and interleaved" {
@@ -81,7 +81,7 @@ test "a report gives each node's lines, and says who was silent or different" (
     Frozen.of(Post { node: node.spelling, lines: "{line.spelling}\n" })
   })
 
-  report = render(Set.of(Node.all.map(node => "{node.spelling}")), posts)
+  report = render(Set.of(Node.all.map(node => "{node.spelling}")), posts, Set())
 
   said = Node.all.map(node => {
     sent.filter(((sender, _)) => sender == node).map(((_, line)) => "{line.spelling}")

@@ -44,7 +44,7 @@ def watch(selection, nodes):
     return rows
 
 
-def check_reports(rows, watched, sent):
+def check_reports(rows, watched, sent, floods):
     """Reads until each watched node's lines have all come. Returns the number of rows."""
     expected = {node: sent[node] for node in watched if node in sent}
     remaining = sum(map(len, expected.values()))
@@ -65,7 +65,9 @@ def check_reports(rows, watched, sent):
         has_majority = 2 * votes > len(window)
         different = {node for node in window if has_majority and tuple(window[node]) != usual}
         assert set(outliers["different"]) == different
-        assert set(outliers["silent"]) == set(watched) - set(window)
+        unlisted = set(outliers["silent"]) ^ (set(watched) - set(window))
+        owed = {node for node in expected if len(seen.get(node, [])) < len(expected[node])}
+        assert unlisted <= (owed - set(window) if floods else set())  # Those may be held back.
         for node, lines in window.items():
             seen[node] += lines
             remaining -= len(lines)
@@ -77,13 +79,15 @@ def check_reports(rows, watched, sent):
     raise AssertionError("the broker closed an operator's connection")
 
 
-def run(title, selections, sent):
+def run(title, selections, sent, floods=False):
     """Has all the agents connect, and then send their lines, while the operators read."""
     operators = [(watch(selection, nodes), nodes) for selection, nodes in selections]
     agents = [(connect(f"node {node}"), "\n".join(lines).encode()) for node, lines in sent.items()]
     start = time.monotonic()
     with concurrent.futures.ThreadPoolExecutor(len(operators)) as pool:
-        checks = [pool.submit(check_reports, rows, nodes, sent) for rows, nodes in operators]
+        checks = [
+            pool.submit(check_reports, rows, nodes, sent, floods) for rows, nodes in operators
+        ]
         for agent, output in agents:
             agent.sendall(output + b"\n")
             agent.close()
@@ -128,7 +132,7 @@ def flood():
     nodes = RACKS["rack1"][:4]
     stuck = watch("@rack1", RACKS["rack1"])
     sent = {node: [f"{node} {i:0900}" for i in range(50_000)] for node in nodes}
-    run("a flood", [("@rack1", RACKS["rack1"])], sent)
+    run("a flood", [("@rack1", RACKS["rack1"])], sent, floods=True)
     try:
         stuck.read()
         raise AssertionError("the stuck operator's connection wasn't reset")
