@@ -2,11 +2,13 @@
 """Runs the built broker at full size, and reads its reports with an expander of its own."""
 import collections
 import concurrent.futures
+import contextlib
 import itertools
 import os
 import random
 import re
 import resource
+import signal
 import socket
 import subprocess
 import time
@@ -140,16 +142,53 @@ def flood():
         pass
 
 
-def with_broker(*cases):
-    command = [os.environ["PROGRAM"], "--listen", "%s:%d" % ADDRESS, "--racks", "racks.txt"]
-    with subprocess.Popen(command, stdout=subprocess.PIPE) as broker:
+def burst(broker, connects_first):
+    """Several windows' worth of lines have all arrived before the broker reads any of them."""
+    speakers, dead = set(NODES[:1000]), NODES[1000]
+    operator = connect(f"watch {','.join(speakers)},{dead}")
+    rows = operator.makefile(encoding="utf-8", newline="\n")
+    assert rows.readline().startswith("watching 1001 ")
+    if connects_first:
+        agents = [connect(f"node {node}") for node in speakers]
+    broker.send_signal(signal.SIGSTOP)
+    if not connects_first:
+        agents = [connect(f"node {node}") for node in speakers]
+    for agent in agents:
+        agent.sendall(b"\n" * 3000)
+        agent.shutdown(socket.SHUT_WR)
+    broker.send_signal(signal.SIGCONT)
+    for agent in agents:
+        with agent:
+            assert agent.recv(1) == b""
+    operator.shutdown(socket.SHUT_WR)
+
+    heard, silent = set(), set()
+    for row in rows:
+        if row.startswith("line "):
+            heard.update(expand(row.split()[2]))
+        elif row.startswith("silent "):
+            silent = set(expand(row.split()[2]))
+            assert silent <= heard | {dead}, f"{len(silent - heard - {dead})} aren't silent"
+    assert heard == speakers and dead in silent
+
+
+@contextlib.contextmanager
+def start_broker(*options, environment=None):
+    command = [os.environ["PROGRAM"], "--listen", "%s:%d" % ADDRESS, *options]
+    with subprocess.Popen(command, stdout=subprocess.PIPE, env=environment) as broker:
         try:
             assert broker.stdout.readline().startswith(b"listening on")
-            for case in cases:
-                case()
+            yield broker
         finally:
+            broker.send_signal(signal.SIGCONT)
             broker.terminate()
     assert broker.returncode == 0
+
+
+def with_broker(*cases):
+    with start_broker("--racks", "racks.txt"):
+        for case in cases:
+            case()
 
 
 def main():
@@ -164,6 +203,9 @@ def main():
 
     with_broker(boot, largest_selection, flood)
     with_broker(most_operators)  # It needs every seat, and an earlier operator may not have left.
+    for connects_first in [False, True]:
+        with start_broker("--window", "1h") as broker:
+            burst(broker, connects_first)
 
 
 if __name__ == "__main__":

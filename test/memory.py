@@ -1,31 +1,16 @@
 #!/usr/bin/env python3
 """Checks that reports which have to wait their turn for memory still arrive. A scene has no limit."""
-import contextlib
 import os
 import re
 import signal
 import socket
-import subprocess
 import time
 
-from load import ADDRESS, connect
+from load import connect, start_broker
 
-MEMORY = 1 << 30
+ENVIRONMENT = {**os.environ, "STET_MEMORY": str(1 << 30)}
 OPERATORS = 12  # The broker sets a quarter of its memory aside for each one's report.
 NEARLY_A_WINDOW = 1_000_000  # in empty lines
-
-
-@contextlib.contextmanager
-def start_broker(window):
-    command = [os.environ["PROGRAM"], "--listen", "%s:%d" % ADDRESS, "--window", window]
-    environment = {**os.environ, "STET_MEMORY": str(MEMORY)}
-    with subprocess.Popen(command, stdout=subprocess.PIPE, env=environment) as broker:
-        try:
-            assert broker.stdout.readline().startswith(b"listening on")
-            yield broker
-        finally:
-            broker.terminate()
-    assert broker.returncode == 0
 
 
 def join():
@@ -54,7 +39,7 @@ def check_reply(operator, lines, last_words):
 
 def check(ends_input, window="1h", lines=NEARLY_A_WINDOW, pause=0, command=b"", stops=False,
           last_words=b""):
-    with start_broker(window) as broker:
+    with start_broker("--window", window, environment=ENVIRONMENT) as broker:
         operators = [join() for _ in range(OPERATORS)]
         publish(lines)
         broker.send_signal(signal.SIGSTOP)  # So all the reports are due at once.
