@@ -9,7 +9,7 @@
 1. Expanding a printed range gives exactly the nodes that I watch and that sent that line, with their leading zeros.
 2. I read each node's lines in the order in which it sent them, also across connections that follow one another, and lose none.
 3. A line that a node repeats is counted each time. While I'm connected, I miss no line of a node that I watch.
-4. A node is called silent exactly when I watch it and it sent no line in the window, and has none that the broker is holding back in a flood. It's called different only when it departs from what most nodes said.
+4. A node is called silent exactly when I watch it and it sent no line in the window, unless a flood may be holding its lines back. It's called different only when it departs from what most nodes said.
 5. Nothing that a node prints can pass for the broker's own words, or control my terminal.
 6. Another operator who stops reading doesn't stop my reports. In a flood, it can delay the nodes that we both watch by 5 s.
 7. A connection that lingers, or never sends its first line, doesn't keep a node's new lines from me.
@@ -25,7 +25,7 @@
 - A line of over 8,192 bytes is passed on in pieces. Each piece but the last ends with a lone backslash.
 - Agents and operators may be quiet for any length of time once they have sent their first line.
 - There can be 256 operators. A command can be 1 MiB long. A selection has to select some node, and may mention 250,000 names, counting those that it removes. A number in brackets can have 18 digits.
-- A window closes early at 64 MiB, counting 64 bytes extra for each line. Until its operator has taken it, the agents of its nodes are slowed down, and lose nothing.
+- A window closes early at 64 MiB, counting 64 bytes extra for each line. Until its operator has taken it, the agents of its nodes are slowed down, and lose nothing. Its report calls nobody silent.
 - An operator's connection is reset if its next window has been full for 5 s and it still hasn't read the last report, or if it reads nothing of a report for 60 s. A report that's cut off has no `end`.
 - Reports take turns at memory. If one gets none for 30 s, its operator is told that the broker is full and is disconnected.
 - The racks file is read once, at the start. A mistake in it stops the broker with exit code 2.

@@ -60,7 +60,7 @@ An operator's window opens at the first line from a node that it watches. When t
 | `watching COUNT RANGE` | The selection is in force |
 | `line COUNT RANGE xN TEXT` | Each of these nodes sent TEXT, N times in a row |
 | `different COUNT RANGE` | More than half of the nodes that spoke sent exactly the same lines, and these sent something else |
-| `silent COUNT RANGE` | These watched nodes sent no line in this window. A node whose lines the broker is holding back in a flood isn't listed |
+| `silent COUNT RANGE` | These watched nodes sent no line in this window. In a flood, this leaves out a node whose lines are being held back, and a window that filled up has no such row |
 | `end` | The report is complete |
 | `error REASON` | A refused selection leaves the earlier one in force. Any other error closes the connection |
 | `bye` | The broker is stopping |
@@ -73,7 +73,7 @@ The claims about text use two short definitions that share no code with the brok
 **Proved of a report's text,** given the window that it's made from:
 - Reading the `line` rows gives each node exactly the lines that it sent in the window, in order and with every repeat. Nodes that sent the same lines throughout are always in the same rows. How well other nodes' lines fold is only tested.
 - Every range has only watched nodes, and COUNT is how many. This and the other points rest on the check of ranges below.
-- The silent nodes are exactly the watched ones with no line in the window, apart from those that are being held back. Noting which those are is only tested.
+- The silent nodes are exactly the watched ones with no line in the window, apart from those whose lines a flood may be holding back. Working out which those are is only tested.
 - A node is called different exactly when more than half of those that spoke sent the same lines, and it sent something else.
 - There's one `end`, which comes last, and every other row is a `line`, `different` or `silent` row, whatever the nodes print.
 

@@ -63,7 +63,11 @@ pub type ClosedWindow {
 }
   claim not @posts.is_empty() and every post in @posts { @watched.has(post.node) }
 
-pub fn ClosedWindow.report(self) -> Text { render(@watched, @posts, @held) }
+// A window that filled up was closed before the broker had read all that had arrived, so any node's
+// lines may be waiting.
+pub fn ClosedWindow.report(self) -> Text {
+  render(@watched, @posts, held: if @size >= max_window_size { @watched } else { @held })
+}
 
 pub type OperatorId = distinct Int
 

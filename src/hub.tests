@@ -90,6 +90,14 @@ test "a node is held until the last of its agents has been released" {
   }
 }
 
+test "a window that filled up calls nobody silent" {
+  ann = join()
+  _ = select(ann, ["n1", "n2"])
+  (count, silent) = each((1_032_444, "silent 1 n2\n"), (1_032_445, ""))
+  publish("n1", "\n".repeat(count))
+  expect close_window(ann)?.report() == "line 1 n1 x{count} \n{silent}end\n"
+}
+
 test "a window is full at 64 MiB, counting 64 bytes extra a line, and holds up just its own nodes" {
   ann = join()
   _ = select(ann, ["n1", "n2"])

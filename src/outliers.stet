@@ -1,7 +1,7 @@
 // The nodes that a report points out. `transcripts` has all that each node sent in the window, and
 // no entry for a node that sent nothing.
 
-// A node in `held` has sent lines that will be in a later window.
+// A node in `held` may have sent lines that will be in a later window.
 pub fn silent(watched: Set<Text>, transcripts: Map<Text, Text>, held: Set<Text>) -> List<Text> {
   claim every node: Text {
     result.has(node) == (watched.has(node) and not transcripts.has(node) and not held.has(node))

@@ -15,8 +15,8 @@ pub data Post { node: Text, lines: Text }
 // so its lines are folded once and not once for each node.
 data Voice { transcript: Text, nodes: List<Text> }
 
-// `held` has the nodes whose lines the broker is keeping for a later window. The claims are about
-// the text itself, as an operator reads it.
+// `held` has the nodes whose lines may be waiting for a later window. The claims are about the text
+// itself, as an operator reads it.
 pub fn render(watched: Set<Text>, posts: [Frozen<Post>], held: Set<Text>) -> Text {
   require not posts.is_empty()
   proved require every post in posts { watched.has(post.node) }

@@ -67,9 +67,10 @@ def check_reports(rows, watched, sent, floods):
         has_majority = 2 * votes > len(window)
         different = {node for node in window if has_majority and tuple(window[node]) != usual}
         assert set(outliers["different"]) == different
-        unlisted = set(outliers["silent"]) ^ (set(watched) - set(window))
+        is_full = sum(len(line) + 65 for lines in window.values() for line in lines) >= 64 << 20
+        unlisted = set(outliers["silent"]) ^ (set() if is_full else set(watched) - set(window))
         owed = {node for node in expected if len(seen.get(node, [])) < len(expected[node])}
-        assert unlisted <= (owed - set(window) if floods else set())  # Those may be held back.
+        assert unlisted <= (owed - set(window) if floods and not is_full else set())  # held back
         for node, lines in window.items():
             seen[node] += lines
             remaining -= len(lines)
