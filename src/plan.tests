@@ -25,6 +25,13 @@ test "a speaker's own lines stay together, so its repeats are counted on one lin
   expect folded(["x x x p", "y y y q"], [1, 1]) == "x p y q"
 }
 
+test "a boot is shown once, however often each node retried before it" {
+  boot = List.filled_by(20, i => "unit{i}").join(" ")
+  texts = List.filled_by(50, i => "{"retry ".repeat(i + 1)}{boot} retry")
+  expect folded(texts.map(text => text[..]), List.filled(50, 1))
+    == "{"retry ".repeat(50)}{boot} retry"
+}
+
 // Services start in parallel, so real nodes boot in slightly different orders.
 test "a boot that's a little out of order on every node still folds" {
   script = List.filled_by(200, i => if i % 10 == 0 { "ok" } else { "unit {i}" })
