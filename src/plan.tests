@@ -82,3 +82,25 @@ test "if speakers agree on the order, each line is shown once, whatever they ski
   shown = fold(transcripts, plan(transcripts, List.filled(masks.size, 1))).map(group => group.line)
   expect shown.sorted() == script.filter(line => transcripts.any(lines => lines.has(line)))
 }
+
+// The script's lines are all different, apart from one that may come anywhere, any number of times.
+test "speakers who follow one script take no more rows than it has, whatever they skip" (
+  seed: u32,
+) {
+  var rng = random.new(seed)
+  script = List.filled_by(40, i => if rng.below(2) == 0 { "retry" } else { "unit {i}" })
+  lines = script.map(line => line[..])
+  var transcripts: List<List<Str>> = [lines]
+  for _ in 0..rng.below(10) {
+    (from, to) = (rng.below(40), rng.below(40))
+    var kept = List<Str>()
+    for at, line in lines {
+      if not (from <= at < to) and rng.below(10) > 0 { kept.push(line) }
+    }
+
+    transcripts.push(kept)
+  }
+
+  weights = List.filled_by(transcripts.size, _ => Size(1 + rng.below(100)))
+  expect fold(transcripts, plan(transcripts, weights)).size <= script.size
+}
