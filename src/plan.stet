@@ -2,8 +2,15 @@
 //
 // The shortest plan is NP-hard to find, so this is greedy. A line is *ready* when everyone who has
 // yet to say it has it next, and saying it then costs nobody a chance to share it. When no line is
-// ready, the speakers disagree about the order, and the line that most nodes put earliest goes
-// first.
+// ready, it has to guess. Each way of guessing is poor on some input, so it tries both.
+
+// Which line goes first when none is ready.
+type Guess =
+  | earliest  // The speakers disagree about the order, so take what most nodes put earliest.
+  | repeated  // A text that's used again only makes it look so. Take the earliest such text.
+
+// Steps in a row that have the same text and speakers make one row of a report.
+data Draft { steps: List<List<Size>> = [], row_count: Int = 0, has_guessed: Bool = false }
 
 // A line of a transcript. Its speaker has sent the same text `repeat` times before, and `is_last`
 // means that it doesn't send it again.
@@ -22,9 +29,10 @@ data Tally {
 }
 
 // A speaker whose next line isn't ready. It's out of date once the speaker has fewer turns left.
-data Candidate { position: F64, speaker: Size, turns_left: Size }
+data Candidate { is_preferred: Bool, position: F64, speaker: Size, turns_left: Size }
 
 type Planner {
+  guess: Guess,
   turns: List<List<Turn>> = [],  // each speaker's remaining lines, with the next one last
   tallies: List<Tally> = [],     // by text id
 
@@ -39,14 +47,30 @@ type Planner {
 pub fn plan(transcripts: [List<Str>], weights: [Size]) -> List<List<Size>> {
   require weights.size == transcripts.size, weights.all(weight => weight > 0)
 
-  var planner = Planner.new(transcripts, weights), steps = List<List<Size>>()
-  while planner.choose_text() is some(text_id) { steps.push(planner.say(text_id)) }
-
-  steps
+  first = draft(transcripts, weights, :earliest)
+  if not first.has_guessed { return first.steps }
+  second = draft(transcripts, weights, :repeated)
+  if second.row_count < first.row_count { second.steps } else { first.steps }
 }
 
-fn Planner.new(transcripts: [List<Str>], weights: [Size]) -> Planner {
-  var planner = Planner {}, text_ids = Map<Str, Size>()
+fn draft(transcripts: [List<Str>], weights: [Size], guess: Guess) -> Draft {
+  var planner = Planner.new(transcripts, weights, guess), drafted = Draft {}
+  var last_text_id: Size? = none
+  loop {
+    ready = planner.ready.pop()
+    text_id = ready else (planner.guess_text() else break)
+    if ready is none { drafted.has_guessed = true }
+    speakers = planner.say(text_id)
+    if text_id != last_text_id or drafted.steps.last() != speakers { drafted.row_count += 1 }
+    drafted.steps.push(speakers)
+    last_text_id = text_id
+  }
+
+  drafted
+}
+
+fn Planner.new(transcripts: [List<Str>], weights: [Size], guess: Guess) -> Planner {
+  var planner = Planner { guess }, text_ids = Map<Str, Size>()
   for speaker, lines in transcripts {
     var ids = List<Size>()
     for line in lines { ids.push(text_ids.get_or_insert(line, text_ids.size)) }
@@ -90,18 +114,23 @@ fn Planner.line_up(edit self, speaker: Size) {
   if tally.waiting.size == tally.unfinished {
     @ready.push(text_id)
   } else {
-    position = tally.places[repeat].mean()
-    @candidates.push(Candidate { position, speaker, turns_left: @turns[speaker].size }, is_earlier)
+    candidate = Candidate {
+      is_preferred: @guess is :repeated and tally.places.size > 1,
+      position: tally.places[repeat].mean(),
+      speaker,
+      turns_left: @turns[speaker].size,
+    }
+
+    @candidates.push(candidate, is_earlier)
   }
 }
 
 fn is_earlier(a: Candidate, b: Candidate) -> Bool {
-  (a.position, a.speaker) < (b.position, b.speaker)
+  (not a.is_preferred, a.position, a.speaker) < (not b.is_preferred, b.position, b.speaker)
 }
 
-// Returns none when every speaker has finished.
-fn Planner.choose_text(edit self) -> Size? {
-  if @ready.pop() is some(text_id) { return text_id }
+// Chooses a text when none is ready. Returns none when every speaker has finished.
+fn Planner.guess_text(edit self) -> Size? {
   loop {
     Candidate { speaker, turns_left, .. } = try @candidates.pop(is_earlier)
     if @turns[speaker].size == turns_left { return @turns[speaker][turns_left - 1].text_id }
