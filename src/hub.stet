@@ -146,6 +146,18 @@ pub fn State.release(edit self, node: Str) {
   if @held.at(node) == 0 { @held.remove(node) }
 }
 
+fn State.held_nodes(self) -> Set<Text> {
+  claim every node: Text { result.has(node) == @held.has(node) }
+
+  nodes = @held.keys()
+  prove every node in nodes { @held.has(node) }
+  prove every node: Text {
+    if @held.has(node) { nodes.has(node) }
+  }
+
+  Set.of(nodes)
+}
+
 // Adds a post to the window of each operator who watches its node. It's never refused, so an agent
 // has to wait for `has_room_for` first.
 pub fn State.publish(edit self, edit tx: Tx, post: Frozen<Post>, now: MonotonicTime) {
@@ -220,7 +232,7 @@ pub fn State.close_window(edit self, edit tx: Tx, id: OperatorId) -> ClosedWindo
   edit watch = @watches.at_to_edit(id)
   window = try watch.window.take()
   posts = List.filled_by(window.posts.size(), at => copy (window.posts.get(at) else never))
-  ClosedWindow { watched: watch.nodes, posts, held: Set.of(@held.keys()), size: window.size }
+  ClosedWindow { watched: watch.nodes, posts, held: @held_nodes(), size: window.size }
 }
 
 // Replaces an operator's selection. That closes its window, whose posts belong to the old one.
