@@ -150,7 +150,6 @@ fn State.held_nodes(self) -> Set<Text> {
   claim every node: Text { result.has(node) == @held.has(node) }
 
   nodes = @held.keys()
-  prove every node in nodes { @held.has(node) }
   prove every node: Text {
     if @held.has(node) { nodes.has(node) }
   }
