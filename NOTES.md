@@ -3,6 +3,11 @@
 ## Open questions
 - **What is "something different"?** The spec doesn't say. Here, if more than half of the nodes that spoke in a window sent exactly the same lines, the others that spoke are different. If there's no such majority, as when each node prints its own address, nobody is pointed out, and only the labels show who said what.
 - **How long is a node quiet before it has "stayed silent"?** Here it's one window in which another watched node spoke. A node that has never connected is silent too.
+- **Should a node that's just late be pointed out?** Each window is judged alone. If ten nodes print the same lines and two are 100 ms behind as the window closes, those two are called different, and the other eight are silent in the next report. A window could instead stay open until the nodes pause, which would delay reports.
+- **Should an unfinished line be shown before its newline?** Here it's held. So a node that hangs after `Kernel panic` is called silent, and if it reboots without closing its connection, those words come after the new boot's lines, minutes later. Showing it after a pause would mend both, and would split lines that are printed slowly.
+- **What should a flood's reports say of nodes that may be waiting?** Here they say nothing, so a dead node isn't pointed out while every window fills up. A new kind of row could name them, or mark the window as cut short.
+- **Should a flood slow the nodes down, or drop lines?** Here nothing is dropped. With 1,000 nodes flooding, a calm node's line came up to 16 s late, and an operator who read 5 MB/s was disconnected for being too slow.
+- **Should operators have places kept for them?** Here they share the broker's connections with the agents, so a broker that's full of agents can't be watched.
 - **Who may publish or watch?** The spec has no accounts, so anyone who can reach the port may, under any node's name.
 
 ## Rules that must always hold
@@ -18,7 +23,7 @@
 - An operator sees no lines from before its `watch`. A window with no lines gives no report.
 - Lines fold only when their bytes are the same, so an agent should leave out timestamps.
 - Each node's order is kept, but the rows don't show which of two nodes spoke first. If nodes disagree about the order, a line may take more than one row.
-- A new `watch`, an operator's end of input and a shutdown each close the open window early and report it. Lines that the broker reads after a shutdown has done that aren't reported.
+- A new `watch`, an operator's end of input and a shutdown each close the open window early and report it. Lines that the broker reads after a shutdown has done that aren't reported. Nor is an unfinished line, or a report that it can't deliver in about 4 s.
 - Several connections may have the same node's name, as after a reboot. README.md says when their order is kept. An earlier connection that's still open, and has unread input that may be the same node's, delays a new one's first lines by about 10 ms.
 - If the broker is full while some connections are waiting for earlier ones, new clients wait to be accepted and aren't turned away. A shutdown drops those.
 - An unfinished line is held until its newline arrives or its connection ends.
@@ -28,4 +33,4 @@
 - A window closes early at 64 MiB, counting 64 bytes extra for each line. Until its operator has taken it, the agents of its nodes are slowed down, and lose nothing. Its report calls nobody silent.
 - An operator's connection is reset if its next window has been full for 5 s and it still hasn't read the last report, or if it reads nothing of a report for 60 s. A report that's cut off has no `end`.
 - Reports take turns at memory. If one gets none for 30 s, its operator is told that the broker is full and is disconnected.
-- The racks file is read once, at the start. A mistake in it stops the broker with exit code 2.
+- The racks file is read once, at the start. A mistake in it stops the broker with exit code 2, and a file that's missing or isn't UTF-8 stops it with 1.

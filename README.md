@@ -33,14 +33,16 @@ silent 1 n064
 end
 ```
 
-`--racks` is optional, and `--window` is 500ms by default. There's no sign-in or encryption, so listen only on a network that you trust. Each node takes a connection, so allow the broker that many open files.
+`--racks` is optional, and `--window` is 500ms by default. There's no sign-in or encryption, so listen only on a network that you trust.
+
+Allow the broker 1.5 open files and 200 KB of memory for each connection, and no less than 512 MiB in all. For 4,096 nodes, that's `ulimit -n 6400` and 1 GiB. A full broker turns new agents and operators away, and those agents' nodes are called silent.
 
 ## The protocol
 Lines end with LF or CR LF. A connection's first line says what it is.
 
 **An agent** sends `node NAME`, and all that follows is that node's console output. It gets no reply unless something is wrong or the broker is stopping. A name is 1 to 64 letters, digits, `-`, `_` or `.`.
 
-A node may connect many times. If all of one connection's input, and its end, reach the broker's machine before the node's next connection does, its lines come first, however busy the broker is. That includes an unfinished last line. But if two connections are open at once, or the earlier one's input is still on the network, the broker can't know the order, and only each connection's own is kept. Closing a socket doesn't wait for the network. So to be sure, an agent can keep to one connection, or shut down its sending side and wait for the broker to close before it connects again.
+A node may connect many times. If all of one connection's input, and its end, reach the broker's machine before the node's next connection does, its lines come first, however busy the broker is. That includes an unfinished last line. But if two connections are open at once, or the earlier one's input is still on the network, only each connection's own order is kept. That's so when a node crashes in mid-line: its old connection lingers, and the unfinished line comes after those of its next boot. Closing a socket doesn't wait for the network. So to be sure, an agent can keep to one connection, or shut down its sending side and wait for the broker to close before it connects again.
 
 **An operator** sends `watch SELECTION`, and may send it again to change the selection. It keeps its sending side open for as long as it wants reports.
 
@@ -53,7 +55,7 @@ A node may connect many times. If all of one connection's input, and its end, re
 
 A line of the racks file is a rack's name and a selection, which may use the racks above it. `#` starts a comment.
 
-An operator's window opens at the first line from a node that it watches. When the window closes, the operator gets a report, which runs from the first `line` to `end`. COUNT is the number of nodes in RANGE, and any RANGE can be used as a selection.
+An operator's window opens at the first line from a node that it watches. When the window closes, the operator gets a report, which runs from the first `line` to `end`. COUNT is the number of nodes in RANGE, and a RANGE of up to 1 MiB can be used as a selection.
 
 | The broker sends | Meaning |
 |-|-|
@@ -80,9 +82,9 @@ The claims about text use two short definitions that share no code with the brok
 **Proved of the rest:**
 - Lines that an agent hands over go once to the end of the window of each operator who watches that node, and to no other. Closing a window gives all of its lines in order, with the selection that they were collected under. No operator's joining, leaving, report or new selection changes another's window. That the connections make these calls, at the right times, and send the report is only tested.
 - A selection that's accepted holds a node exactly when the last term that mentions it adds it, with leading zeros as described above. Which selections are refused, and reading the racks file, are only tested.
-- An agent hands over only whole lines, with no ASCII control character but the tab. That splitting and escaping lose nothing, and Unicode's control characters, are only tested.
+- The lines that an agent hands over have no ASCII control character but the tab. That they're the lines that the node sent, with nothing lost or repeated, is only tested, and so are Unicode's control characters.
 - An agent hands over nothing until it has waited for its turn. It's only told to wait for an earlier connection that's still there and may be its node's, so agents never wait for each other in a circle. Each connection is in exactly one queue, in order of arrival, and no index into those queues can be out of range. That it waits for every connection that it should, and is woken afterward, is only tested.
 
 **Checked on every call:** a range is expanded again before it's printed, and has to give exactly the nodes that it was made from, with no space or newline in it. The parser that does this is proved to follow the notation, so a wrong range can't be printed. A range that failed would end the operator's connection. That none does, and that ranges are compact, is only tested.
 
-**Only tested:** the order of a node's lines across its connections, when a window closes, the limits, floods, slow operators (both the 5 s and the 60 s) and shutdown. That order also assumes that a close which has already arrived is noticed before the 10 ms that an open connection gets are over. test/load.py runs the built broker with 4,096 agents, 256 operators, the largest selection and a flood, and reads its reports with a separate expander. test/reconnect.py runs it with agents that connect again and again.
+**Only tested:** the order of a node's lines across its connections, when a window closes, the limits, floods, waiting for memory, slow operators (both the 5 s and the 60 s) and shutdown. That order also assumes that a close which has already arrived is noticed before the 10 ms that an open connection gets are over. test/load.py runs the built broker with 4,096 agents, 256 operators, the largest selection, a flood and a burst that overflows a window, and reads its reports with a separate expander. test/reconnect.py runs it with agents that connect again and again, and test/memory.py with too little memory for all the reports at once.
