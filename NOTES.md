@@ -1,14 +1,8 @@
 # Notes
 
 ## Open questions
-- **What is "something different"?** The spec doesn't say. Here, if more than half of the nodes that spoke in a window sent exactly the same lines, the others that spoke are different. If there's no such majority, as when each node prints its own address, nobody is pointed out, and only the labels show who said what.
-- **How long is a node quiet before it has "stayed silent"?** Here it's one window in which another watched node spoke. A node that has never connected is silent too.
-- **Should a node that's just late be pointed out?** Each window is judged alone. If ten nodes print the same lines and two are 100 ms behind as the window closes, those two are called different, and the other eight are silent in the next report. A window could instead stay open until the nodes pause, which would delay reports.
 - **Should an unfinished line be shown before its newline?** Here it's held. So a node that hangs after `Kernel panic` is called silent, and if it reboots without closing its connection, those words come after the new boot's lines, minutes later. Showing it after a pause would mend both, and would split lines that are printed slowly.
 - **What should a flood's reports say of nodes that may be waiting?** Here they say nothing, so a dead node isn't pointed out while every window fills up. A new kind of row could name them, or mark the window as cut short.
-- **Should a flood slow the nodes down, or drop lines?** Here nothing is dropped. With 1,000 nodes flooding, a calm node's line came up to 16 s late, and an operator who read 5 MB/s was disconnected for being too slow.
-- **Should operators have places kept for them?** Here they share the broker's connections with the agents, so a broker that's full of agents can't be watched.
-- **Who may publish or watch?** The spec has no accounts, so anyone who can reach the port may, under any node's name.
 
 ## Rules that must always hold
 1. Expanding a printed range gives exactly the nodes that I watch and that sent that line, with their leading zeros.
@@ -20,6 +14,12 @@
 7. A connection that lingers, or never sends its first line, doesn't keep a node's new lines from me.
 
 ## Other rules
+- If more than half of the nodes that spoke in a window sent exactly the same lines, the others that spoke are different. If there's no such majority, as when each node prints its own address, nobody is pointed out, and only the labels show who said what.
+- A node has stayed silent after one window in which another watched node spoke. A node that has never connected is silent too.
+- Each window is judged alone, even if a node is only late. If ten nodes print the same lines and two are 100 ms behind as the window closes, those two are called different, and the other eight are silent in the next report.
+- A flood slows nodes down and drops nothing. So it can make a calm node's line many seconds late.
+- Operators have no places kept for them. They share the broker's connections with the agents, so a broker that's full of agents can't be watched.
+- There's no sign-in. Anyone who can reach the port may watch, or publish under any node's name.
 - An operator sees no lines from before its `watch`. A window with no lines gives no report.
 - Lines fold only when their bytes are the same, so an agent should leave out timestamps.
 - Each node's order is kept, but the rows don't show which of two nodes spoke first. If nodes disagree about the order, a line may take more than one row.
