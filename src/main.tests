@@ -7,12 +7,14 @@ import server/scenarios {
 
 with scenarios
 
-const settings: List<Str> = ["--listen", "127.0.0.1:8090", "--racks", "racks.txt", "--window", "1s"]
+const settings: List<Str> = ["--listen", "127.0.0.1:8090", "--racks", "racks.txt"]
 
-fn with_server(scenario: fn()) {
+fn with_server(scenario: fn()) { with_window("1s", scenario) }
+
+fn with_window(window: Str, scenario: fn()) {
   scenarios.run(
     main,
-    settings: settings,
+    settings: settings + ["--window", window],
     files: [("racks.txt", "rack1 n[1-2]\nrack2 n[3-4]\n")],
     scenario,
   )
@@ -462,6 +464,31 @@ test "a node that the broker is holding back isn't called silent" {
     _ = send("n4", "node n4\nup\n")
     expect receive("ann") == "line 1 n4 x1 up\nsilent 1 n5\nend\n"
     expect send("ann", "", 5s) == "line 1 n3 x1 ECC error\nsilent 2 n[4-5]\nend\n"
+  })
+}
+
+test "a node that the broker is holding back is listed as unsure, after the silent ones" {
+  with_window("300ms", () => {
+    _ = send("stuck", "watch n[1-2]\n")
+    _ = send("n1", "node n1\n" + List.filled_by(100, i => "{i}{"x".repeat(2000)}\n").join(""))
+    wait(1s)
+    _ = send("n1", "\n".repeat(1_040_000))  // This just fills a window.
+    _ = send("ann", "watch n[2-4]\n")
+    _ = send("n2", "node n2\nECC error\n")
+    _ = send("n3", "node n3\nReady\n")
+    expect receive("ann") == "line 1 n3 x1 Ready\nsilent 1 n4\nunsure 1 n2\nend\n"
+    expect send("ann", "", 6s) == "line 1 n2 x1 ECC error\nsilent 2 n[3-4]\nend\n"
+  })
+}
+
+test "a dead node is unsure in a window that filled up, and silent in the next" {
+  with_window("20s", () => {
+    _ = send("ann", "watch n[1-2]\n")
+    _ = send("n1", "node n1\n" + "x\n".repeat(1_100_000))
+    first = receive("ann")
+    count = first.split(' ').get(3)?.trim_prefix("x").to_int() else panic("no count")
+    expect first == "line 1 n1 x{count} x\nunsure 1 n2\nend\n"
+    expect send("ann", "", 21s) == "line 1 n1 x{1_100_000 - count} x\nsilent 1 n2\nend\n"
   })
 }
 
