@@ -495,7 +495,7 @@ test "a dead node is unsure in a window that filled up, and silent in the next" 
 // How n3 behaves while agents are held up.
 type Output = nothing | line | line_and_close | last_words | two_connections
 
-test "in a stall, a node is called silent exactly when it has sent nothing that's still owed" {
+test "in a stall, a node is silent if it has sent nothing that's still owed, or else unsure" {
   with_server(() => {
     output = each(Output.all)
     joins_late = each(false, true)
@@ -512,9 +512,9 @@ test "in a stall, a node is called silent exactly when it has sent nothing that'
     wait(100ms)
     if joins_late { _ = send("ann", "watch n[2-4]\n") }
     _ = send("n4", "node n4\nup\n")
-    silent = if output is :nothing { "2 n[2-3]" } else { "1 n2" }
+    rows = if output is :nothing { "silent 2 n[2-3]" } else { "silent 1 n2\nunsure 1 n3" }
     closing_command = each("", "watch n[2-4]\n")
-    expect send("ann", closing_command, 2s).starts_with("line 1 n4 x1 up\nsilent {silent}\nend\n")
+    expect send("ann", closing_command, 2s).starts_with("line 1 n4 x1 up\n{rows}\nend\n")
 
     // Once its lines have been reported, it can be silent again.
     wait(5s)

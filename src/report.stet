@@ -35,6 +35,9 @@ pub fn render(watched: Set<Text>, posts: [Frozen<Post>], held: Set<Text>) -> Tex
       == (watched.has(node) and not held.has(node) and posts.all(post => post.node != node))
   }
 
+  // No watched node goes unmentioned, whichever are held.
+  claim every node in watched { reading.is_accounted_for(rows, node) }
+
   claim every node: Text {
     is_called(rows, "different", node) == outliers.is_different(gather(posts), node)
   }

@@ -72,16 +72,19 @@ fn nodes_called(kind: Str, report: Str) -> Set<Text> {
   selection.parse(row.split(' ').get(2) else panic("no range"))
 }
 
-test "a report gives each node's lines, and says who was silent or different" (
+test "a report gives each node's lines, and says who was silent, unsure or different" (
   first: (Node, Line),
   others: List<(Node, Line)>,
+  held: List<Node>,
 ) {
   sent = [first] + others
   posts = sent.map(((node, line)) => {
     Frozen.of(Post { node: node.spelling, lines: "{line.spelling}\n" })
   })
 
-  report = render(Set.of(Node.all.map(node => "{node.spelling}")), posts, Set())
+  watched = Set.of(Node.all.map(node => "{node.spelling}"))
+  report = render(watched, posts, Set.of(held.map(node => "{node.spelling}") + ["unwatched"]))
+  expect watched.has_all(nodes_called("unsure", report))
 
   said = Node.all.map(node => {
     sent.filter(((sender, _)) => sender == node).map(((_, line)) => "{line.spelling}")
@@ -91,7 +94,10 @@ test "a report gives each node's lines, and says who was silent or different" (
   usual = spoken.first_where(lines => 2 * spoken.count(other => other == lines) > spoken.size)
   for i, node in Node.all {
     expect lines_credited_to(node.spelling, report) == said[i]
-    expect nodes_called("silent", report).has(node.spelling) == said[i].is_empty()
+    expect nodes_called("silent", report).has(node.spelling)
+      == (said[i].is_empty() and not held.has(node))
+    expect nodes_called("unsure", report).has(node.spelling)
+      == (said[i].is_empty() and held.has(node))
     expect nodes_called("different", report).has(node.spelling)
       == (not said[i].is_empty() and usual is some(lines) and lines != said[i])
   }

@@ -68,9 +68,12 @@ def check_reports(rows, watched, sent, floods):
         different = {node for node in window if has_majority and tuple(window[node]) != usual}
         assert set(outliers["different"]) == different
         is_full = sum(len(line) + 65 for lines in window.values() for line in lines) >= 64 << 20
-        unlisted = set(outliers["silent"]) ^ (set() if is_full else set(watched) - set(window))
-        owed = {node for node in expected if len(seen.get(node, [])) < len(expected[node])}
-        assert unlisted <= (owed - set(window) if floods and not is_full else set())  # held back
+        assert sorted([*window, *outliers["silent"], *outliers["unsure"]]) == sorted(watched)
+        if is_full:
+            assert not outliers["silent"]
+        else:  # Only a node that's still owed lines can be held back.
+            owed = {node for node in expected if len(seen.get(node, [])) < len(expected[node])}
+            assert set(outliers["unsure"]) <= (owed if floods else set())
         for node, lines in window.items():
             seen[node] += lines
             remaining -= len(lines)
@@ -163,14 +166,34 @@ def burst(broker, connects_first):
             assert agent.recv(1) == b""
     operator.shutdown(socket.SHUT_WR)
 
-    heard, silent = set(), set()
+    heard, silent, called = set(), set(), collections.defaultdict(set)
     for row in rows:
-        if row.startswith("line "):
-            heard.update(expand(row.split()[2]))
-        elif row.startswith("silent "):
-            silent = set(expand(row.split()[2]))
-            assert silent <= heard | {dead}, f"{len(silent - heard - {dead})} aren't silent"
+        if row != "end\n":
+            kind, _, label, *_ = row.split()
+            called[kind].update(expand(label))
+            continue
+        heard |= called["line"]
+        silent = called["silent"]
+        assert silent <= heard | {dead}, f"{len(silent - heard - {dead})} aren't silent"
+        assert sorted([*called["line"], *silent, *called["unsure"]]) == sorted([*speakers, dead])
+        called.clear()
     assert heard == speakers and dead in silent
+
+
+def dead_node_in_flood():
+    """A dead node is unsure in the window that fills up, and silent in the last."""
+    with connect("watch n[1-2]") as operator, operator.makefile(encoding="utf-8") as rows:
+        assert rows.readline() == "watching 2 n[1-2]\n"
+        with connect("node n1") as agent:
+            agent.sendall(b"x\n" * 1_100_000)
+            agent.shutdown(socket.SHUT_WR)
+            assert agent.recv(1) == b""
+        operator.shutdown(socket.SHUT_WR)
+        text = rows.read()
+    reports = re.fullmatch(
+        r"line 1 n1 x(\d+) x\nunsure 1 n2\nend\nline 1 n1 x(\d+) x\nsilent 1 n2\nend\n", text
+    )
+    assert reports and int(reports[1]) + int(reports[2]) == 1_100_000, text
 
 
 @contextlib.contextmanager
@@ -207,6 +230,8 @@ def main():
     for connects_first in [False, True]:
         with start_broker("--window", "1h") as broker:
             burst(broker, connects_first)
+    with start_broker("--window", "20s"):
+        dead_node_in_flood()
 
 
 if __name__ == "__main__":
