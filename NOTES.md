@@ -2,16 +2,16 @@
 
 ## Open questions
 - **Should an unfinished line be shown before its newline?** Here it's held. So a node that hangs after `Kernel panic` is called silent, and if it reboots without closing its connection, those words come after the new boot's lines, minutes later. Showing it after a pause would mend both, and would split lines that are printed slowly.
-- **What should a flood's reports say of nodes that may be waiting?** Here they say nothing, so a dead node isn't pointed out while every window fills up. A new kind of row could name them, or mark the window as cut short.
 
 ## Rules that must always hold
 1. Expanding a printed range gives exactly the nodes that I watch and that sent that line, with their leading zeros.
 2. I read each node's lines in the order in which it sent them, also across connections that follow one another, and lose none.
 3. A line that a node repeats is counted each time. While I'm connected, I miss no line of a node that I watch.
-4. A node is called silent exactly when I watch it and it sent no line in the window, unless a flood may be holding its lines back. It's called different only when it departs from what most nodes said.
+4. A node is called silent exactly when I watch it and it sent no line in the window, unless a flood may be holding its lines back, and then it's `unsure`. It's called different only when it departs from what most nodes said.
 5. Nothing that a node prints can pass for the broker's own words, or control my terminal.
 6. Another operator who stops reading doesn't stop my reports. In a flood, it can delay the nodes that we both watch by 5 s.
 7. A connection that lingers, or never sends its first line, doesn't keep a node's new lines from me.
+8. In every report, each node that I watch is in exactly one of three places: the `line` rows, `silent` or `unsure`.
 
 ## Other rules
 - If more than half of the nodes that spoke in a window sent exactly the same lines, the others that spoke are different. If there's no such majority, as when each node prints its own address, nobody is pointed out, and only the labels show who said what.
@@ -30,7 +30,7 @@
 - A line of over 8,192 bytes is passed on in pieces. Each piece but the last ends with a lone backslash.
 - Agents and operators may be quiet for any length of time once they have sent their first line.
 - There can be 256 operators. A command can be 1 MiB long. A selection has to select some node, and may mention 250,000 names, counting those that it removes. A number in brackets can have 18 digits.
-- A window closes early at 64 MiB, counting 64 bytes extra for each line. Until its operator has taken it, the agents of its nodes are slowed down, and lose nothing. Its report calls nobody silent.
+- A window closes early at 64 MiB, counting 64 bytes extra for each line. Until its operator has taken it, the agents of its nodes are slowed down, and lose nothing. Its report calls nobody silent, so every watched node with no line in it is unsure.
 - An operator's connection is reset if its next window has been full for 5 s and it still hasn't read the last report, or if it reads nothing of a report for 60 s. A report that's cut off has no `end`.
 - Reports take turns at memory. If one gets none for 30 s, its operator is told that the broker is full and is disconnected.
 - The racks file is read once, at the start. A mistake in it stops the broker with exit code 2, and a file that's missing or isn't UTF-8 stops it with 1.

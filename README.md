@@ -55,14 +55,15 @@ A node may connect many times. If all of one connection's input, and its end, re
 
 A line of the racks file is a rack's name and a selection, which may use the racks above it. `#` starts a comment.
 
-An operator's window opens at the first line from a node that it watches. When the window closes, the operator gets a report, which runs from the first `line` to `end`. COUNT is the number of nodes in RANGE, and a RANGE of up to 1 MiB can be used as a selection.
+An operator's window opens at the first line from a node that it watches. When the window closes, the operator gets a report, which runs from the first `line` to `end`. COUNT is the number of nodes in RANGE, and a RANGE of up to 1 MiB can be used as a selection. The rows come in this table's order, and one with no nodes is left out.
 
 | The broker sends | Meaning |
 |-|-|
 | `watching COUNT RANGE` | The selection is in force |
 | `line COUNT RANGE xN TEXT` | Each of these nodes sent TEXT, N times in a row |
 | `different COUNT RANGE` | More than half of the nodes that spoke sent exactly the same lines, and these sent something else |
-| `silent COUNT RANGE` | These watched nodes sent no line in this window. In a flood, this leaves out a node whose lines are being held back, and a window that filled up has no such row |
+| `silent COUNT RANGE` | These watched nodes sent no line in this window. |
+| `unsure COUNT RANGE` | These have no line in this window either, but a flood may be keeping their lines waiting. They're the nodes that are being held back, or all that have no line if the window filled up |
 | `end` | The report is complete |
 | `error REASON` | A refused selection leaves the earlier one in force. Any other error closes the connection |
 | `bye` | The broker is stopping |
@@ -75,9 +76,9 @@ The claims about text use two short definitions that share no code with the brok
 **Proved of a report's text,** given the window that it's made from:
 - Reading the `line` rows gives each node exactly the lines that it sent in the window, in order and with every repeat. Nodes that sent the same lines throughout are always in the same rows. How well other nodes' lines fold is only tested.
 - Every range has only watched nodes, and COUNT is how many. This and the other points rest on the check of ranges below.
-- The silent nodes are exactly the watched ones with no line in the window, apart from those whose lines a flood may be holding back. Working out which those are is only tested.
+- Each watched node is in exactly one of three places: the `line` rows, `silent` or `unsure`. One with no line in the window is unsure if a flood may be holding its lines back, and is silent otherwise. Working out which may be held back is only tested, and so is the order of the kinds of row.
 - A node is called different exactly when more than half of those that spoke sent the same lines, and it sent something else.
-- There's one `end`, which comes last, and every other row is a `line`, `different` or `silent` row, whatever the nodes print.
+- There's one `end`, which comes last, and every other row is a `line`, `different`, `silent` or `unsure` row, whatever the nodes print.
 
 **Proved of the rest:**
 - Lines that an agent hands over go once to the end of the window of each operator who watches that node, and to no other. Closing a window gives all of its lines in order, with the selection that they were collected under. No operator's joining, leaving, report or new selection changes another's window. That the connections make these calls, at the right times, and send the report is only tested.

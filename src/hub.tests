@@ -83,19 +83,19 @@ test "a node is held until the last of its agents has been released" {
   ann = join()
   _ = select(ann, ["n1", "n2"])
   for _ in 0..2 { shared_state.change(Hub, (state, _) => state.hold("n2")) }
-  for silent in ["", "", "silent 1 n2\n"] {
+  for kind in ["unsure", "unsure", "silent"] {
     publish("n1", "up\n")
-    expect close_window(ann)?.report() == "line 1 n1 x1 up\n{silent}end\n"
-    if silent == "" { shared_state.change(Hub, (state, _) => state.release("n2")) }
+    expect close_window(ann)?.report() == "line 1 n1 x1 up\n{kind} 1 n2\nend\n"
+    if kind == "unsure" { shared_state.change(Hub, (state, _) => state.release("n2")) }
   }
 }
 
 test "a window that filled up calls nobody silent" {
   ann = join()
   _ = select(ann, ["n1", "n2"])
-  (count, silent) = each((1_032_444, "silent 1 n2\n"), (1_032_445, ""))
+  (count, kind) = each((1_032_444, "silent"), (1_032_445, "unsure"))
   publish("n1", "\n".repeat(count))
-  expect close_window(ann)?.report() == "line 1 n1 x{count} \n{silent}end\n"
+  expect close_window(ann)?.report() == "line 1 n1 x{count} \n{kind} 1 n2\nend\n"
 }
 
 test "a window is full at 64 MiB, counting 64 bytes extra a line, and holds up just its own nodes" {

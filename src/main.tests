@@ -462,7 +462,7 @@ test "a node that the broker is holding back isn't called silent" {
     stall_agents()
     _ = send("n3", "node n3\nECC error\n")
     _ = send("n4", "node n4\nup\n")
-    expect receive("ann") == "line 1 n4 x1 up\nsilent 1 n5\nend\n"
+    expect receive("ann") == "line 1 n4 x1 up\nsilent 1 n5\nunsure 1 n3\nend\n"
     expect send("ann", "", 5s) == "line 1 n3 x1 ECC error\nsilent 2 n[4-5]\nend\n"
   })
 }

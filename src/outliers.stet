@@ -10,6 +10,15 @@ pub fn silent(watched: Set<Text>, transcripts: Map<Text, Text>, held: Set<Text>)
   watched.keys().filter(node => not transcripts.has(node) and not held.has(node))
 }
 
+// The broker can't tell whether these were silent.
+pub fn unsure(watched: Set<Text>, transcripts: Map<Text, Text>, held: Set<Text>) -> List<Text> {
+  claim every node: Text {
+    result.has(node) == (watched.has(node) and not transcripts.has(node) and held.has(node))
+  }
+
+  watched.keys().filter(node => held.has(node) and not transcripts.has(node))
+}
+
 // How many nodes sent exactly these lines.
 pub spec fn votes_for(transcripts: Map<Text, Text>, lines: Str) -> Int {
   transcripts.values().count(each => each == lines)

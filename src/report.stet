@@ -35,6 +35,11 @@ pub fn render(watched: Set<Text>, posts: [Frozen<Post>], held: Set<Text>) -> Tex
       == (watched.has(node) and not held.has(node) and posts.all(post => post.node != node))
   }
 
+  claim every node: Text {
+    is_called(rows, "unsure", node)
+      == (watched.has(node) and held.has(node) and posts.all(post => post.node != node))
+  }
+
   // No watched node goes unmentioned, whichever are held.
   claim every node in watched { reading.is_accounted_for(rows, node) }
 
@@ -64,15 +69,23 @@ pub fn render(watched: Set<Text>, posts: [Frozen<Post>], held: Set<Text>) -> Tex
     only_named_are_credited(line_rows, node)
   }
 
+  prove every node: Text { is_called(line_rows, "line", node) == transcripts.has(node) } by {
+    only_named_are_credited(line_rows, node)
+  }
+
   add_outliers(edit text, "different", different)
   add_outliers(edit text, "silent", outliers.silent(watched, transcripts, held))
+  add_outliers(edit text, "unsure", outliers.unsure(watched, transcripts, held))
   add_end(edit text)
   text
 }
 
 // The row is one of the broker's kinds, and its range has only watched nodes, as many as it says.
 spec fn is_labeled(row: Row, watched: Set<Text>) -> Bool {
-  ((row.kind == "line" and row.times >= 1) or row.kind == "different" or row.kind == "silent")
+  ((row.kind == "line" and row.times >= 1)
+      or row.kind == "different"
+      or row.kind == "silent"
+      or row.kind == "unsure")
     and row.count is some(count)
     and is_count_of(row.range, count)
     and every node: Text {
@@ -174,7 +187,7 @@ fn write_lines(transcripts: ProofOnly<Map<Text, Text>>, voices: [Voice]) -> Text
   proved require are_voices(transcripts, voices)
   claim is_whole(result) and every row in rows_of(result) { is_line_row(row, transcripts) }
   claim every node, transcript in transcripts {
-    credited_to(rows_of(result), node) == lines_of(transcript)
+    credited_to(rows_of(result), node) == lines_of(transcript) and lines_of(transcript).size > 0
   }
 
   lines = voices.map(voice => split_lines(voice.transcript))
@@ -214,7 +227,9 @@ fn label_speakers(voices: [Voice], speakers: [Size]) -> Label {
 
 // `Str.lines` would drop a byte order mark from the first line.
 fn split_lines(transcript: Str) -> List<Str> {
-  claim result == lines_of(transcript) and every line in result { not line.has('\n') }
+  claim result == lines_of(transcript)
+    and result.size > 0
+    and every line in result { not line.has('\n') }
 
   (transcript.strip_suffix("\n") else panic("a post ends with a newline")).split('\n').list()
 }
