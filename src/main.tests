@@ -107,6 +107,76 @@ test "a line that arrives in pieces is whole, and a node's last words need no ne
   })
 }
 
+test "a hung node's last words are shown after 2 s, and before those of its next boot" {
+  with_window("300ms", () => {
+    _ = send("ann", "watch n[1-3]\n")
+    _ = send("before", "node n3\nKernel panic", 0s)
+    expect send("ann", "", 2290ms) == ""
+    expect send("ann", "", 20ms) == "line 1 n3 x1 Kernel panic\\\nsilent 2 n[1-2]\nend\n"
+    wait(1600ms)
+    _ = send("after", "node n3\nBooting\n")
+    expect receive("ann") == "line 1 n3 x1 Booting\nsilent 2 n[1-2]\nend\n"
+    close("before")
+    expect receive_all("ann") == ""
+  })
+}
+
+test "prompts fold, and the node with another prompt is different" {
+  with_server(() => {
+    _ = send("ann", "watch n[01-64]\n")
+    for i in 1..=64 {
+      prompt = if i == 42 { "Give root password: " } else { "login: " }
+      _ = send("n{i}", "node n{i.zero_pad(2)}\n{prompt}", 0s)
+    }
+
+    rows = send("ann", "", 4s).lines().map(row => Text(row))
+    expect rows.first_items(2).sorted()
+      == [`line 1 n42 x1 Give root password: \`, `line 63 n[01-41,43-64] x1 login: \`]
+    expect rows[2..] == ["different 1 n42", "end"]
+    expect receive_all("ann") == ""
+  })
+}
+
+// What an operator of n1 alone gets, if each text has a window to itself.
+fn reports_of(texts: [Str]) -> Text { texts.map(text => "line 1 n1 x1 {text}\nend\n").join("") }
+
+test "a line is cut at a long pause, and not at several short ones" {
+  with_window("300ms", () => {
+    _ = send("ann", "watch n1\n")
+    _ = send("n1", "node n1\nChecking disk", 3s)
+    _ = send("n1", " ok\n")
+    expect receive_all("ann") == reports_of([`Checking disk\`, " ok"])
+    for part in ["a", "b", "c", "d\n"] { _ = send("n1", part, 1s) }
+
+    expect receive_all("ann") == reports_of(["abcd"])
+  })
+}
+
+test "a final CR and an incomplete character wait for what follows a pause" {
+  with_window("300ms", () => {
+    _ = send("ann", "watch n1\n")
+    _ = send("n1", "node n1\nabc\r", 3s)
+    _ = send("n1", "\n")
+    expect receive_all("ann") == reports_of([`abc\`, ""])
+    _ = write_bytes("n1", ['c', 'a', 'f', 0xc3], 3s)
+    _ = write_bytes("n1", [0xa9, '\n'], 0s)
+    expect receive_all("ann") == reports_of([`caf\`, "é"])
+  })
+}
+
+test "a line isn't cut if its rest arrived while the broker was held up" {
+  with_window("300ms", () => {
+    _ = send("ann", "watch n1\n")
+    _ = send("n1", "node n1\nabc", 500ms)
+    simulate(only: [], () => {
+      main_host().pause(3s)
+      wait(500ms)
+      _ = send("n1", "def\n", 0s)
+      expect receive_all("ann") == reports_of(["abcdef"])
+    })
+  })
+}
+
 test "a node can't forge a report, or become an operator" {
   with_server(() => {
     _ = send("ann", "watch n1\n")
