@@ -1,3 +1,5 @@
+import ./helpers { unescape }
+
 test "only whole lines are taken, without their CR" {
   expect split("a\r\n\nb\nc") == Split { lines: "a\n\nb\n", used: 6 }
   expect finish("a\nb") == "a\nb\n"
@@ -11,21 +13,6 @@ test "what could control a terminal is escaped, and other text is kept" {
   expect escape([0xff, 'a', 0xc3]) == `\xffa\xc3`
   expect escape("\u{9b}\u{202e}") == `\xc2\x9b\xe2\x80\xae`
   expect escape("41°C\tœuf") == "41°C\tœuf"
-}
-
-fn unescape(text: Str) -> List<u8> {
-  var bytes = List<u8>(), at = 0
-  while at < text.size {
-    if text.bytes[at..].starts_with("\\x") {
-      bytes.push(u8(text[at + 2..at + 4].parse_digits(16) else panic("not hex")))
-      at += 4
-    } else {
-      bytes.push(text[at])
-      at += if text[at] == '\\' { 2 } else { 1 }
-    }
-  }
-
-  bytes
 }
 
 test "escaping loses nothing" (line: List<u8>) { expect unescape(escape(line)) == line }

@@ -4,6 +4,7 @@ import tasks
 import server/scenarios {
   checkpoint, close, main_host, send_sigterm, start, wait, write_bytes, write_bytes_until,
 }
+import ./helpers { unescape }
 
 with scenarios
 
@@ -174,6 +175,103 @@ test "a line isn't cut if its rest arrived while the broker was held up" {
       _ = send("n1", "def\n", 0s)
       expect receive_all("ann") == reports_of(["abcdef"])
     })
+  })
+}
+
+// The euro sign is E2 82 AC.
+table Byte   | value: u8 {
+  letter     | 'a'
+  backslash  | '\\'
+  cr         | '\r'
+  lf         | '\n'
+  euro_start | 0xe2
+  euro_rest  | 0x82
+  invalid    | 0xff
+}
+
+table Gap | length: Duration {
+  no_gap  | 0s
+  short   | 1990ms
+  long    | 2010ms
+}
+
+// A node sends a byte, and then nothing for a while.
+type Keystroke { byte: Byte, gap: Gap, finds_broker_held_up: Bool }
+type Keystrokes = List<Keystroke> where it.size <= 10
+
+fn Keystroke.play(self) {
+  if @finds_broker_held_up {
+    main_host().pause(3s)
+    wait(2999ms)
+  }
+
+  _ = write_bytes("n1", [@byte.value], 0s)
+  wait(@gap.length + 2ms)
+}
+
+// A row's text, without its escapes. A piece is cut, and the end of a line isn't.
+data Shown { bytes: List<u8>, is_cut: Bool }
+
+// What an operator should have read once the node has sent this, and then perhaps closed.
+fn owed_for(keystrokes: [Keystroke], closes: Bool) -> List<Shown> {
+  var owed = List<Shown>(), waiting = List<u8>()
+  for keystroke in keystrokes {
+    if keystroke.byte is :lf {
+      owed.push(line_of(replace(edit waiting, [])))
+    } else {
+      waiting.push(keystroke.byte.value)
+    }
+
+    if keystroke.gap is not :long { continue }
+    kept = match waiting {
+      [.., '\r'] | [.., 0xe2] => 1
+      [.., 0xe2, 0x82] => 2
+      else => 0
+    }
+
+    if waiting.size > kept {
+      owed.push(Shown { bytes: copy waiting[..waiting.size - kept], is_cut: true })
+      waiting = copy waiting.last_items(kept)
+    }
+  }
+
+  if closes and not waiting.is_empty() { owed.push(line_of(waiting)) }
+  owed
+}
+
+fn line_of(bytes: [u8]) -> Shown {
+  Shown { bytes: copy (bytes.strip_suffix("\r") else bytes), is_cut: false }
+}
+
+fn shown_in(reports: Str) -> List<Shown> {
+  reports.lines().flat_map(row => {
+    (times, text) = (row.strip_prefix("line 1 n1 x") else return List<Shown>()).cut(' ')
+    escaped = text else panic("no text")
+    is_cut = escaped.replace(`\\`, "").ends_with(`\`)
+    bytes = unescape(if is_cut { escaped[..escaped.size - 1] } else { escaped })
+    List.filled(times.to_int() else panic("no count"), Shown { bytes, is_cut })
+  })
+}
+
+test "wherever the pauses fall, a line is cut at just the long ones, and its pieces join up" (
+  keystrokes: Keystrokes,
+  closes: Bool,
+) {
+  with_window("300ms", () => {
+    _ = send("ann", "watch n1\n")
+    connect_agents(["n1"])
+    for keystroke in keystrokes { keystroke.play() }
+
+    if closes { close("n1") } else { _ = send("n1", "\n") }
+    shown = shown_in(receive_all("ann"))
+    ending = Keystroke { byte: :lf, gap: :no_gap, finds_broker_held_up: false }
+    expect shown == owed_for(if closes { keystrokes } else { keystrokes + [ending] }, closes)
+
+    // This doesn't depend on the rule for cutting. A connection's end also ends its line.
+    joined = shown.flat_map(text => if text.is_cut { text.bytes } else { text.bytes + ['\n'] })
+    sent = keystrokes.map(keystroke => keystroke.byte.value)
+    is_ended = not closes or (joined.ends_with("\n") and not sent.ends_with("\n"))
+    expect joined == concat([sent, if is_ended { "\n" } else { "" }]).replace("\r\n", "\n")
   })
 }
 
@@ -563,7 +661,7 @@ test "a dead node is unsure in a window that filled up, and silent in the next" 
 }
 
 // How n3 behaves while agents are held up.
-type Output = nothing | line | line_and_close | last_words | two_connections
+type Output = nothing | line | line_and_close | last_words | prompt | two_connections
 
 test "in a stall, a node is silent if it has sent nothing that's still owed, or else unsure" {
   with_server(() => {
@@ -576,6 +674,7 @@ test "in a stall, a node is silent if it has sent nothing that's still owed, or 
       :line => _ = send("n3", "node n3\na\n")
       :line_and_close => say("n3", "a\n")
       :last_words => say("n3", "a")
+      :prompt => _ = send("n3", "node n3\na", 2s)
       :two_connections => for _ in 0..2 { say("n3", "a\n") }
     }
 
@@ -591,6 +690,38 @@ test "in a stall, a node is silent if it has sent nothing that's still owed, or 
     expect receive("ann").starts_with("line 1 n3 ") == (output is not :nothing)
     _ = send("n4", "up\n")
     expect receive("ann") == "line 1 n4 x1 up\nsilent 2 n[2-3]\nend\n"
+  })
+}
+
+test "last words come before a boot that's over 2 s later, whatever is holding the broker up" {
+  with_server(() => {
+    _ = send("ann", "watch n3\n")
+    delay = each("nothing", "a pause", "a stall")
+    earlier = each("", "Oops\n")
+    if delay == "a stall" { stall_agents() }
+    _ = send("before", "node n3\n{earlier}Kernel panic", 500ms)
+    reports = simulate(only: [], () => {
+      if delay == "a pause" { main_host().pause(3s) }
+      wait(1600ms)
+      _ = send("after", "node n3\nBooting\n", 0s)
+      wait(5s)
+      receive_all("ann")
+    })
+
+    expect reports.replace("end\n", "").replace("line 1 n3 x1 ", "")
+      == "{earlier}Kernel panic\\\nBooting\n"
+  })
+}
+
+test "a line isn't cut if its rest arrived while its agent was being slowed" {
+  with_server(() => {
+    _ = send("ann", "watch n3\n")
+    earlier = each("", "Oops\n")
+    stall_agents()
+    _ = send("n3", "node n3\n{earlier}abc", each(1s, 3s))
+    _ = send("n3", "def\n", 5s)
+    expect receive_all("ann").replace("end\n", "").replace("line 1 n3 x1 ", "")
+      == "{earlier}abcdef\n"
   })
 }
 
