@@ -1,7 +1,7 @@
 # Notes
 
 ## Open questions
-- **Should an unfinished line be shown before its newline?** Here it's held. So a node that hangs after `Kernel panic` is called silent, and if it reboots without closing its connection, those words come after the new boot's lines, minutes later. Showing it after a pause would mend both, and would split lines that are printed slowly.
+- **Does a CR count as something left to show?** Here a CR that's the last byte of a connection ends a line, as CR LF does. So `abc` and CR, a pause and then a close give `abc\` and an empty line.
 
 ## Rules that must always hold
 1. Expanding a printed range gives exactly the nodes that I watch and that sent that line, with their leading zeros.
@@ -12,6 +12,7 @@
 6. Another operator who stops reading doesn't stop my reports. In a flood, it can delay the nodes that we both watch by 5 s.
 7. A connection that lingers, or never sends its first line, doesn't keep a node's new lines from me.
 8. In every report, each node that I watch is in exactly one of three places: the `line` rows, `silent` or `unsure`.
+9. Joining a connection's pieces gives exactly what the node sent, in order, with nothing lost or shown twice, wherever the pauses fall.
 
 ## Other rules
 - If more than half of the nodes that spoke in a window sent exactly the same lines, the others that spoke are different. If there's no such majority, as when each node prints its own address, nobody is pointed out, and only the labels show who said what.
@@ -23,10 +24,10 @@
 - An operator sees no lines from before its `watch`. A window with no lines gives no report.
 - Lines fold only when their bytes are the same, so an agent should leave out timestamps.
 - Each node's order is kept, but the rows don't show which of two nodes spoke first. If nodes disagree about the order, a line may take more than one row.
-- A new `watch`, an operator's end of input and a shutdown each close the open window early and report it. Lines that the broker reads after a shutdown has done that aren't reported. Nor is an unfinished line, or a report that it can't deliver in about 4 s.
-- Several connections may have the same node's name, as after a reboot. README.md says when their order is kept. An earlier connection that's still open, and has unread input that may be the same node's, delays a new one's first lines by about 10 ms.
+- A new `watch`, an operator's end of input and a shutdown each close the open window early and report it. Lines that the broker reads after a shutdown has done that aren't reported. Nor is what's still held of an unfinished line, or a report that it can't deliver in about 4 s.
+- Several connections may have the same node's name, as after a reboot. README.md says when their order is kept. An earlier connection that's still open, and has unread input that may be the same node's, delays a new one's first lines by about 10 ms. One whose piece is overdue delays them until it has been passed on.
 - If the broker is full while some connections are waiting for earlier ones, new clients wait to be accepted and aren't turned away. A shutdown drops those.
-- An unfinished line is held until its newline arrives or its connection ends.
+- The 2 s before an unfinished line is shown count from when the broker last read from its connection. A piece that's held back in a flood isn't cut until there's room for it, so if the rest of its line or the connection's end has come by then, there's no cut.
 - A line of over 8,192 bytes is passed on in pieces. Each piece but the last ends with a lone backslash.
 - Agents and operators may be quiet for any length of time once they have sent their first line.
 - There can be 256 operators. A command can be 1 MiB long. A selection has to select some node, and may mention 250,000 names, counting those that it removes. A number in brackets can have 18 digits.

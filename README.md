@@ -42,7 +42,11 @@ Lines end with LF or CR LF. A connection's first line says what it is.
 
 **An agent** sends `node NAME`, and all that follows is that node's console output. It gets no reply unless something is wrong or the broker is stopping. A name is 1 to 64 letters, digits, `-`, `_` or `.`.
 
-A node may connect many times. If all of one connection's input, and its end, reach the broker's machine before the node's next connection does, its lines come first, however busy the broker is. That includes an unfinished last line. But if two connections are open at once, or the earlier one's input is still on the network, only each connection's own order is kept. That's so when a node crashes in mid-line: its old connection lingers, and the unfinished line comes after those of its next boot. Closing a socket doesn't wait for the network. So to be sure, an agent can keep to one connection, or shut down its sending side and wait for the broker to close before it connects again.
+If a line is unfinished and nothing more arrives on its connection for 2 s, what's there is passed on as a piece, which ends with a lone backslash, as in `login: \`. A piece is a line in every other way. What follows starts a new one, which is an empty line if only the newline follows. A final CR or an incomplete UTF-8 character waits for what follows. A line isn't cut if more of it has reached the broker's machine, however late the broker gets to it, and a connection's end passes on what's left with no backslash.
+
+A node may connect many times. If all of one connection's input, and its end, reach the broker's machine before the node's next connection does, its lines come first, however busy the broker is. That includes an unfinished last line. But if two connections are open at once, or the earlier one's input is still on the network, only each connection's own order is kept. Closing a socket doesn't wait for the network. So to be sure, an agent can keep to one connection, or shut down its sending side and wait for the broker to close before it connects again.
+
+When a node crashes in mid-line and its old connection lingers, its last words are shown after 2 s, and so before its next boot's lines. **A node that connects again within those 2 s, with its old connection still open, can still be out of order.** They count from when the broker reads the words, which is later if it's held up or is slowing that agent as they arrive.
 
 **An operator** sends `watch SELECTION`, and may send it again to change the selection. It keeps its sending side open for as long as it wants reports.
 
@@ -83,9 +87,9 @@ The claims about text use two short definitions that share no code with the brok
 **Proved of the rest:**
 - Lines that an agent hands over go once to the end of the window of each operator who watches that node, and to no other. Closing a window gives all of its lines in order, with the selection that they were collected under. No operator's joining, leaving, report or new selection changes another's window. That the connections make these calls, at the right times, and send the report is only tested.
 - A selection that's accepted holds a node exactly when the last term that mentions it adds it, with leading zeros as described above. Which selections are refused, and reading the racks file, are only tested.
-- The lines that an agent hands over have no ASCII control character but the tab. That they're the lines that the node sent, with nothing lost or repeated, is only tested, and so are Unicode's control characters.
+- The lines that an agent hands over have no ASCII control character but the tab. That they and their pieces join up to what the node sent, with nothing lost or repeated, is only tested, and so are Unicode's control characters.
 - An agent hands over nothing until it has waited for its turn. It's only told to wait for an earlier connection that's still there and may be its node's, so agents never wait for each other in a circle. Each connection is in exactly one queue, in order of arrival, and no index into those queues can be out of range. That it waits for every connection that it should, and is woken afterward, is only tested.
 
 **Checked on every call:** a range is expanded again before it's printed, and has to give exactly the nodes that it was made from, with no space or newline in it. The parser that does this is proved to follow the notation, so a wrong range can't be printed. A range that failed would end the operator's connection. That none does, and that ranges are compact, is only tested.
 
-**Only tested:** the order of a node's lines across its connections, when a window closes, the limits, floods, waiting for memory, slow operators (both the 5 s and the 60 s) and shutdown. That order also assumes that a close which has already arrived is noticed before the 10 ms that an open connection gets are over. test/load.py runs the built broker with 4,096 agents, 256 operators, the largest selection, a flood and a burst that overflows a window, and reads its reports with a separate expander. test/reconnect.py runs it with agents that connect again and again, and test/memory.py with too little memory for all the reports at once.
+**Only tested:** the order of a node's lines across its connections, where a pause cuts a line, when a window closes, the limits, floods, waiting for memory, slow operators (both the 5 s and the 60 s) and shutdown. That order also assumes that a close which has already arrived is noticed before the 10 ms that an open connection gets are over. test/load.py runs the built broker with 4,096 agents, 256 operators, the largest selection, a cluster that stops at its prompts, a flood and a burst that overflows a window, and reads its reports with a separate expander. test/reconnect.py runs it with agents that connect again and again, test/pauses.py with unfinished lines while it's suspended or slowing an agent, and test/memory.py with too little memory for all the reports at once.

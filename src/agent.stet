@@ -1,5 +1,7 @@
 // An agent's connection. After `node NAME`, all that it sends is that node's console output.
+import net
 import shared_state
+import tasks
 import server/listener
 import ./arrivals { Place }
 import ./console
@@ -9,6 +11,12 @@ import ./report { Post }
 
 const max_read_size = 64 << 10
 
+// An unfinished line is passed on as a piece once its connection has been quiet for this long.
+const max_pause = 2s
+
+// The listener's timed wait for input also listens to a Notify. Nothing wakes this one.
+const no_signal = tasks.Notify.new()
+
 // An agent that's accepted gets no reply. If one closed its socket with a reply unread, its system
 // would reset the connection and drop the lines that it hadn't sent yet.
 pub fn serve(edit connection: listener.Connection, place: Place, node: Str) {
@@ -16,6 +24,7 @@ pub fn serve(edit connection: listener.Connection, place: Place, node: Str) {
   claim before publish(_, lines) { console.is_safe(lines) }
 
   if not names.is_name(node) { return connection.send("error {names.rule}\n") }
+  var heard_at = Clock.monotonic()
   place.wait_for_turn(node)
 
   // A console usually rests on a prompt with no newline. If that stayed in the connection's buffer,
@@ -26,16 +35,38 @@ pub fn serve(edit connection: listener.Connection, place: Place, node: Str) {
     // This comes first, since a read could let the next connection's turn overtake this one's.
     console.Split { lines, used } = console.split(pending)
     pending = copy pending[used..]
+    ready = console.ready_size(pending)
+    due_at = if ready > 0 { some(heard_at + max_pause) } else { none }
+    place.schedule_piece(due_at)
     publish(node, lines)
 
     connection.mark_idle()
-    input = connection.read_some(max_read_size) catch reason {
+    input = {
+      if due_at is some(time) and has_paused(edit connection, node, time) {
+        publish(node, console.piece(pending[..ready]))
+        pending = copy pending[ready..]
+        place.schedule_piece(none)
+      }
+
+      connection.read_some(max_read_size)
+    } catch reason {
       publish(node, console.finish(pending))
       fail reason
     }
 
+    heard_at = Clock.monotonic()
     pending.extend(input)
   }
+}
+
+// Waits until there's more to read, or else until it's `due_at` and there's room for a piece.
+fn has_paused(edit connection: listener.Connection, node: Str, due_at: MonotonicTime) -> Bool {
+  event = connection.wait_for_input_or(no_signal, due_at - Clock.monotonic(), () => false)
+  if event is :input { return false }
+  if not has_room_for(node) { wait_for_room(node) }
+
+  // More may have arrived during that wait, or while the broker was held up.
+  Net.peek(connection.socket) is :quiet
 }
 
 fn publish(node: Str, take lines: Text) {

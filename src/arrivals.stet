@@ -2,7 +2,8 @@
 //
 // An agent waits for each earlier connection whose end has reached this machine, unless that turns
 // out not to be its node's. Such a connection has all of its input, so it's sure to finish. One
-// that's still open may never finish, so it only gets a head start.
+// that's still open may never finish, so it only gets a head start, unless it has a piece of a line
+// that's due to be shown.
 must only panic explicitly
 
 import net
@@ -27,10 +28,11 @@ type Arrival {
   number: Int,
   socket: net.ConnId,
   open_through: Int = 0,  // Its end hadn't come when the connections up to this one arrived.
+  piece_due_at: MonotonicTime? = none,  // when its unfinished line is to be shown
 }
 
 // An earlier connection that may have lines of the same node to publish.
-type Ahead { number: Int, socket: net.ConnId, is_unknown: Bool, is_waiting: Bool }
+type Ahead { number: Int, socket: net.ConnId, is_unknown: Bool, is_waiting: Bool, owes_piece: Bool }
 
 pub type State {
   slots: Int,
@@ -69,6 +71,7 @@ pub shared port Arrivals = State {
   count_unknown,
   find_ahead,
   mark_open,
+  schedule_piece,
   stop_waiting,
   remove,
 }
@@ -113,9 +116,16 @@ pub fn Place.wait_for_turn(self, node: Str) {
   Arrivals.stop_waiting(@number)
 }
 
+// From `due_at` until the next call, the node's new connections wait for this one. So a piece
+// that's late, because the broker was held up or has no room for it, still comes before their
+// lines.
+pub fn Place.schedule_piece(self, due_at: MonotonicTime?) {
+  Arrivals.schedule_piece(@number, due_at)
+}
+
 // Waits until `ahead` has moved on, or has been open throughout its head start.
 fn Place.wait_for(self, ahead: Ahead, watch: tasks.Watch) {
-  if not ahead.is_waiting {
+  if not ahead.is_waiting and not ahead.owes_piece {
     // This sees a close or a reset even behind unread input. It's a race, because on a broker
     // that's held up, a time limit could run out before the socket had been looked at.
     (end, close) = tasks.race(() => watch.wait(head_start), () => Net.wait_for_close(ahead.socket))
@@ -188,13 +198,22 @@ fn State.find_ahead(edit self, number: Int, node: Str) -> Ahead? {
     edit queue = @queues.get(caller) else continue
     for i in reverse 0..count_before(queue, number) {
       edit earlier = queue[i]
-      if earlier.open_through >= number or not Net.is_open(earlier.socket) { continue }
+      owes_piece = earlier.owes_piece()
+      if not owes_piece and (earlier.open_through >= number or not Net.is_open(earlier.socket)) {
+        continue
+      }
 
       // A socket whose end has come is never quiet, even once that has been read.
       is_waiting = @waiting.has(earlier.number)
-      if is_waiting or Net.peek(earlier.socket) is not :quiet {
+      if is_waiting or owes_piece or Net.peek(earlier.socket) is not :quiet {
         is_unknown = caller is :unknown
-        return Ahead { number: earlier.number, socket: earlier.socket, is_unknown, is_waiting }
+        return Ahead {
+          number: earlier.number,
+          socket: earlier.socket,
+          is_unknown,
+          is_waiting,
+          owes_piece,
+        }
       }
 
       earlier.open_through = @newest
@@ -212,6 +231,20 @@ fn State.mark_open(edit self, number: Int, through: Int) {
   edit arrival = queue[position(queue, number)]
   arrival.open_through = max(arrival.open_through, through)
 }
+
+fn State.schedule_piece(edit self, number: Int, due_at: MonotonicTime?) {
+  claim identical(@callers, old @callers) and identical(@waiting, old @waiting)
+
+  caller = @callers.get(number) else panic("the connection has a Place")
+  edit queue = @queues[caller]
+  edit arrival = queue[position(queue, number)]
+
+  // A wake at every read would keep starting a busy connection's head start again.
+  if arrival.owes_piece() { wake_those_behind(number) }
+  arrival.piece_due_at = due_at
+}
+
+fn Arrival.owes_piece(self) -> Bool { @piece_due_at is some(time) and time <= Clock.monotonic() }
 
 fn State.stop_waiting(edit self, number: Int) {
   claim not @waiting.has(number) and has_woken(number)

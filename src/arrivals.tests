@@ -67,6 +67,27 @@ test "a connection that was passed while it was open is waited for once it has e
   expect time_to_turn(third.place(), "n1") is none
 }
 
+test "an agent waits for an open connection of its node just while that owes a piece"
+    with Arrivals = new(10) {
+  listening = net.listen("127.0.0.1", port)
+  earlier = dial(listening)
+  earlier_place = earlier.place()
+  earlier_place.wait_for_turn("n1")
+  earlier_place.schedule_piece(Clock.monotonic() + 2s)
+  (node, delay, expected) = each(("n1", 1999ms, 0s), ("n1", 2s, 50ms), ("n2", 2s, 0s))
+  _ = tasks.sleep(delay)
+  later = dial(listening)
+  (waited, _) = tasks.all(
+    () => time_to_turn(later.place(), node),
+    () => {
+      _ = tasks.sleep(50ms)
+      earlier_place.schedule_piece(none)
+    },
+  )
+
+  expect waited == expected
+}
+
 test "a connection that leaves during its head start is forgotten" with Arrivals = new(10) {
   _link = dial(net.listen("127.0.0.1", port))
   Arrivals.remove(1)

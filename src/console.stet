@@ -26,9 +26,9 @@ pub fn split(input: [u8]) -> Split {
     (before, after) = rest.first_items(max_line_size + 2).cut('\n')
     line = before.strip_suffix("\r") else before
     if line.size > max_line_size {
-      piece = line[..max_line_size].trim_partial_char()
-      lines.add("{escape(piece)}\\\n")
-      rest = rest[piece.size..]
+      start = line[..max_line_size].trim_partial_char()
+      lines.add(piece(start))
+      rest = rest[start.size..]
     } else if after is not none {
       lines.add("{escape(line)}\n")
       rest = rest[before.size + 1..]
@@ -36,6 +36,21 @@ pub fn split(input: [u8]) -> Split {
       return Split { lines, used: input.size - rest.size }
     }
   }
+}
+
+// How much of an unfinished line may be shown before the rest of it arrives. A final CR may turn
+// out to be part of the line's ending, and a character's first bytes mean nothing by themselves.
+pub fn ready_size(unfinished: [u8]) -> Size {
+  claim unfinished.size - 3 <= result <= unfinished.size
+
+  (unfinished.strip_suffix("\r") else unfinished.trim_partial_char()).size
+}
+
+// Returns part of a line as a line of its own, with a lone backslash to say that it was cut.
+pub fn piece(bytes: [u8]) -> Text {
+  claim is_safe(result)
+
+  "{escape(bytes)}\\\n"
 }
 
 // Returns the lines of the input that was left when its connection ended. A dying node's last words

@@ -51,6 +51,33 @@ test "the pieces of any input join up to its lines" (parts: [Part; 6]) {
   expect unescape(finish(input).replace("\\\n", "")) == input.replace("\r\n", "\n").bytes
 }
 
+// The pause comes just before or after the end of a part, so it may be inside a character.
+test "a pause in a long line loses nothing, and leaves no piece too long" (
+  before: [Part; 3],
+  after: [Part; 3],
+  is_early: Bool,
+) {
+  input = concat([
+    before.map(part => part.spelling.repeat(part.count)).join(""),
+    after.map(part => part.spelling.repeat(part.count)).join(""),
+    "\n",
+  ])
+  pause_at = before.sum(part => part.spelling.size * part.count) - if is_early { 1 } else { 0 }
+  Split { lines: first_lines, used } = split(input[..pause_at])
+  cut_at = used + ready_size(input[used..pause_at])
+  lines = first_lines + piece(input[used..cut_at]) + finish(input[cut_at..])
+  expect unescape(lines.replace("\\\n", "")) == input.replace("\r\n", "\n")
+  expect lines.lines().all(line => unescape(line.trim_suffix("\\")).size <= max_line_size)
+  expect not lines.contains(`\xc5`)  // This is half of an œ.
+}
+
+test "only a final CR, or the start of a character, waits for what follows" {
+  expect ready_size(each("", "\r")) == 0
+  expect ready_size("a\r\r") == 2 and ready_size("a😀") == 5
+  expect ready_size("a😀".bytes[..each(2..=4)]) == 1
+  expect ready_size(['a', 0xff]) == 2 and ready_size(['a', 0xc3, '\r']) == 2
+}
+
 // These are Unicode's C1 controls, its line and paragraph separators, and what reorders a line.
 test "no control character beyond ASCII is shown" {
   for (first, last) in [(0x80, 0x9f), (0x2028, 0x202e), (0x2066, 0x2069)] {

@@ -101,7 +101,7 @@ test "a line that arrives in pieces is whole, and a node's last words need no ne
   with_server(() => {
     _ = send("ann", "watch n1\n")
     _ = send("n1", "node n1\nlog")
-    wait(10m)
+    wait(1900ms)
     _ = send("n1", "in\r\nKernel pan")
     close("n1")
     expect receive("ann") == "line 1 n1 x1 login\nline 1 n1 x1 Kernel pan\nend\n"
@@ -202,10 +202,11 @@ type Keystrokes = List<Keystroke> where it.size <= 10
 fn Keystroke.play(self) {
   if @finds_broker_held_up {
     main_host().pause(3s)
-    wait(2999ms)
+    wait(2900ms)
   }
 
   _ = write_bytes("n1", [@byte.value], 0s)
+  if @finds_broker_held_up { wait(100ms) }
   wait(@gap.length + 2ms)
 }
 
@@ -272,6 +273,17 @@ test "wherever the pauses fall, a line is cut at just the long ones, and its pie
     sent = keystrokes.map(keystroke => keystroke.byte.value)
     is_ended = not closes or (joined.ends_with("\n") and not sent.ends_with("\n"))
     expect joined == concat([sent, if is_ended { "\n" } else { "" }]).replace("\r\n", "\n")
+  })
+}
+
+test "a connection that keeps adding to a line doesn't delay its node's next connection" {
+  with_server(() => {
+    _ = send("ann", "watch n1\n")
+    _ = send("before", "node n1\n.", 1s)
+    _ = send("after", "node n1\nup\n", 0s)
+    for _ in 0..110 { _ = send("before", ".") }
+
+    expect send("ann", "") == reports_of(["up"])
   })
 }
 

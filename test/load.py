@@ -118,6 +118,16 @@ def boot():
     assert run("a boot", selections, sent) < 4000
 
 
+def prompts():
+    """Every node stops in mid-line, at the longest prompt that isn't cut for its length."""
+    usual, odd = "login: ".rjust(8192), "Give root password: "
+    sent = {node: odd if node == NODES[42] else usual for node in NODES}
+    with watch("@rack[1-64]", NODES) as rows, contextlib.ExitStack() as agents:
+        for node, prompt in sent.items():
+            agents.enter_context(connect(f"node {node}")).sendall(prompt.encode())
+        check_reports(rows, NODES, {node: [f"{sent[node]}\\"] for node in NODES}, floods=False)
+
+
 def most_operators():
     """All 256 operators' reports are due at once."""
     nodes = RACKS["rack1"] + RACKS["rack2"]
@@ -226,6 +236,7 @@ def main():
         file.writelines(f"rack{r} r{r}n[000-063]\n" for r in range(1, 65))
 
     with_broker(boot, largest_selection, flood)
+    with_broker(prompts)
     with_broker(most_operators)  # It needs every seat, and an earlier operator may not have left.
     for connects_first in [False, True]:
         with start_broker("--window", "1h") as broker:
