@@ -59,14 +59,14 @@ When a node crashes in mid-line and its old connection lingers, its last words a
 
 A line of the racks file is a rack's name and a selection, which may use the racks above it. `#` starts a comment.
 
-An operator's window opens at the first line from a node that it watches. When the window closes, the operator gets a report, which runs from the first `line` to `end`. COUNT is the number of nodes in RANGE, and a RANGE of up to 1 MiB can be used as a selection. The rows come in this table's order, and one with no nodes is left out.
+An operator's window opens at the first line from a node that it watches. When the window closes, the operator gets a report, which runs from the first `line` to `end`. COUNT is the number of nodes in RANGE, and a RANGE of up to 1 MiB can be used as a selection. A report has its rows in the order below, and leaves out one that would have no nodes.
 
 | The broker sends | Meaning |
 |-|-|
 | `watching COUNT RANGE` | The selection is in force |
 | `line COUNT RANGE xN TEXT` | Each of these nodes sent TEXT, N times in a row |
 | `different COUNT RANGE` | More than half of the nodes that spoke sent exactly the same lines, and these sent something else |
-| `silent COUNT RANGE` | These watched nodes sent no line in this window. |
+| `silent COUNT RANGE` | These watched nodes sent no line in this window |
 | `unsure COUNT RANGE` | These have no line in this window either, but a flood may be keeping their lines waiting. They're the nodes that are being held back, or all that have no line if the window filled up |
 | `end` | The report is complete |
 | `error REASON` | A refused selection leaves the earlier one in force. Any other error closes the connection |
