@@ -1,10 +1,10 @@
 # Notes
 
 ## Open questions
-- **Does a CR count as something left to show?** Here a CR that's the last byte of a connection ends a line, as CR LF does. So `abc` and CR, a pause and then a close give `abc\` and an empty line.
+- **Is a connection whose first line is `mask`, `mark` or `summary` an operator's?** Here it is. The command is refused, since there's no selection, and the connection stays open and has one of the 256 places, as after a refused first `watch`.
 
 ## Rules that must always hold
-1. Expanding a printed range gives exactly the nodes that I watch and that sent that line, with their leading zeros.
+1. Expanding a printed range gives exactly the nodes that I watch and that sent that line, with their leading zeros. Under a mask, they're those whose line gives that text.
 2. I read each node's lines in the order in which it sent them, also across connections that follow one another, and lose none.
 3. A line that a node repeats is counted each time. While I'm connected, I miss no line of a node that I watch.
 4. A node is called silent exactly when I watch it and it sent no line in the window, unless a flood may be holding its lines back, and then it's `unsure`. It's called different only when it departs from what most nodes said.
@@ -13,18 +13,23 @@
 7. A connection that lingers, or never sends its first line, doesn't keep a node's new lines from me.
 8. In every report, each node that I watch is in exactly one of three places: the `line` rows, `silent` or `unsure`.
 9. Joining a connection's pieces gives exactly what the node sent, in order, with nothing lost or shown twice, wherever the pauses fall.
+10. A summary gives each node exactly the lines that my reports have given it since the mark, in order and with every repeat. I never get a summary of only some of them.
+11. Putting a node's name back for `\{name}`, and its timestamp for `\{time}`, gives exactly what it sent. Nothing that a node prints can pass for either.
+12. My masks and records change no text that another operator reads.
+13. A record never makes an agent wait for room, and never changes a live report.
 
 ## Other rules
 - If more than half of the nodes that spoke in a window sent exactly the same lines, the others that spoke are different. If there's no such majority, as when each node prints its own address, nobody is pointed out, and only the labels show who said what.
 - A node has stayed silent after one window in which another watched node spoke. A node that has never connected is silent too.
-- Each window is judged alone, even if a node is only late. If ten nodes print the same lines and two are 100 ms behind as the window closes, those two are called different, and the other eight are silent in the next report.
+- Each window is judged alone, even if a node is only late. If ten nodes print the same lines and two are 100 ms behind as the window closes, those two are called different, and the other eight are silent in the next report. A summary judges all the lines since the mark together.
 - A flood slows nodes down and drops nothing. So it can make a calm node's line many seconds late.
 - Operators have no places kept for them. They share the broker's connections with the agents, so a broker that's full of agents can't be watched.
 - There's no sign-in. Anyone who can reach the port may watch, or publish under any node's name.
 - An operator sees no lines from before its `watch`. A window with no lines gives no report.
-- Lines fold only when their bytes are the same, so an agent should leave out timestamps.
+- Lines fold only when their texts are the same, once the operator's mask has been applied.
+- A CR that's a connection's last byte ends a line, as CR LF does. So `abc` and CR, a pause and then a close give `abc\` and an empty line.
 - Each node's order is kept, but the rows don't show which of two nodes spoke first. If nodes disagree about the order, a line may take more than one row.
-- A new `watch`, an operator's end of input and a shutdown each close the open window early and report it. Lines that the broker reads after a shutdown has done that aren't reported. Nor is what's still held of an unfinished line, or a report that it can't deliver in about 4 s.
+- An accepted `watch`, `mask`, `mark` or `summary`, an operator's end of input and a shutdown each close the open window early and report it. Lines that the broker reads after a shutdown has done that aren't reported. Nor is what's still held of an unfinished line, or a report that it can't deliver in about 4 s.
 - Several connections may have the same node's name, as after a reboot. README.md says when their order is kept. An earlier connection that's still open, and has unread input that may be the same node's, delays a new one's first lines by about 10 ms. One whose piece is overdue delays them until it has been passed on.
 - If the broker is full while some connections are waiting for earlier ones, new clients wait to be accepted and aren't turned away. A shutdown drops those.
 - The 2 s before an unfinished line is shown count from when the broker last read from its connection. A piece that's held back in a flood isn't cut until there's room for it, so if the rest of its line or the connection's end has come by then, there's no cut.
@@ -34,4 +39,7 @@
 - A window closes early at 64 MiB, counting 64 bytes extra for each line. Until its operator has taken it, the agents of its nodes are slowed down, and lose nothing. Its report calls nobody silent, so every watched node with no line in it is unsure.
 - An operator's connection is reset if its next window has been full for 5 s and it still hasn't read the last report, or if it reads nothing of a report for 60 s. A report that's cut off has no `end`.
 - Reports take turns at memory. If one gets none for 30 s, its operator is told that the broker is full and is disconnected.
+- `mask` with no word or with several is refused, and so is `mark` or `summary` with any. The connection stays open.
+- A record that has been dropped for its size isn't one of the eight.
+- A summary calls a node unsure just as a report of the window that it closes would, even if that window has no lines. A flood that's over makes nobody unsure.
 - The racks file is read once, at the start. A mistake in it stops the broker with exit code 2, and a file that's missing or isn't UTF-8 stops it with 1.
