@@ -226,7 +226,7 @@ fn label_speakers(voices: [Voice], speakers: [Size]) -> Label {
 }
 
 // `Str.lines` would drop a byte order mark from the first line.
-fn split_lines(transcript: Str) -> List<Str> {
+pub fn split_lines(transcript: Str) -> List<Str> {
   claim result == lines_of(transcript)
     and result.size > 0
     and every line in result { not line.has('\n') }
