@@ -2,6 +2,7 @@
 // operator has yet to be shown.
 import shared_state { Queue, SharedState, Table, Tx, Visitor }
 import tasks
+import ./mask { Mask }
 import ./report { Post, render }
 
 const max_operators = 256
@@ -62,6 +63,11 @@ pub type ClosedWindow {
   pub readonly size: Size,
 }
   claim not @posts.is_empty() and every post in @posts { @watched.has(post.node) }
+
+// Other operators' windows share the posts, which stay as they are.
+pub fn ClosedWindow.masked(self, mask: Mask) -> ClosedWindow {
+  ClosedWindow { ..self, posts: @posts.map(post => mask.apply(post)) }
+}
 
 // A window that filled up was closed before the broker had read all that had arrived, so any node's
 // lines may be waiting.

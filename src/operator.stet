@@ -4,6 +4,7 @@ import shared_state
 import tasks
 import server/listener
 import ./hub { ClosedWindow, Hub, OperatorId }
+import ./mask { Mask }
 import ./selection { Racks }
 
 pub const max_command_size = 1 << 20
@@ -21,45 +22,85 @@ fn leave(id: OperatorId) {
   shared_state.change(Hub, (state, tx) => state.leave(edit tx, id))
 }
 
-pub fn serve(edit connection: listener.Connection, first_selection: Str, racks: Racks) {
+// What an operator has asked for. Only its own task has this, so it can't affect another's reports.
+type Session { id: OperatorId, has_selection: Bool = false, mask: Mask = :nothing }
+
+// Why a command wasn't carried out. It has changed nothing, and the connection stays open.
+type Refusal { reason: Text }
+
+pub fn serve(edit connection: listener.Connection, first_command: Str, racks: Racks) {
   id = shared_state.change(Hub, (state, _) => state.join())
     else return connection.send("error too many operators\n")
   seat = Seat { id }
-  watch(edit connection, seat.id, first_selection, racks)
+  var session = Session { id: seat.id }, line = Text(first_command)
   loop {
-    if is_due(id) { report_window(edit connection, id) }
-    command = wait_for_command(edit connection, id) catch reason {
-      // The lines that have been collected are still owed, as at a shutdown.
-      report_window(edit connection, id)
-      fail reason
+    is_known = session.carry_out(edit connection, line, racks) catch Refusal { reason } {
+      send(edit connection, id, "error {reason}\n")
+      true
     }
 
-    line = (command else continue).utf8_lossy()
-    match line.words().list() {
-      [] => {}
-      ["watch", text] => watch(edit connection, id, text, racks)
-      else => {
-        report_window(edit connection, id)
-        return send(edit connection, id, "error expected `watch SELECTION`\n")
-      }
+    if not is_known {
+      session.report_window(edit connection)
+      return send(edit connection, id, "error expected `watch SELECTION`\n")
     }
+
+    line = session.report_until_command(edit connection)
   }
 }
 
-// A selection that's refused leaves the earlier one in place.
-fn watch(edit connection: listener.Connection, id: OperatorId, text: Str, racks: Racks) {
+// Returns false if the line isn't a command.
+fn Session.carry_out(
+  edit self,
+  edit connection: listener.Connection,
+  line: Str,
+  racks: Racks,
+) -> Bool {
+  match line.words().list() {
+    [] => {}
+    ["watch", text] => @watch(edit connection, text, racks)
+    ["mask", ..] if not @has_selection => fail Refusal { reason: "send `watch SELECTION` first" }
+    ["mask", word] if mask.parse(word) is some(chosen) => @set_mask(edit connection, chosen)
+    ["mask", ..] => fail Refusal { reason: "a mask is `time`, `name`, `time,name` or `none`" }
+    else => return false
+  }
+
+  true
+}
+
+fn Session.watch(edit self, edit connection: listener.Connection, text: Str, racks: Racks) {
   (nodes, label) = compute(() => {
     parsed = selection.parse(text, racks)
     (Frozen.of(parsed), selection.format(parsed))
   }) catch selection.Error(e) {
-    return send(edit connection, id, "error {e.message()}\n")
+    fail Refusal { reason: e.message() }
   }
 
-  if shared_state.change(Hub, (state, tx) => state.select(edit tx, id, nodes)) is some(closed) {
-    send_report(edit connection, id, closed)
+  if shared_state.change(Hub, (state, tx) => state.select(edit tx, @id, nodes)) is some(closed) {
+    @send_report(edit connection, closed)
   }
 
-  send(edit connection, id, "watching {nodes.size} {label}\n")
+  @has_selection = true
+  send(edit connection, @id, "watching {nodes.size} {label}\n")
+}
+
+fn Session.set_mask(edit self, edit connection: listener.Connection, chosen: Mask) {
+  @report_window(edit connection)
+  @mask = chosen
+  send(edit connection, @id, "masking {chosen.word}\n")
+}
+
+// Sends each report as it falls due, and returns the operator's next line.
+fn Session.report_until_command(self, edit connection: listener.Connection) -> Text {
+  loop {
+    if is_due(@id) { @report_window(edit connection) }
+    command = wait_for_command(edit connection, @id) catch reason {
+      // The lines that have been collected are still owed, as at a shutdown.
+      @report_window(edit connection)
+      fail reason
+    }
+
+    if command is some(line) { return line.utf8_lossy() }
+  }
 }
 
 fn due_at(id: OperatorId) -> MonotonicTime? { shared_state.read(Hub, state => state.due_at(id)) }
@@ -79,17 +120,17 @@ fn wait_for_command(edit connection: listener.Connection, id: OperatorId) -> Lis
   if has_line { connection.read_line(max_command_size) } else { none }
 }
 
-fn report_window(edit connection: listener.Connection, id: OperatorId) {
-  closed = shared_state.change(Hub, (state, tx) => state.close_window(edit tx, id)) else return
-  send_report(edit connection, id, closed)
+fn Session.report_window(self, edit connection: listener.Connection) {
+  closed = shared_state.change(Hub, (state, tx) => state.close_window(edit tx, @id)) else return
+  @send_report(edit connection, closed)
 }
 
-fn send_report(edit connection: listener.Connection, id: OperatorId, window: ClosedWindow) {
+fn Session.send_report(self, edit connection: listener.Connection, window: ClosedWindow) {
   // A shutdown cancels the sessions that are between commands, which mustn't lose a report.
   as_cleanup(() => {
     wait_for_memory(edit connection, 4 * window.size)
-    text = compute(() => Frozen.of(window.report()))
-    send(edit connection, id, text)
+    text = compute(() => Frozen.of(window.masked(@mask).report()))
+    send(edit connection, @id, text)
   })
 }
 

@@ -30,9 +30,9 @@ pub fn handle_connection(edit connection: listener.Connection, racks: Racks) {
   connection.idle_timeout = forever
   match line.words().list() {
     ["node", name] => agent.serve(edit connection, place, name)
-    ["watch", text] => {
+    ["watch", _] | ["mask", ..] => {
       place.step_aside()
-      operator.serve(edit connection, text, racks)
+      operator.serve(edit connection, line, racks)
     }
     else => connection.send("error expected `node NAME` or `watch SELECTION`\n")
   }
