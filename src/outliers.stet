@@ -2,7 +2,7 @@
 // no entry for a node that sent nothing.
 
 // A node in `held` may have sent lines that will be in a later window.
-pub fn silent(watched: Set<Text>, transcripts: Map<Text, Text>, held: Set<Text>) -> List<Text> {
+pub fn silent<T>(watched: Set<Text>, transcripts: Map<Text, T>, held: Set<Text>) -> List<Text> {
   claim every node: Text {
     result.has(node) == (watched.has(node) and not transcripts.has(node) and not held.has(node))
   }
@@ -11,7 +11,7 @@ pub fn silent(watched: Set<Text>, transcripts: Map<Text, Text>, held: Set<Text>)
 }
 
 // The broker can't tell whether these were silent.
-pub fn unsure(watched: Set<Text>, transcripts: Map<Text, Text>, held: Set<Text>) -> List<Text> {
+pub fn unsure<T>(watched: Set<Text>, transcripts: Map<Text, T>, held: Set<Text>) -> List<Text> {
   claim every node: Text {
     result.has(node) == (watched.has(node) and not transcripts.has(node) and held.has(node))
   }
@@ -20,13 +20,13 @@ pub fn unsure(watched: Set<Text>, transcripts: Map<Text, Text>, held: Set<Text>)
 }
 
 // How many nodes sent exactly these lines.
-pub spec fn votes_for(transcripts: Map<Text, Text>, lines: Str) -> Int {
+pub spec fn votes_for<T: Equal + Copy>(transcripts: Map<Text, T>, lines: T) -> Int {
   transcripts.values().count(each => each == lines)
 }
 
 // Returns the nodes that sent something other than `usual`, provided that more than half of those
 // that spoke sent exactly that. Without such a majority, there's nothing to differ from.
-pub fn different(transcripts: Map<Text, Text>, usual: Str) -> List<Text> {
+pub fn different<T: Equal + Copy>(transcripts: Map<Text, T>, usual: T) -> List<Text> {
   claim if 2 * votes_for(transcripts, usual) > transcripts.size {
     every node: Text {
       result.has(node) == (transcripts.has(node) and transcripts[node] != usual)
@@ -43,7 +43,7 @@ pub fn different(transcripts: Map<Text, Text>, usual: Str) -> List<Text> {
 }
 
 // More than half of the nodes that spoke sent the same lines, and this one sent something else.
-pub spec fn is_different(transcripts: Map<Text, Text>, node: Text) -> Bool {
+pub spec fn is_different<T: Equal + Copy>(transcripts: Map<Text, T>, node: Text) -> Bool {
   transcripts.get(node) is some(lines) and any _, usual in transcripts {
     2 * votes_for(transcripts, usual) > transcripts.size and lines != usual
   }

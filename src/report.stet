@@ -13,7 +13,7 @@ pub data Post { node: Text, lines: Text }
 
 // The nodes that sent exactly the same lines in a window. Most of a healthy cluster is one voice,
 // so its lines are folded once and not once for each node.
-data Voice { transcript: Text, nodes: List<Text> }
+pub data Voice<T> { transcript: T, nodes: List<Text> }
 
 // `held` has the nodes whose lines may be waiting for a later window. The claims are about the text
 // itself, as an operator reads it.
@@ -53,18 +53,43 @@ pub fn render(watched: Set<Text>, posts: [Frozen<Post>], held: Set<Text>) -> Tex
 
   transcripts = gather(posts)
   voices = find_voices(transcripts)
-  usual = commonest(proof_only(transcripts), voices)
-  different = outliers.different(transcripts, usual)
+  write(watched, transcripts, voices, voices.map(voice => split_lines(voice.transcript)), held)
+}
 
-  // Lines that most nodes sent can only be the commonest.
-  prove every node: Text {
-    different.has(node) == outliers.is_different(transcripts, node)
+// Writes the report of transcripts that may be kept in any form. `lines` has each voice's lines.
+pub fn write<T: Key + Copy>(
+  watched: Set<Text>,
+  transcripts: Map<Text, T>,
+  voices: [Voice<T>],
+  lines: [List<Str>],
+  held: Set<Text>,
+) -> Text {
+  proved require are_voices(transcripts, voices) and are_lines_for(lines, voices.size)
+  proved require every node, _ in transcripts { watched.has(node) }
+  spec rows = rows_of(result)
+  claim credits(rows, voices, lines)
+  claim every node: Text { transcripts.has(node) or credited_to(rows, node).size == 0 }
+  claim every row in rows {
+    if row.kind == "line" { keeps_together(row.range, transcripts) }
   }
 
-  var text = write_lines(proof_only(transcripts), voices)
+  claim every node: Text {
+    is_called(rows, "line", node) == transcripts.has(node)
+      and is_called(rows, "silent", node)
+        == (watched.has(node) and not held.has(node) and not transcripts.has(node))
+      and is_called(rows, "unsure", node)
+        == (watched.has(node) and held.has(node) and not transcripts.has(node))
+      and is_called(rows, "different", node) == outliers.is_different(transcripts, node)
+  }
+
+  claim result.ends_with("end\n") and rows.size > 0 and rows[rows.size - 1].kind == "end"
+  claim every row in rows[..rows.size - 1] { is_labeled(row, watched) }
+
+  different = find_different(transcripts, voices)
+  var text = write_lines(proof_only(transcripts), voices, lines)
   spec line_rows = rows_of(text)
   prove every node: Text {
-    credited_to(line_rows, node) == lines_of(sent_by(posts, node))
+    transcripts.has(node) or credited_to(line_rows, node).size == 0
   } by {
     only_named_are_credited(line_rows, node)
   }
@@ -80,8 +105,22 @@ pub fn render(watched: Set<Text>, posts: [Frozen<Post>], held: Set<Text>) -> Tex
   text
 }
 
+// Each voice has some lines, and none has a newline in it.
+pub spec fn are_lines_for(lines: [List<Str>], voice_count: Int) -> Bool {
+  lines.size == voice_count and every said in lines {
+    said.size > 0 and every line in said { not line.has('\n') }
+  }
+}
+
+// The rows give each node exactly its voice's lines.
+pub spec fn credits<T>(rows: [Row], voices: [Voice<T>], lines: [List<Str>]) -> Bool {
+  lines.size == voices.size and every speaker, voice in voices {
+    every node in voice.nodes { credited_to(rows, node) == lines[speaker] }
+  }
+}
+
 // The row is one of the broker's kinds, and its range has only watched nodes, as many as it says.
-spec fn is_labeled(row: Row, watched: Set<Text>) -> Bool {
+pub spec fn is_labeled(row: Row, watched: Set<Text>) -> Bool {
   ((row.kind == "line" and row.times >= 1)
       or row.kind == "different"
       or row.kind == "silent"
@@ -93,7 +132,7 @@ spec fn is_labeled(row: Row, watched: Set<Text>) -> Bool {
     }
 }
 
-spec fn keeps_together(range: [u8], transcripts: Map<Text, Text>) -> Bool {
+spec fn keeps_together<T: Equal>(range: [u8], transcripts: Map<Text, T>) -> Bool {
   every a, a_sent in transcripts {
     every b, b_sent in transcripts {
       if a_sent == b_sent { notation.has_node(range, a) == notation.has_node(range, b) }
@@ -131,13 +170,13 @@ spec fn has_gathered(transcripts: Map<Text, Text>, posts: [Frozen<Post>]) -> Boo
 }
 
 // The voice has exactly the nodes that sent its transcript, and each just once.
-spec fn is_voice(transcripts: Map<Text, Text>, transcript: Str, nodes: [Text]) -> Bool {
+spec fn is_voice<T: Key + Copy>(transcripts: Map<Text, T>, transcript: T, nodes: [Text]) -> Bool {
   nodes.size == outliers.votes_for(transcripts, transcript)
     and every node: Text { nodes.has(node) == (transcripts.get(node) == transcript) }
 }
 
 // Each node that spoke is in one voice, with the others that sent the same.
-spec fn are_voices(transcripts: Map<Text, Text>, voices: [Voice]) -> Bool {
+pub spec fn are_voices<T: Key + Copy>(transcripts: Map<Text, T>, voices: [Voice<T>]) -> Bool {
   voices.all_distinct(voice => voice.transcript)
     and (every voice in voices { is_voice(transcripts, voice.transcript, voice.nodes) })
     and every _, transcript in transcripts {
@@ -145,12 +184,12 @@ spec fn are_voices(transcripts: Map<Text, Text>, voices: [Voice]) -> Bool {
     }
 }
 
-fn find_voices(transcripts: Map<Text, Text>) -> List<Voice> {
+pub fn find_voices<T: Key + Copy>(transcripts: Map<Text, T>) -> List<Voice<T>> {
   claim are_voices(transcripts, result)
 
-  var nodes_by_transcript = Map<Str, List<Text>>()
+  var nodes_by_transcript = Map<T, List<Text>>()
   for node, transcript in transcripts {
-    invariant every lines: Text {
+    invariant every lines: T {
       (nodes_by_transcript.get(lines)?.size else 0)
           + _rest.entry_list().count(entry => entry.value == lines)
         == outliers.votes_for(transcripts, lines)
@@ -169,28 +208,33 @@ fn find_voices(transcripts: Map<Text, Text>) -> List<Voice> {
     nodes_by_transcript.get_or_insert(transcript, []).push(node)
   }
 
-  nodes_by_transcript.map((transcript, nodes) => Voice { transcript, nodes })
-}
-
-// Returns the transcript that the most nodes sent.
-fn commonest(transcripts: ProofOnly<Map<Text, Text>>, voices: [Voice]) -> Str {
-  proved require are_voices(transcripts, voices)
-  claim every other: Text {
-    outliers.votes_for(transcripts, other) <= outliers.votes_for(transcripts, result)
+  var voices = List<Voice<T>>()
+  for (transcript, nodes) in take nodes_by_transcript.into_list() {
+    voices.push(Voice { transcript, nodes })
   }
 
-  (voices.max_by(voice => voice.nodes.size) else panic("some node spoke")).transcript
+  voices
+}
+
+fn find_different<T: Key + Copy>(transcripts: Map<Text, T>, voices: [Voice<T>]) -> List<Text> {
+  proved require are_voices(transcripts, voices)
+  claim every node: Text { result.has(node) == outliers.is_different(transcripts, node) }
+
+  // Lines that most nodes sent can only be the commonest.
+  commonest = voices.max_by(voice => voice.nodes.size) else return []
+  outliers.different(transcripts, commonest.transcript)
 }
 
 // Returns the `line` rows.
-fn write_lines(transcripts: ProofOnly<Map<Text, Text>>, voices: [Voice]) -> Text {
-  proved require are_voices(transcripts, voices)
+fn write_lines<T: Key + Copy>(
+  transcripts: ProofOnly<Map<Text, T>>,
+  voices: [Voice<T>],
+  lines: [List<Str>],
+) -> Text {
+  proved require are_voices(transcripts, voices) and are_lines_for(lines, voices.size)
   claim is_whole(result) and every row in rows_of(result) { is_line_row(row, transcripts) }
-  claim every node, transcript in transcripts {
-    credited_to(rows_of(result), node) == lines_of(transcript) and lines_of(transcript).size > 0
-  }
+  claim credits(rows_of(result), voices, lines)
 
-  lines = voices.map(voice => split_lines(voice.transcript))
   groups = fold(lines, plan(lines, voices.map(voice => voice.nodes.size)))
 
   // Many lines have the same speakers, and a label takes much longer to work out than to copy.
@@ -215,11 +259,10 @@ fn write_lines(transcripts: ProofOnly<Map<Text, Text>>, voices: [Voice]) -> Text
     proof shows_one_more(before, row, groups[..done], group, transcripts, voices)
   }
 
-  proof shows_all(rows_of(text), groups, transcripts, voices)
   text
 }
 
-fn label_speakers(voices: [Voice], speakers: [Size]) -> Label {
+fn label_speakers<T>(voices: [Voice<T>], speakers: [Size]) -> Label {
   claim has_speakers(result.range, voices, speakers)
 
   label_of(speakers.flat_map(speaker => voices[speaker].nodes))

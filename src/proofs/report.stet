@@ -2,14 +2,14 @@
 part of report
 
 // The range has the nodes of these voices, and no others.
-spec fn has_speakers(range: [u8], voices: [Voice], speakers: [Size]) -> Bool {
+spec fn has_speakers<T>(range: [u8], voices: [Voice<T>], speakers: [Size]) -> Bool {
   every node: Text {
     notation.has_node(range, node)
       == any speaker, voice in voices { speakers.has(speaker) and voice.nodes.has(node) }
   }
 }
 
-spec fn is_line_row(row: Row, transcripts: Map<Text, Text>) -> Bool {
+spec fn is_line_row<T: Equal>(row: Row, transcripts: Map<Text, T>) -> Bool {
   row.kind == "line"
     and row.times >= 1
     and row.count is some(count)
@@ -21,7 +21,7 @@ spec fn is_line_row(row: Row, transcripts: Map<Text, Text>) -> Bool {
 }
 
 // The rows give each node what the groups give its voice.
-spec fn shows(rows: [Row], groups: [Group], voices: [Voice]) -> Bool {
+spec fn shows<T>(rows: [Row], groups: [Group], voices: [Voice<T>]) -> Bool {
   every speaker, voice in voices {
     every node in voice.nodes { credited_to(rows, node) == replay(groups, speaker) }
   }
@@ -31,13 +31,13 @@ proof fn same_copies(line: Str, times: Int) {
   claim reading.copies(line, times) == repeated(line, times)
 }
 
-proof fn shows_one_more(
+proof fn shows_one_more<T: Key + Copy>(
   rows: [Row],
   row: Row,
   groups: [Group],
   group: Group,
-  transcripts: Map<Text, Text>,
-  voices: [Voice],
+  transcripts: Map<Text, T>,
+  voices: [Voice<T>],
 ) {
   require are_voices(transcripts, voices), shows(rows, groups, voices)
   require has_speakers(row.range, voices, group.speakers),
@@ -46,12 +46,6 @@ proof fn shows_one_more(
   claim shows(rows + [row], groups + [group], voices) and is_line_row(row, transcripts)
 
   same_copies(group.line, group.times)
-}
-
-proof fn shows_all(rows: [Row], groups: [Group], transcripts: Map<Text, Text>, voices: [Voice]) {
-  require are_voices(transcripts, voices), shows(rows, groups, voices)
-  require every speaker, voice in voices { replay(groups, speaker) == lines_of(voice.transcript) }
-  claim every node, transcript in transcripts { credited_to(rows, node) == lines_of(transcript) }
 }
 
 proof fn only_named_are_credited(rows: [Row], node: Text) {
