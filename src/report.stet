@@ -140,14 +140,14 @@ spec fn keeps_together<T: Equal>(range: [u8], transcripts: Map<Text, T>) -> Bool
   }
 }
 
-spec fn sent_by(posts: [Frozen<Post>], node: Str) -> [u8] {
+pub spec fn sent_by(posts: [Frozen<Post>], node: Str) -> [u8] {
   last = posts.last() else return []
   before = sent_by(posts[..posts.size - 1], node)
   if last.node == node { before + last.lines.bytes } else { before }
 }
 
 // Returns the transcript of each node that spoke.
-fn gather(posts: [Frozen<Post>]) -> Map<Text, Text> {
+pub fn gather(posts: [Frozen<Post>]) -> Map<Text, Text> {
   claim has_gathered(result, posts)
 
   var transcripts = Map<Text, Text>()
@@ -160,7 +160,7 @@ fn gather(posts: [Frozen<Post>]) -> Map<Text, Text> {
   transcripts
 }
 
-spec fn has_gathered(transcripts: Map<Text, Text>, posts: [Frozen<Post>]) -> Bool {
+pub spec fn has_gathered(transcripts: Map<Text, Text>, posts: [Frozen<Post>]) -> Bool {
   every node: Text {
     match transcripts.get(node) {
       some(lines) => lines.bytes == sent_by(posts, node) and posts.any(post => post.node == node)

@@ -1,0 +1,64 @@
+import ./selection
+
+fn record_of(watched: Str) -> Record { Record(Frozen.of(selection.parse(watched))) }
+
+fn post(node: Str, lines: Str) -> Frozen<Post> { Frozen.of(Post { node, lines }) }
+
+// Returns false if there's no room for the posts.
+fn Record.takes(edit self, posts: [Frozen<Post>]) -> Bool {
+  @add(@growth(posts) else return false)
+  true
+}
+
+test "a record with no lines has a summary too" {
+  expect record_of("n[1-3]").summary(Set.of(["n2"])) == "silent 2 n[1,3]\nunsure 1 n2\nend\n"
+}
+
+test "a node that was only late isn't different, and one that stopped early is" {
+  var record = record_of("n[1-4]")
+  expect record.takes([post("n1", "a\nb\n"), post("n2", "a\n"), post("n3", "a\n")])
+  expect record.takes([post("n2", "b\n")])
+  expect record.summary(Set())
+    == "line 3 n[1-3] x1 a\nline 2 n[1-2] x1 b\ndifferent 1 n3\nsilent 1 n4\nend\n"
+}
+
+type Node = n1 | n2 | n02 | n3
+type Line = a | b | c | end
+
+test "a summary is the report of all the lines, wherever the windows closed" (
+  windows: List<List<(Node, Line)>>,
+  held: List<Node>,
+) {
+  var record = record_of("n[1-3,02]"), so_far = List<Frozen<Post>>()
+  held_names = Set.of(held.map(node => "{node.name}"))
+  for window in windows {
+    posts = window.map(((node, line)) => post(node.name, "{line.name}\n"))
+    expect record.takes(posts)
+    so_far.extend(posts)
+    if so_far.is_empty() { continue }
+    expect record.summary(held_names) == report.render(record.watched, so_far, held_names)
+  }
+}
+
+test "a line adds to the size unless it's a repeat, or another node sent it in the same place" {
+  var record = record_of("n[1-3]")
+  expect record.takes([post("n1", "a\nbb\nbb\n"), post("n2", "a\n")]) and record.size == 65 + 66
+  expect record.takes([post("n1", "bb\n"), post("n2", "bb\n")]) and record.size == 65 + 66
+  expect record.takes([post("n3", "bb\n")]) and record.size == 65 + 66 + 66
+  expect record.takes([post("n1", "a\n")]) and record.size == 65 + 66 + 66 + 65
+}
+
+test "a record holds exactly 5,000,000 lines" {
+  var record = record_of("n[1-2]")
+  expect record.takes([post("n1", "\n".repeat(4_999_999))])
+  expect not record.takes([post("n1", "\n"), post("n2", "\n")])
+  expect record.takes([post("n2", "\n")]) and not record.takes([post("n2", "\n")])
+}
+
+test "a record holds exactly 48 MiB, even if its summary would only alternate two texts" {
+  var record = record_of("n[1-2]")
+  (a, b) = ("a".repeat(8192 - 64), "b".repeat(8192 - 64))
+  expect record.takes([post("n1", "{a}\n{b}\n".repeat(48 * 64 - 1) + "{a}\n")])
+  expect not record.takes([post("n1", "{b}b\n")])
+  expect record.takes([post("n1", "{b}\n")]) and not record.takes([post("n2", "\n")])
+}
