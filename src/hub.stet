@@ -6,6 +6,7 @@ import ./mask { Mask }
 import ./report { Post, render }
 
 const max_operators = 256
+const max_records = 8
 
 // A window closes early at this size, and its nodes' agents wait until its operator has taken it.
 // A line counts for more than its bytes, since it may need a label of its own.
@@ -71,9 +72,11 @@ pub fn ClosedWindow.masked(self, mask: Mask) -> ClosedWindow {
 
 // A window that filled up was closed before the broker had read all that had arrived, so any node's
 // lines may be waiting.
-pub fn ClosedWindow.report(self) -> Text {
-  render(@watched, @posts, held: if @size >= max_window_size { @watched } else { @held })
+pub fn ClosedWindow.maybe_held(self) -> read Set<Text> {
+  if @size >= max_window_size { @watched } else { @held }
 }
+
+pub fn ClosedWindow.report(self) -> Text { render(@watched, @posts, held: @maybe_held()) }
 
 pub type OperatorId = distinct Int
 
@@ -82,7 +85,10 @@ pub type State {
   watches: Table<OperatorId, Watch> = Table(),
   joined: Int = 0,
   held: Table<Text, Int> = Table(),  // how many of a node's agents are waiting for room, if any are
+  recorders: Table<OperatorId, ()> = Table(),  // the operators who have records
 }
+  claim @recorders.size() <= 8
+
   // So a new operator never takes over another's watch.
   claim every id: OperatorId {
     if @watches.has(id) { Int(id) <= @joined }
@@ -105,6 +111,7 @@ fn Watch.visit_tables(edit self, edit visitor: Visitor) {
 fn State.visit_tables(edit self, edit visitor: Visitor) {
   @watches.visit_with_rows(edit visitor, Watch.visit_tables)
   @held.visit(edit visitor)
+  @recorders.visit(edit visitor)
 }
 
 pub fn new(window_length: Duration) -> SharedState<State> {
@@ -133,9 +140,27 @@ pub fn State.join(edit self) -> OperatorId? {
 
 pub fn State.leave(edit self, edit tx: Tx, id: OperatorId) {
   claim not @watches.has(id) and @leaves_others(old self, id)
+  claim not @recorders.has(id)
 
   if @is_full(id) { tx.wake_all(room_made) }
   @watches.remove(id)
+  @recorders.remove(id)
+}
+
+// Lets an operator have a record, unless too many others have one. Its own task keeps the record.
+pub fn State.allow_record(edit self, id: OperatorId) -> Bool {
+  claim result == ((old @recorders).has(id) or (old @recorders).size() < 8)
+  claim @recorders.has(id) == result and identical(@watches, old @watches)
+
+  if not @recorders.has(id) and @recorders.size() >= max_records { return false }
+  @recorders.put(id, ())
+  true
+}
+
+pub fn State.end_record(edit self, id: OperatorId) {
+  claim not @recorders.has(id) and identical(@watches, old @watches)
+
+  @recorders.remove(id)
 }
 
 pub fn State.is_full(self, id: OperatorId) -> Bool { @watches.at(id).is_full() }
@@ -152,7 +177,7 @@ pub fn State.release(edit self, node: Str) {
   if @held.at(node) == 0 { @held.remove(node) }
 }
 
-fn State.held_nodes(self) -> Set<Text> {
+pub fn State.held_nodes(self) -> Set<Text> {
   claim every node: Text { result.has(node) == @held.has(node) }
 
   nodes = @held.keys()

@@ -849,9 +849,142 @@ test "a new mask first reports the open window, and lasts through a new selectio
 test "only `watch` is accepted with no selection in force, and the connection stays open" {
   with_server(() => {
     if each(false, true) { expect send("ann", "watch n[\n").starts_with("error ") }
-    expect send("ann", "mask time\n") == "error send `watch SELECTION` first\n"
+    expect send("ann", each("mask time\n", "mark\n", "summary\n"))
+      == "error send `watch SELECTION` first\n"
     expect send("ann", "watch n1\n") == "watching 1 n1\n"
     _ = send("n1", "node n1\n[1.0] up\n")
     expect receive("ann") == "line 1 n1 x1 [1.0] up\nend\n"
+  })
+}
+
+const no_record = "error there's no record, so send `mark` first\n"
+const too_many_records = "error too many operators have records\n"
+const outgrown = "error the record grew too large, and was dropped\n"
+
+test "a summary has all the lines since the mark, so a node that was only late isn't different" {
+  with_window("300ms", () => {
+    _ = send("ann", "watch n[1-6]\n")
+    _ = send("n6", "node n6\nOld\n")
+    expect send("ann", "mark\n") == "line 1 n6 x1 Old\nsilent 5 n[1-5]\nend\nmarked\n"
+    for n in 1..=3 { _ = send("n{n}", "node n{n}\nBooting\nReady\n", 1s) }
+
+    _ = send("n4", "node n4\nBooting\nECC error\nECC error\nReady\n", 1s)
+    _ = send("n5", "node n5\nBooting\n", 1s)
+    expect receive("ann").count("end\n") == 5
+
+    start = "summary\nline 5 n[1-5] x1 Booting\nline 1 n4 x2 ECC error\n"
+    expect send("ann", "summary\n")
+      == "{start}line 4 n[1-4] x1 Ready\ndifferent 2 n[4-5]\nsilent 1 n6\nend\n"
+
+    _ = send("n5", "Ready\n")
+    expect send("ann", "summary\n")
+      == "line 1 n5 x1 Ready\nsilent 5 n[1-4,6]\nend\n"
+        + "{start}line 5 n[1-5] x1 Ready\ndifferent 1 n4\nsilent 1 n6\nend\n"
+  })
+}
+
+test "a record lasts through refused commands, and ends at an accepted `watch` or `mask`" {
+  with_window("300ms", () => {
+    connect_agents(["n1"])
+    _ = send("ann", "watch n[1-2]\n")
+    expect send("ann", "summary\n") == no_record
+    expect send("ann", "mark\nsummary\n") == "marked\nsummary\nsilent 2 n[1-2]\nend\n"
+    for _ in 0..2 { _ = send("n1", "tick\n", 1s) }
+
+    expect receive("ann") == "line 1 n1 x1 tick\nsilent 1 n2\nend\n".repeat(2)
+    for command in ["mask color", "watch n[", "mark now", "summary now"] {
+      reply = send("ann", "{command}\n")
+      expect reply.starts_with("error ") and reply.count("\n") == 1
+    }
+
+    expect send("ann", "summary\n") == "summary\nline 1 n1 x2 tick\nsilent 1 n2\nend\n"
+    _ = send("ann", each("watch n1\n", "watch n[1-2]\n", "mask none\n"))
+    expect send("ann", "summary\n") == no_record
+  })
+}
+
+// Has this many other operators start records of n9.
+fn start_records(count: Int) {
+  for i in 0..count {
+    expect send("operator-{i}", "watch n9\nmark\n") == "watching 1 n9\nmarked\n"
+  }
+}
+
+test "a ninth operator can't have a record until one of the eight has ended" {
+  with_window("300ms", () => {
+    start_records(8)
+    _ = send("ann", "watch n1\n")
+    _ = send("n1", "node n1\nup\n")
+    expect send("ann", "mark\nsummary\n") == too_many_records + no_record
+    expect receive("ann") == "line 1 n1 x1 up\nend\n"
+    expect send("operator-0", "mark\n") == "marked\n"
+    expect send("ann", "mark\n") == too_many_records
+
+    ending = each("", "watch n9\n", "mask none\n", "quit\n")
+    if ending == "" { close("operator-0") } else { _ = send("operator-0", ending) }
+    wait(10ms)
+    expect send("ann", "mark\n") == "marked\n"
+  })
+}
+
+test "of ten operators who mark at once, exactly eight get records" {
+  with_window("20s", () => {
+    for i in 0..10 { _ = send("operator-{i}", "watch n1\n") }
+
+    _ = send("n1", "node n1\nup\n")
+    replies = simulate(only: [], () => tasks.map_index(10, i => send("operator-{i}", "mark\n", 5s)))
+    expect replies.count(reply => reply == "line 1 n1 x1 up\nend\nmarked\n") == 8
+    expect replies.count(reply => reply == too_many_records) == 2
+  })
+}
+
+test "a summary calls a node unsure while a flood is holding back its first line" {
+  with_server(() => {
+    _ = send("ann", "watch n[3-5]\nmark\n")
+    stall_agents()
+    _ = send("n3", "node n3\nECC error\n")
+    expect send("ann", "summary\n") == "summary\nsilent 2 n[4-5]\nunsure 1 n3\nend\n"
+
+    _ = send("n4", "node n4\nup\n")
+    report = "line 1 n4 x1 up\nsilent 1 n5\nunsure 1 n3\nend\n"
+    expect send("ann", "summary\n") == "{report}summary\n{report}"
+
+    wait(6s)
+    expect send("ann", "summary\n").ends_with("x1 ECC error\nsilent 1 n5\nend\n")
+  })
+}
+
+test "a window that filled up is all in the summary, and makes nobody unsure afterward" {
+  with_window("20s", () => {
+    _ = send("ann", "watch n[1-2]\nmark\n")
+    _ = send("n1", "node n1\n" + "x\n".repeat(1_100_000))
+    expect receive("ann").ends_with("unsure 1 n2\nend\n")
+    expect send("ann", "summary\n").ends_with("summary\nline 1 n1 x1100000 x\nsilent 1 n2\nend\n")
+  })
+}
+
+// Has n1 send lines that are all different, and a little too much for a record. Returns their rows.
+fn overflow_record() -> Text {
+  lines = List.filled_by(48 * 128 + 1, i => "{i.zero_pad(8192 - 64)}\n")
+  _ = send("n1", "node n1\n{lines.join("")}")
+  lines.map(line => "line 1 n1 x1 {line}").join("")
+}
+
+test "a record that grows too large is dropped and gives up its place, and the reports go on" {
+  with_window("300ms", () => {
+    start_records(7)
+    _ = send("ann", "watch n1\nmark\n")
+    rows = overflow_record()
+    expect receive("ann").replace("end\n", "") == rows
+    expect send("ann", "summary\nsummary\n") == outgrown + outgrown
+
+    expect send("bob", "watch n9\nmark\n") == "watching 1 n9\nmarked\n"
+    expect send("ann", "mark\nsummary\n") == too_many_records + outgrown
+    expect send("bob", "mask none\nsummary\n") == "masking none\n{no_record}"
+
+    expect send("ann", "mark\n") == "marked\n"
+    _ = send("n1", "up\n")
+    expect receive("ann") == "line 1 n1 x1 up\nend\n"
+    expect send("ann", "summary\n") == "summary\nline 1 n1 x1 up\nend\n"
   })
 }

@@ -5,6 +5,7 @@ import tasks
 import server/listener
 import ./hub { ClosedWindow, Hub, OperatorId }
 import ./mask { Mask }
+import ./record { Record }
 import ./selection { Racks }
 
 pub const max_command_size = 1 << 20
@@ -23,7 +24,14 @@ fn leave(id: OperatorId) {
 }
 
 // What an operator has asked for. Only its own task has this, so it can't affect another's reports.
-type Session { id: OperatorId, has_selection: Bool = false, mask: Mask = :nothing }
+type Session {
+  id: OperatorId,
+  watched: Frozen<Set<Text>>? = none,
+  mask: Mask = :nothing,
+  recording: Recording = :unmarked,
+}
+
+type Recording = unmarked | kept(Record) | outgrown
 
 // Why a command wasn't carried out. It has changed nothing, and the connection stays open.
 type Refusal { reason: Text }
@@ -58,9 +66,14 @@ fn Session.carry_out(
   match line.words().list() {
     [] => {}
     ["watch", text] => @watch(edit connection, text, racks)
-    ["mask", ..] if not @has_selection => fail Refusal { reason: "send `watch SELECTION` first" }
+    ["mask" | "mark" | "summary", ..] if @watched is none => {
+      fail Refusal { reason: "send `watch SELECTION` first" }
+    }
     ["mask", word] if mask.parse(word) is some(chosen) => @set_mask(edit connection, chosen)
     ["mask", ..] => fail Refusal { reason: "a mask is `time`, `name`, `time,name` or `none`" }
+    ["mark"] => @mark(edit connection)
+    ["summary"] => @summarize(edit connection)
+    ["mark" | "summary", ..] => fail Refusal { reason: "that command is just one word" }
     else => return false
   }
 
@@ -75,22 +88,63 @@ fn Session.watch(edit self, edit connection: listener.Connection, text: Str, rac
     fail Refusal { reason: e.message() }
   }
 
+  @end_record(:unmarked)
   if shared_state.change(Hub, (state, tx) => state.select(edit tx, @id, nodes)) is some(closed) {
     @send_report(edit connection, closed)
   }
 
-  @has_selection = true
+  @watched = nodes
   send(edit connection, @id, "watching {nodes.size} {label}\n")
 }
 
 fn Session.set_mask(edit self, edit connection: listener.Connection, chosen: Mask) {
+  @end_record(:unmarked)
   @report_window(edit connection)
   @mask = chosen
   send(edit connection, @id, "masking {chosen.word}\n")
 }
 
+fn Session.mark(edit self, edit connection: listener.Connection) {
+  if not shared_state.change(Hub, (state, _) => state.allow_record(@id)) {
+    fail Refusal { reason: "too many operators have records" }
+  }
+
+  // If the open window outgrew the earlier record, that would give up the new one's place.
+  @recording = :unmarked
+  @report_window(edit connection)
+  @recording = :kept(Record(@watched else panic("a selection is in force")))
+  send(edit connection, @id, "marked\n")
+}
+
+fn Session.end_record(edit self, take reason: Recording) {
+  @recording = reason
+  shared_state.change(Hub, (state, _) => state.end_record(@id))
+}
+
+fn Session.kept_record(self) -> read Record {
+  match @recording {
+    :kept(record) => record
+    :unmarked => fail Refusal { reason: "there's no record, so send `mark` first" }
+    :outgrown => fail Refusal { reason: "the record grew too large, and was dropped" }
+  }
+}
+
+fn Session.summarize(edit self, edit connection: listener.Connection) {
+  _ = @kept_record()
+  (closed, held) =
+    shared_state.change(Hub, (state, tx) => (state.close_window(edit tx, @id), state.held_nodes()))
+  if closed is some(window) { @send_report(edit connection, window) }
+  record = @kept_record()
+  as_cleanup(() => {
+    wait_for_memory(edit connection, record.summary_memory())
+    text = compute(() => Frozen.of(record.summary(closed?.maybe_held() else held)))
+    send(edit connection, @id, "summary\n")
+    send(edit connection, @id, text)
+  })
+}
+
 // Sends each report as it falls due, and returns the operator's next line.
-fn Session.report_until_command(self, edit connection: listener.Connection) -> Text {
+fn Session.report_until_command(edit self, edit connection: listener.Connection) -> Text {
   loop {
     if is_due(@id) { @report_window(edit connection) }
     command = wait_for_command(edit connection, @id) catch reason {
@@ -120,18 +174,37 @@ fn wait_for_command(edit connection: listener.Connection, id: OperatorId) -> Lis
   if has_line { connection.read_line(max_command_size) } else { none }
 }
 
-fn Session.report_window(self, edit connection: listener.Connection) {
+fn Session.report_window(edit self, edit connection: listener.Connection) {
   closed = shared_state.change(Hub, (state, tx) => state.close_window(edit tx, @id)) else return
   @send_report(edit connection, closed)
 }
 
-fn Session.send_report(self, edit connection: listener.Connection, window: ClosedWindow) {
+fn Session.send_report(edit self, edit connection: listener.Connection, window: ClosedWindow) {
   // A shutdown cancels the sessions that are between commands, which mustn't lose a report.
   as_cleanup(() => {
-    wait_for_memory(edit connection, 4 * window.size)
-    text = compute(() => Frozen.of(window.masked(@mask).report()))
+    text = @make_report(edit connection, window)
     send(edit connection, @id, text)
   })
+}
+
+// Every report is made here, so a record gets just the lines that the reports give, or is dropped.
+fn Session.make_report(
+  edit self,
+  edit connection: listener.Connection,
+  window: ClosedWindow,
+) -> Frozen<Text> {
+  wait_for_memory(edit connection, 4 * window.size)
+  (text, growth) = compute(() => {
+    masked = window.masked(@mask)
+    growth = if @recording is :kept(record) { record.growth(masked.posts) } else { none }
+    (Frozen.of(masked.report()), Frozen.of(growth))
+  })
+
+  if edit @recording is :kept(record) {
+    if growth.value is some(added) { record.add(added) } else { @end_record(:outgrown) }
+  }
+
+  text
 }
 
 // The listener gives up its wait as soon as the operator's input ends. The report is still owed

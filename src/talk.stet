@@ -30,7 +30,7 @@ pub fn handle_connection(edit connection: listener.Connection, racks: Racks) {
   connection.idle_timeout = forever
   match line.words().list() {
     ["node", name] => agent.serve(edit connection, place, name)
-    ["watch", _] | ["mask", ..] => {
+    ["watch", _] | ["mask" | "mark" | "summary", ..] => {
       place.step_aside()
       operator.serve(edit connection, line, racks)
     }
