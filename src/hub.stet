@@ -48,6 +48,13 @@ spec fn Watch.has_added(self, before: Watch, post: Frozen<Post>) -> Bool {
     and every at in 0..before.post_count() { @post_at(at) == before.post_at(at) }
 }
 
+// The watch is as it was `before`, without the first `count` posts of its window.
+spec fn Watch.has_dropped(self, before: Watch, count: Int) -> Bool {
+  identical(@nodes, before.nodes)
+    and @post_count() == before.post_count() - count
+    and every at in 0..@post_count() { @post_at(at) == before.post_at(count + at) }
+}
+
 // `closed` has the watch's selection and all of its posts, in order. It's none if there are none.
 spec fn Watch.closes_as(self, closed: ClosedWindow?) -> Bool {
   window = closed else return @post_count() == 0
@@ -199,7 +206,7 @@ pub fn State.publish(edit self, edit tx: Tx, post: Frozen<Post>, now: MonotonicT
     }
   }
 
-  size = post.lines.size + line_overhead * post.lines.count("\n")
+  size = size_of(post)
   watchers = @watchers_of(post.node)
   for id in watchers {
     invariant @joined == old @joined
@@ -219,6 +226,8 @@ pub fn State.publish(edit self, edit tx: Tx, post: Frozen<Post>, now: MonotonicT
     if not was_open or watch.is_full() { tx.wake_all(signal_for(id)) }
   }
 }
+
+fn size_of(post: Post) -> Size { post.lines.size + line_overhead * post.lines.count("\n") }
 
 // It's a Set because a Table doesn't claim that it lists each key only once.
 fn State.watchers_of(self, node: Str) -> Set<OperatorId> {
@@ -249,6 +258,19 @@ fn Watch.add(edit self, post: Frozen<Post>, size: Size, now: MonotonicTime, leng
 // When an operator's next report is due, or none if no window is open.
 pub fn State.due_at(self, id: OperatorId) -> MonotonicTime? { @watches.at(id).window?.closes_at }
 
+// What closing an operator's window would give now. The window stays open.
+pub fn State.copy_window(self, id: OperatorId) -> ClosedWindow? {
+  claim @watches.at(id).closes_as(result)
+  claim if result is some(closed) {
+    every node: Text { closed.held.has(node) == @held.has(node) }
+  }
+
+  watch = @watches.at(id)
+  window = try watch.window
+  posts = List.filled_by(window.posts.size(), at => copy (window.posts.get(at) else never))
+  ClosedWindow { watched: watch.nodes, posts, held: @held_nodes(), size: window.size }
+}
+
 // Closes an operator's window, if one is open.
 pub fn State.close_window(edit self, edit tx: Tx, id: OperatorId) -> ClosedWindow? {
   claim (old @watches).at(id).closes_as(result) and @watches.at(id).post_count() == 0
@@ -259,10 +281,19 @@ pub fn State.close_window(edit self, edit tx: Tx, id: OperatorId) -> ClosedWindo
   }
 
   if @is_full(id) { tx.wake_all(room_made) }
+  closed = @copy_window(id)
+  @watches.at_to_edit(id).window = none
+  closed
+}
+
+// Closes the window that a copy with `count` posts was made of. Any that have come since then open
+// the next one.
+pub fn State.close_copied(edit self, edit tx: Tx, id: OperatorId, count: Size, now: MonotonicTime) {
+  claim @watches.at(id).has_dropped((old @watches).at(id), count) and @leaves_others(old self, id)
+
+  closed = @close_window(edit tx, id) else panic("the window is still open")
   edit watch = @watches.at_to_edit(id)
-  window = try watch.window.take()
-  posts = List.filled_by(window.posts.size(), at => copy (window.posts.get(at) else never))
-  ClosedWindow { watched: watch.nodes, posts, held: @held_nodes(), size: window.size }
+  for post in closed.posts[count..] { watch.add(post, size_of(post), now, @window_length) }
 }
 
 // Replaces an operator's selection. That closes its window, whose posts belong to the old one.

@@ -79,6 +79,26 @@ test "each window has its nodes' posts, once and in order, and is due 1 s after 
   for seat, id in ids { model[seat].settle(close_window(id)) }
 }
 
+test "posts that come after a window was copied are left for the next, when it's closed" {
+  ann = join()
+  _ = select(ann, ["n1"])
+  publish("n1", "a\n")
+  copied = shared_state.read(Hub, state => state.copy_window(ann)) else panic("it's open")
+  expect copied.report() == "line 1 n1 x1 a\nend\n"
+  _ = tasks.sleep(300ms)
+  later = each(0, 2)
+  for _ in 0..later { publish("n1", "b\n") }
+
+  shared_state.change(Hub, (state, tx) => state.close_copied(edit tx, ann, 1, Clock.monotonic()))
+  if later == 0 {
+    expect due_at(ann) is none
+  } else {
+    expect due_at(ann) == Clock.monotonic() + 1s
+    next = close_window(ann) else panic("it's open")
+    expect next.report() == "line 1 n1 x2 b\nend\n" and next.size == 2 * 66
+  }
+}
+
 test "a node is held until the last of its agents has been released" {
   ann = join()
   _ = select(ann, ["n1", "n2"])

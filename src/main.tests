@@ -5,6 +5,7 @@ import server/scenarios {
   checkpoint, close, main_host, send_sigterm, start, wait, write_bytes, write_bytes_until,
 }
 import ./helpers { unescape }
+import ./selection
 
 with scenarios
 
@@ -986,5 +987,93 @@ test "a record that grows too large is dropped and gives up its place, and the r
     _ = send("n1", "up\n")
     expect receive("ann") == "line 1 n1 x1 up\nend\n"
     expect send("ann", "summary\n") == "summary\nline 1 n1 x1 up\nend\n"
+  })
+}
+
+test "if the open window is too much for the record, `summary` is refused and leaves it open" {
+  with_window("20s", () => {
+    _ = send("ann", "watch n1\nmark\n")
+    rows = overflow_record()
+    expect send("ann", "summary\n", 1s) == outgrown
+    _ = send("n1", "up\n")
+    expect send("ann", "", 25s) == "{rows}line 1 n1 x1 up\nend\n"
+  })
+}
+
+test "a new mark isn't dropped for lines that were too much for the last one" {
+  with_window("20s", () => {
+    start_records(7)
+    _ = send("ann", "watch n1\nmark\n")
+    rows = overflow_record()
+    expect send("ann", "mark\nsummary\n", 1s) == "{rows}end\nmarked\nsummary\nsilent 1 n1\nend\n"
+    expect send("bob", "watch n9\nmark\n") == "watching 1 n9\n{too_many_records}"
+  })
+}
+
+// Reads an operator's rows, and checks each summary against the reports since the last `marked`.
+// Returns all the lines that the reports gave each of the nodes.
+fn check_summaries(text: Str, nodes: [Str]) -> List<List<Text>> {
+  no_lines = nodes.map(_ => List<Text>())
+  var reported = no_lines, since_mark = copy no_lines, in_report = copy no_lines, is_summary = false
+  for row in text.lines() {
+    match row.split(' ').list() {
+      ["marked"] => since_mark = copy no_lines
+      ["summary"] => is_summary = true
+      ["line", _, range, times, ..] => {
+        line = row.split_n(' ', 5).get(4) else panic("no text")
+        count = times[1..].to_int() else panic("no count")
+        speakers = selection.parse(range) catch _ { panic("a label can't be read") }
+        for i, node in nodes {
+          if speakers.has(node) { in_report[i].grow_by(count, line) }
+        }
+      }
+      ["end"] => {
+        if is_summary {
+          expect in_report == since_mark
+        } else {
+          for i, lines in in_report {
+            reported[i].extend(lines)
+            since_mark[i].extend(lines)
+          }
+        }
+
+        in_report = copy no_lines
+        is_summary = false
+      }
+      else => {}
+    }
+  }
+
+  reported
+}
+
+test "while nodes publish and operators mark, each summary has just what the reports have given" {
+  with_window("300ms", () => {
+    nodes: List<Str> = ["n0", "n1"]
+    connect_agents(nodes)
+    _ = send("operator-0", "watch n[0-1]\nmask time\nmark\n")
+    _ = send("operator-1", "watch n[0-1]\nmark\n")
+    commands: List<Str> = ["summary", "summary", "mark", "summary"]
+    steps = [0, 0, 1, 2]
+    replies = simulate(only: [], () => tasks.map_index(4, i => {
+      var text = ""
+      for at, step in steps {
+        if i < 2 {
+          text.add(send("operator-{i}", "{commands[at]}\n", 0s))
+        } else {
+          _ = send(nodes[i - 2], "[{at}.0] step {step}\n", 0s)
+        }
+      }
+
+      text
+    }))
+
+    for i in 0..2 {
+      text = replies[i] + receive_all("operator-{i}") + send("operator-{i}", "summary\n")
+      expect text.count("summary\n") == 4
+      sent =
+        List.filled_by(4, at => "{if i == 0 { `\{time}` } else { "[{at}.0]" }} step {steps[at]}")
+      expect check_summaries(text, nodes) == [sent, sent]
+    }
   })
 }

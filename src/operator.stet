@@ -131,13 +131,22 @@ fn Session.kept_record(self) -> read Record {
 
 fn Session.summarize(edit self, edit connection: listener.Connection) {
   _ = @kept_record()
-  (closed, held) =
-    shared_state.change(Hub, (state, tx) => (state.close_window(edit tx, @id), state.held_nodes()))
-  if closed is some(window) { @send_report(edit connection, window) }
-  record = @kept_record()
+  (open, held) = shared_state.read(Hub, state => (state.copy_window(@id), state.held_nodes()))
   as_cleanup(() => {
+    if open is some(window) {
+      // If its lines are too much for the record, the command is refused, and so mustn't close it.
+      report = @make_report(edit connection, window)
+      _ = @kept_record()
+      shared_state.change(
+        Hub,
+        (state, tx) => state.close_copied(edit tx, @id, window.posts.size, Clock.monotonic()),
+      )
+      send(edit connection, @id, report)
+    }
+
+    record = @kept_record()
     wait_for_memory(edit connection, record.summary_memory())
-    text = compute(() => Frozen.of(record.summary(closed?.maybe_held() else held)))
+    text = compute(() => Frozen.of(record.summary(open?.maybe_held() else held)))
     send(edit connection, @id, "summary\n")
     send(edit connection, @id, text)
   })
