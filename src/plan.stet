@@ -23,9 +23,10 @@ fn Place.mean(self) -> F64 { F64(@position_sum) / F64(@node_count) }
 
 // The speakers of one text.
 data Tally {
-  unfinished: Size = 0,      // how many have yet to send it for the last time
-  waiting: List<Size> = [],  // those who have it next
-  places: List<Place> = [],  // one for each repeat
+  unfinished: Size = 0,         // how many have yet to send it for the last time
+  waiting: List<Size> = [],     // those who have it next
+  places: List<Place> = [],     // one for each repeat
+  earliest: Candidate? = none,  // of those who have begun to wait since the last guess
 }
 
 // A speaker whose next line isn't ready. It's out of date once the speaker has fewer turns left.
@@ -39,7 +40,10 @@ type Planner {
   // Taking the newest first keeps a speaker's own run of lines together.
   ready: List<Size> = [],
 
+  // A text's speakers all say it together, so a guess only needs its earliest. With thousands of
+  // speakers, a candidate for each of their lines would take most of the time and memory.
   candidates: Heap<Candidate> = Heap(),
+  unlisted: List<Size> = [],  // the texts whose earliest is yet to be added to `candidates`
 }
 
 // Returns the speakers of each step, in rising order. `weights` has the number of nodes that each
@@ -121,7 +125,9 @@ fn Planner.line_up(edit self, speaker: Size) {
       turns_left: @turns[speaker].size,
     }
 
-    @candidates.push(candidate, is_earlier)
+    if tally.earliest is none { @unlisted.push(text_id) }
+    if tally.earliest is some(other) and is_earlier(other, candidate) { return }
+    tally.earliest = candidate
   }
 }
 
@@ -131,6 +137,12 @@ fn is_earlier(a: Candidate, b: Candidate) -> Bool {
 
 // Chooses a text when none is ready. Returns none when every speaker has finished.
 fn Planner.guess_text(edit self) -> Size? {
+  while @unlisted.pop() is some(text_id) {
+    if @tallies[text_id].earliest.take() is some(candidate) {
+      @candidates.push(candidate, is_earlier)
+    }
+  }
+
   loop {
     Candidate { speaker, turns_left, .. } = try @candidates.pop(is_earlier)
     if @turns[speaker].size == turns_left { return @turns[speaker][turns_left - 1].text_id }
@@ -141,6 +153,7 @@ fn Planner.guess_text(edit self) -> Size? {
 fn Planner.say(edit self, text_id: Size) -> List<Size> {
   edit tally = @tallies[text_id]
   speakers = replace(edit tally.waiting, []).sorted()
+  tally.earliest = none
   for speaker in speakers {
     turn = @turns[speaker].pop() else panic("a waiting speaker has a next line")
     if turn.is_last { tally.unfinished -= 1 }
