@@ -8,6 +8,9 @@ import ./report { Post, render }
 const max_operators = 256
 const max_records = 8
 
+// A record up to this size is kept however large the others are.
+const small_record_size = 4 << 20
+
 // A window closes early at this size, and its nodes' agents wait until its operator has taken it.
 // A line counts for more than its bytes, since it may need a label of its own.
 const max_window_size = 64 << 20
@@ -89,10 +92,11 @@ pub type OperatorId = distinct Int
 
 pub type State {
   window_length: Duration,
+  room_for_records: Int,
   watches: Table<OperatorId, Watch> = Table(),
   joined: Int = 0,
   held: Table<Text, Int> = Table(),  // how many of a node's agents are waiting for room, if any are
-  recorders: Table<OperatorId, ()> = Table(),  // the operators who have records
+  recorders: Table<OperatorId, Size> = Table(),  // the size of each operator's record, if any
 }
   claim @recorders.size() <= 8
 
@@ -121,8 +125,8 @@ fn State.visit_tables(edit self, edit visitor: Visitor) {
   @recorders.visit(edit visitor)
 }
 
-pub fn new(window_length: Duration) -> SharedState<State> {
-  shared_state.new(State { window_length }, State.visit_tables)
+pub fn new(window_length: Duration, memory_limit: Int) -> SharedState<State> {
+  shared_state.new(State { window_length, room_for_records: memory_limit / 16 }, State.visit_tables)
 }
 
 // Wakes an operator's task when its window may need a report.
@@ -160,8 +164,18 @@ pub fn State.allow_record(edit self, id: OperatorId) -> Bool {
   claim @recorders.has(id) == result and identical(@watches, old @watches)
 
   if not @recorders.has(id) and @recorders.size() >= max_records { return false }
-  @recorders.put(id, ())
+  @recorders.put(id, 0)
   true
+}
+
+// Notes a record's new size. Returns false if it has to be dropped, because the records together
+// could take the memory that live reports need.
+pub fn State.resize_record(edit self, id: OperatorId, size: Size) -> Bool {
+  claim identical(@watches, old @watches)
+
+  @recorders.at_to_edit(id) = size
+  size <= small_record_size
+    or @recorders.keys().sum(other => @recorders.at(other)) <= @room_for_records
 }
 
 pub fn State.end_record(edit self, id: OperatorId) {

@@ -1,5 +1,5 @@
 // The claims are about one change of a State. These tests go through the port, which commits them.
-with Hub = new(1s)
+with Hub = new(1s, memory_limit: 1 << 30)
 
 fn join() -> OperatorId {
   shared_state.change(Hub, (state, _) => state.join()) else panic("there's room")
@@ -137,4 +137,15 @@ test "a window is full at 64 MiB, counting 64 bytes extra a line, and holds up j
   }
 
   expect has_room_for("n1")
+}
+
+test "records share a sixteenth of the memory, but one of up to 4 MiB is always kept" {
+  var state = State { window_length: 1s, room_for_records: 64 << 20 }
+  (ann, bob, cy) = (OperatorId(1), OperatorId(2), OperatorId(3))
+  expect [ann, bob, cy].all(id => state.allow_record(id))
+  expect state.resize_record(ann, 48 << 20) and state.resize_record(bob, 16 << 20)
+  expect state.resize_record(cy, 4 << 20) and not state.resize_record(cy, (4 << 20) + 1)
+  state.end_record(cy)
+  expect not state.resize_record(bob, (16 << 20) + 1)
+  expect state.allow_record(ann) and state.resize_record(bob, 48 << 20)
 }

@@ -6,6 +6,7 @@
 import cli
 import io
 import net
+import runtime
 import serving
 import server/config
 import server/listener
@@ -36,7 +37,9 @@ fn main() {
   socket = net.listen(address.host, address.port)
   port = LocalPort.of_conn(socket) else panic("a TCP socket has a port")
   Console.line("listening on {address.line_with_port(port)}")
-  with Hub = hub.new(window), Arrivals = arrivals.new(talk.options.effective_max_connections()) {
+  memory_limit = runtime.read(:memory_limit) else Int.max_value()
+  with Hub = hub.new(window, memory_limit),
+      Arrivals = arrivals.new(talk.options.effective_max_connections()) {
     listener.serve_on(
       socket,
       talk.options,

@@ -5,7 +5,7 @@ import tasks
 import server/listener
 import ./hub { ClosedWindow, Hub, OperatorId }
 import ./mask { Mask }
-import ./record { Record }
+import ./record { Growth, Record }
 import ./selection { Racks }
 
 pub const max_command_size = 1 << 20
@@ -209,11 +209,16 @@ fn Session.make_report(
     (Frozen.of(masked.report()), Frozen.of(growth))
   })
 
-  if edit @recording is :kept(record) {
-    if growth.value is some(added) { record.add(added) } else { @end_record(:outgrown) }
-  }
-
+  @grow_record(growth.value)
   text
+}
+
+fn Session.grow_record(edit self, growth: Growth?) {
+  :kept(record) = edit @recording else return
+  record.add(growth else return @end_record(:outgrown))
+  if not shared_state.change(Hub, (state, _) => state.resize_record(@id, record.size)) {
+    @end_record(:outgrown)
+  }
 }
 
 // The listener gives up its wait as soon as the operator's input ends. The report is still owed

@@ -3,12 +3,13 @@
 // Each text is kept once, and a node's transcript has only the numbers of its texts.
 import ./report { Post, find_voices, gather, split_lines }
 
-// A summary takes time and memory for every line, and more for every row. So a record's size counts
-// the lines that may need a row of their own. Those are the ones that don't repeat their node's
-// last line, and that no other node has sent in the same place.
+// A summary takes time and memory for every line, and much more for one that doesn't fold. So a
+// record's size counts the lines that no other node has sent in the same place. Each may need a row
+// of its own, unless it repeats its node's last line.
 const max_lines = 5_000_000
 const max_size = 48 << 20
 const row_overhead = 64
+const repeat_size = 16
 
 // A text's position among a record's texts.
 type Number = u32
@@ -22,7 +23,7 @@ pub type Record {
   transcripts: Map<Text, List<Number>> = Map(),
   places: Set<Place> = Set(),
   line_count: Size = 0,
-  size: Size = 0,
+  pub readonly size: Size = 0,
 }
 
 // What some posts add to a record. It's worked out apart from the record, since another thread can
@@ -84,8 +85,8 @@ fn Record.size_of(
   var size: Size = 0, previous: Number? = earlier?.last()
   for i, text in numbers {
     place = Place { position: u32(start + i), text }
-    if previous != text and not @places.has(place) and new_places.add(place) {
-      size += lines[i].size + row_overhead
+    if not @places.has(place) and new_places.add(place) {
+      size += if previous == text { repeat_size } else { lines[i].size + row_overhead }
     }
 
     previous = text
@@ -112,4 +113,4 @@ pub fn Record.summary(self, held: Set<Text>) -> Text {
 }
 
 // About how much memory making the summary takes.
-pub fn Record.summary_memory(self) -> Size { 100 * @line_count + 4 * @size }
+pub fn Record.summary_memory(self) -> Size { 56 * @line_count + 3 * @size }

@@ -40,17 +40,20 @@ test "a summary is the report of all the lines, wherever the windows closed" (
   }
 }
 
-test "a line adds to the size unless it's a repeat, or another node sent it in the same place" {
+test "a line adds to the size unless another node sent it in the same place, and a repeat adds 16" {
   var record = record_of("n[1-3]")
-  expect record.takes([post("n1", "a\nbb\nbb\n"), post("n2", "a\n")]) and record.size == 65 + 66
-  expect record.takes([post("n1", "bb\n"), post("n2", "bb\n")]) and record.size == 65 + 66
-  expect record.takes([post("n3", "bb\n")]) and record.size == 65 + 66 + 66
-  expect record.takes([post("n1", "a\n")]) and record.size == 65 + 66 + 66 + 65
+  expect record.takes([post("n1", "a\nbb\nbb\n"), post("n2", "a\n")])
+    and record.size == 65 + 66 + 16
+  expect record.takes([post("n1", "bb\n"), post("n2", "bb\n")]) and record.size == 147 + 16
+  expect record.takes([post("n3", "bb\n")]) and record.size == 163 + 66
+  expect record.takes([post("n1", "a\n")]) and record.size == 229 + 65
 }
 
 test "a record holds exactly 5,000,000 lines" {
-  var record = record_of("n[1-2]")
-  expect record.takes([post("n1", "\n".repeat(4_999_999))])
+  var record = record_of("n[0-99]")
+  expect record.takes(
+    List.filled_by(100, n => post("n{n}", "\n".repeat(50_000 - if n == 0 { 1 } else { 0 })))
+  )
   expect not record.takes([post("n1", "\n"), post("n2", "\n")])
   expect record.takes([post("n2", "\n")]) and not record.takes([post("n2", "\n")])
 }
