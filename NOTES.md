@@ -36,7 +36,7 @@
 - A line of over 8,192 bytes is passed on in pieces. Each piece but the last ends with a lone backslash.
 - Agents and operators may be quiet for any length of time once they have sent their first line.
 - There can be 256 operators. A command can be 1 MiB long. A selection has to select some node, and may mention 250,000 names, counting those that it removes. A number in brackets can have 18 digits.
-- A window closes early at 64 MiB, counting its lines before any mask, and 64 bytes extra for each. Until its operator has taken it, the agents of its nodes are slowed down, and lose nothing. Its report calls nobody silent, so every watched node with no line in it is unsure.
+- A window closes early at 64 MiB, counting 64 bytes extra for each line. If names are masked, it also counts what `\{name}` would add wherever a line has its node's name. Until its operator has taken it, the agents of its nodes are slowed down, and lose nothing. Its report calls nobody silent, so every watched node with no line in it is unsure.
 - An operator's connection is reset if its next window has been full for 5 s and it still hasn't read the last report, or if it reads nothing of a report for 60 s. A report that's cut off has no `end`.
 - Reports take turns at memory. If one gets none for 30 s, its operator is told that the broker is full and is disconnected.
 - `mask` with no word or with several is refused, and so is `mark` or `summary` with any. The connection stays open.

@@ -2,7 +2,7 @@
 // operator has yet to be shown.
 import shared_state { Queue, SharedState, Table, Tx, Visitor }
 import tasks
-import ./mask { Mask }
+import ./mask { Mask, name_growth }
 import ./report { Post, render }
 
 const max_operators = 256
@@ -12,7 +12,8 @@ const max_records = 8
 const small_record_size = 4 << 20
 
 // A window closes early at this size, and its nodes' agents wait until its operator has taken it.
-// A line counts for more than its bytes, since it may need a label of its own.
+// A line counts for more than its bytes, since it may need a label of its own, and hiding a
+// short name can make it several times as long.
 const max_window_size = 64 << 20
 const line_overhead = 64
 
@@ -24,7 +25,7 @@ const window_changed = tasks.Notify.new()
 // opens at the first line from a node that it watches. So other nodes' chatter can't split a burst.
 type Window { posts: Queue<Frozen<Post>> = Queue(), size: Size = 0, closes_at: MonotonicTime }
 
-type Watch { nodes: Frozen<Set<Text>>, window: Window? = none }
+type Watch { nodes: Frozen<Set<Text>>, mask: Mask = :nothing, window: Window? = none }
   // An open window has some posts, and they're all from watched nodes.
   claim if @window is some(window) {
     window.posts.size() > 0 and every at: Int {
@@ -46,6 +47,7 @@ spec fn Watch.post_at(self, at: Int) -> Frozen<Post>? {
 // The watch is as it was `before`, with one more post at the end of its window.
 spec fn Watch.has_added(self, before: Watch, post: Frozen<Post>) -> Bool {
   identical(@nodes, before.nodes)
+    and @mask == before.mask
     and @post_count() == before.post_count() + 1
     and @post_at(before.post_count()) == post
     and every at in 0..before.post_count() { @post_at(at) == before.post_at(at) }
@@ -54,14 +56,17 @@ spec fn Watch.has_added(self, before: Watch, post: Frozen<Post>) -> Bool {
 // The watch is as it was `before`, without the first `count` posts of its window.
 spec fn Watch.has_dropped(self, before: Watch, count: Int) -> Bool {
   identical(@nodes, before.nodes)
+    and @mask == before.mask
     and @post_count() == before.post_count() - count
     and every at in 0..@post_count() { @post_at(at) == before.post_at(count + at) }
 }
 
-// `closed` has the watch's selection and all of its posts, in order. It's none if there are none.
+// `closed` has the watch's selection, its mask and all of its posts, in order. It's none if there
+// are none.
 spec fn Watch.closes_as(self, closed: ClosedWindow?) -> Bool {
   window = closed else return @post_count() == 0
   identical(window.watched, @nodes)
+    and window.mask == @mask
     and window.posts.size == @post_count()
     and every at, post in window.posts { @post_at(at) == post }
 }
@@ -69,6 +74,7 @@ spec fn Watch.closes_as(self, closed: ClosedWindow?) -> Bool {
 // All that a report is made from.
 pub type ClosedWindow {
   pub readonly watched: Frozen<Set<Text>>,
+  mask: Mask,  // the one that has yet to be applied to the posts
   pub readonly posts: List<Frozen<Post>>,
   pub readonly held: Set<Text>,  // the nodes whose lines were waiting for room as it closed
   pub readonly size: Size,
@@ -76,8 +82,8 @@ pub type ClosedWindow {
   claim not @posts.is_empty() and every post in @posts { @watched.has(post.node) }
 
 // Other operators' windows share the posts, which stay as they are.
-pub fn ClosedWindow.masked(self, mask: Mask) -> ClosedWindow {
-  ClosedWindow { ..self, posts: @posts.map(post => mask.apply(post)) }
+pub fn ClosedWindow.masked(self) -> ClosedWindow {
+  ClosedWindow { ..self, mask: :nothing, posts: @posts.map(post => @mask.apply(post)) }
 }
 
 // A window that filled up was closed before the broker had read all that had arrived, so any node's
@@ -86,7 +92,11 @@ pub fn ClosedWindow.maybe_held(self) -> read Set<Text> {
   if @size >= max_window_size { @watched } else { @held }
 }
 
-pub fn ClosedWindow.report(self) -> Text { render(@watched, @posts, held: @maybe_held()) }
+pub fn ClosedWindow.report(self) -> Text {
+  require @mask is :nothing
+
+  render(@watched, @posts, held: @maybe_held())
+}
 
 pub type OperatorId = distinct Int
 
@@ -222,6 +232,7 @@ pub fn State.publish(edit self, edit tx: Tx, post: Frozen<Post>, now: MonotonicT
 
   size = size_of(post)
   watchers = @watchers_of(post.node)
+  growth = if watchers.any(id => @watches.at(id).mask.hides_name) { name_growth(post) } else { 0 }
   for id in watchers {
     invariant @joined == old @joined
     invariant every other: OperatorId {
@@ -236,7 +247,7 @@ pub fn State.publish(edit self, edit tx: Tx, post: Frozen<Post>, now: MonotonicT
 
     edit watch = @watches.at_to_edit(id)
     was_open = watch.window is not none
-    watch.add(post, size, now, @window_length)
+    watch.add(post, if watch.mask.hides_name { size + growth } else { size }, now, @window_length)
     if not was_open or watch.is_full() { tx.wake_all(signal_for(id)) }
   }
 }
@@ -282,13 +293,20 @@ pub fn State.copy_window(self, id: OperatorId) -> ClosedWindow? {
   watch = @watches.at(id)
   window = try watch.window
   posts = List.filled_by(window.posts.size(), at => copy (window.posts.get(at) else never))
-  ClosedWindow { watched: watch.nodes, posts, held: @held_nodes(), size: window.size }
+  ClosedWindow {
+    watched: watch.nodes,
+    mask: watch.mask,
+    posts,
+    held: @held_nodes(),
+    size: window.size,
+  }
 }
 
 // Closes an operator's window, if one is open.
 pub fn State.close_window(edit self, edit tx: Tx, id: OperatorId) -> ClosedWindow? {
   claim (old @watches).at(id).closes_as(result) and @watches.at(id).post_count() == 0
   claim identical(@watches.at(id).nodes, (old @watches).at(id).nodes)
+  claim @watches.at(id).mask == (old @watches).at(id).mask
   claim @leaves_others(old self, id)
   claim if result is some(closed) {
     every node: Text { closed.held.has(node) == (old @held).has(node) }
@@ -307,7 +325,10 @@ pub fn State.close_copied(edit self, edit tx: Tx, id: OperatorId, count: Size, n
 
   closed = @close_window(edit tx, id) else panic("the window is still open")
   edit watch = @watches.at_to_edit(id)
-  for post in closed.posts[count..] { watch.add(post, size_of(post), now, @window_length) }
+  for post in closed.posts[count..] {
+    growth = if watch.mask.hides_name { name_growth(post) } else { 0 }
+    watch.add(post, size_of(post) + growth, now, @window_length)
+  }
 }
 
 // Replaces an operator's selection. That closes its window, whose posts belong to the old one.
@@ -319,9 +340,22 @@ pub fn State.select(
 ) -> ClosedWindow? {
   claim (old @watches).at(id).closes_as(result) and @watches.at(id).post_count() == 0
   claim identical(@watches.at(id).nodes, nodes)
+  claim @watches.at(id).mask == (old @watches).at(id).mask
   claim @leaves_others(old self, id)
 
   closed = @close_window(edit tx, id)
   @watches.at_to_edit(id).nodes = nodes
+  closed
+}
+
+// Replaces an operator's mask. That closes its window, whose posts belong to the old one.
+pub fn State.set_mask(edit self, edit tx: Tx, id: OperatorId, mask: Mask) -> ClosedWindow? {
+  claim (old @watches).at(id).closes_as(result) and @watches.at(id).post_count() == 0
+  claim identical(@watches.at(id).nodes, (old @watches).at(id).nodes)
+  claim @watches.at(id).mask == mask
+  claim @leaves_others(old self, id)
+
+  closed = @close_window(edit tx, id)
+  @watches.at_to_edit(id).mask = mask
   closed
 }

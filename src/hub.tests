@@ -149,3 +149,14 @@ test "records share a sixteenth of the memory, but one of up to 4 MiB is always 
   expect not state.resize_record(bob, (16 << 20) + 1)
   expect state.allow_record(ann) and state.resize_record(bob, 48 << 20)
 }
+
+test "a window counts what hiding a short name adds, but only for an operator who hides it" {
+  (ann, bob) = (join(), join())
+  for id in [ann, bob] { _ = select(id, ["n1", "long-name"]) }
+
+  _ = shared_state.change(Hub, (state, tx) => state.set_mask(edit tx, ann, :name))
+  for node in ["n1", "long-name"] { publish(node, "n1 n1 long-name\n") }
+
+  expect close_window(ann)?.size == 2 * (16 + 64) + 2 * 5
+  expect close_window(bob)?.size == 2 * (16 + 64)
+}

@@ -19,12 +19,18 @@ pub fn parse(word: Str) -> Mask? { Mask.all.first_where(mask => mask.word == wor
 pub fn Mask.apply(self, post: Frozen<Post>) -> Frozen<Post> {
   if self is :nothing { return post }
   var lines = ""
+  lines.reserve(post.lines.size)
   for line in report.split_lines(post.lines) {
     @add_line(edit lines, line, post.node)
     lines.push('\n')
   }
 
   Frozen.of(Post { node: post.node, lines })
+}
+
+// At most how many bytes longer the post gets by having its node's name hidden.
+pub fn name_growth(post: Post) -> Size {
+  max(`\{name}`.size - post.node.size, 0) * post.lines.count(post.node)
 }
 
 fn Mask.add_line(self, edit text: Text, line: Str, node: Str) {

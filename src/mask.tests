@@ -135,6 +135,7 @@ test "a line or a piece is masked as the rule says, and can be put back together
   sent = parts.flat_map(part => part.spelling)
   lines = if is_piece { console.piece(sent) } else { console.finish(sent + ['\n']) }
   masked = mask.apply(Frozen.of(Post { node: node.spelling, lines })).lines
+  expect masked.size <= lines.size + name_growth(Post { node: node.spelling, lines })
   text = masked.strip_suffix(if is_piece { "\\\n" } else { "\n" }) else panic("no ending")
   (expected, timestamp) = model(mask, node.spelling, sent)
   expect read_text(text) == expected

@@ -27,7 +27,6 @@ fn leave(id: OperatorId) {
 type Session {
   id: OperatorId,
   watched: Frozen<Set<Text>>? = none,
-  mask: Mask = :nothing,
   recording: Recording = :unmarked,
 }
 
@@ -99,8 +98,10 @@ fn Session.watch(edit self, edit connection: listener.Connection, text: Str, rac
 
 fn Session.set_mask(edit self, edit connection: listener.Connection, chosen: Mask) {
   @end_record(:unmarked)
-  @report_window(edit connection)
-  @mask = chosen
+  if shared_state.change(Hub, (state, tx) => state.set_mask(edit tx, @id, chosen)) is some(closed) {
+    @send_report(edit connection, closed)
+  }
+
   send(edit connection, @id, "masking {chosen.word}\n")
 }
 
@@ -204,9 +205,11 @@ fn Session.make_report(
 ) -> Frozen<Text> {
   wait_for_memory(edit connection, 4 * window.size)
   (text, growth) = compute(() => {
-    masked = window.masked(@mask)
-    growth = if @recording is :kept(record) { record.growth(masked.posts) } else { none }
-    (Frozen.of(masked.report()), Frozen.of(growth))
+    masked = window.masked()
+    (
+      Frozen.of(masked.report()),
+      Frozen.of(if @recording is :kept(record) { record.growth(masked.posts) } else { none }),
+    )
   })
 
   @grow_record(growth.value)
