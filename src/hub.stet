@@ -324,10 +324,20 @@ pub fn State.close_copied(edit self, edit tx: Tx, id: OperatorId, count: Size, n
   claim @watches.at(id).has_dropped((old @watches).at(id), count) and @leaves_others(old self, id)
 
   closed = @close_window(edit tx, id) else panic("the window is still open")
-  edit watch = @watches.at_to_edit(id)
-  for post in closed.posts[count..] {
-    growth = if watch.mask.hides_name { name_growth(post) } else { 0 }
-    watch.add(post, size_of(post) + growth, now, @window_length)
+  @watches.at_to_edit(id).refill(closed.posts[count..], now, @window_length)
+}
+
+fn Watch.refill(edit self, posts: [Frozen<Post>], now: MonotonicTime, length: Duration) {
+  proved require @post_count() == 0 and every post in posts { @nodes.has(post.node) }
+  claim identical(@nodes, old @nodes) and @mask == old @mask
+  claim @post_count() == posts.size and every at, post in posts { @post_at(at) == post }
+
+  for done, post in posts {
+    invariant identical(@nodes, old @nodes) and @mask == old @mask
+    invariant @post_count() == done and every at in 0..done { @post_at(at) == posts[at] }
+
+    growth = if @mask.hides_name { name_growth(post) } else { 0 }
+    @add(post, size_of(post) + growth, now, length)
   }
 }
 

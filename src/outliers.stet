@@ -39,7 +39,14 @@ pub fn different<T: Equal + Copy>(transcripts: Map<Text, T>, usual: T) -> List<T
   claim result.is_empty() or 2 * result.size < transcripts.size
 
   if 2 * transcripts.count((_, lines) => lines == usual) <= transcripts.size { return [] }
-  transcripts.keys().filter(node => transcripts[node] != usual)
+  prove transcripts.keys().count(node => transcripts[node] != usual)
+    == transcripts.values().count(lines => lines != usual)
+  prove transcripts.values().count(lines => lines != usual) + votes_for(transcripts, usual)
+    == transcripts.size
+  others = transcripts.keys().filter(node => transcripts[node] != usual)
+  prove others.size == transcripts.keys().count(node => transcripts[node] != usual)
+  prove 2 * votes_for(transcripts, usual) > transcripts.size
+  others
 }
 
 // More than half of the nodes that spoke sent the same lines, and this one sent something else.

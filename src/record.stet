@@ -1,7 +1,9 @@
 // The lines that an operator has been given since its mark, for a summary of them all.
 //
 // Each text is kept once, and a node's transcript has only the numbers of its texts.
-import ./report { Post, find_voices, gather, split_lines }
+import ./outliers
+import ./reading { credited_to, is_called, lines_of, rows_of }
+import ./report { Post, find_voices, gather, sent_by, split_lines }
 
 // A summary takes time and memory for every line, and much more for one that doesn't fold. So a
 // record's size counts the lines that no other node has sent in the same place. Each may need a row
@@ -25,25 +27,72 @@ pub type Record {
   line_count: Size = 0,
   pub readonly size: Size = 0,
 }
+  claim every node, _ in @transcripts { @watched.has(node) }
+  claim are_numbered(@transcripts, @texts.size) and are_lines(@texts)
+  claim @line_count <= 5_000_000 and @size <= 48 << 20
 
 // What some posts add to a record. It's worked out apart from the record, since another thread can
 // read that but not change it.
 pub type Growth {
+  first_number: Size,  // how many texts the record has
   texts: Set<Text> = Set(),
   transcripts: Map<Text, List<Number>> = Map(),
   places: Set<Place> = Set(),
   line_count: Size = 0,
   size: Size = 0,
 }
+  claim are_numbered(@transcripts, @first_number + @texts.size) and are_lines(@texts)
 
-pub fn Record.new(watched: Frozen<Set<Text>>) -> Record { Record { watched } }
+spec fn are_numbered(transcripts: Map<Text, List<Number>>, text_count: Int) -> Bool {
+  every _, numbers in transcripts {
+    numbers.size > 0 and every number in numbers { number < text_count }
+  }
+}
+
+spec fn are_lines(texts: Set<Text>) -> Bool {
+  every text in texts { not text.has('\n') }
+}
+
+spec fn spelled(numbers: [Number], texts: [Text]) -> [[u8]] {
+  numbers.map(number => if number < texts.size { texts[Int(number)].bytes } else { [] })
+}
+
+// All the lines that the record has for a node.
+pub spec fn Record.lines_from(self, node: Text) -> [[u8]] {
+  spelled(@transcripts.get(node) else [], @texts.keys())
+}
+
+// The lines that a growth of this record has for a node.
+pub spec fn Record.lines_in(self, growth: Growth, node: Text) -> [[u8]] {
+  spelled(growth.transcripts.get(node) else [], @texts.keys() + growth.texts.keys())
+}
+
+pub fn Record.new(watched: Frozen<Set<Text>>) -> Record {
+  claim every node: Text { result.lines_from(node).size == 0 }
+
+  Record { watched }
+}
 
 // Returns none if the posts would take the record past a limit.
 pub fn Record.growth(self, posts: [Frozen<Post>]) -> Growth? {
-  require posts.all(post => @watched.has(post.node))
+  claim if result is some(growth) {
+    every node: Text { @lines_in(growth, node) == lines_of(sent_by(posts, node)) }
+  }
 
-  var growth = Growth {}
-  for node, transcript in gather(posts) {
+  transcripts = gather(posts)
+  var growth = Growth { first_number: @texts.size }
+  for node, transcript in transcripts {
+    invariant growth.first_number == @texts.size
+    invariant are_numbered(growth.transcripts, @texts.size + growth.texts.size)
+      and are_lines(growth.texts)
+    invariant every other: Text {
+      if transcripts.get(other) is some(sent) and not _rest.has(other) {
+        @lines_in(growth, other) == lines_of(sent)
+      } else {
+        not growth.transcripts.has(other)
+      }
+    }
+
     lines = split_lines(transcript)
     growth.line_count += lines.size
     if @line_count + growth.line_count > max_lines { return none }
@@ -59,8 +108,19 @@ pub fn Record.growth(self, posts: [Frozen<Post>]) -> Growth? {
 
 // A text that the record doesn't have gets the number that it will have once `new_texts` are added.
 fn Record.number_lines(self, edit new_texts: Set<Text>, lines: [Str]) -> List<Number> {
+  proved require are_lines(new_texts) and every line in lines { not line.has('\n') }
+  claim are_lines(new_texts) and new_texts.keys().starts_with((old new_texts).keys())
+  claim every number in result { number < @texts.size + new_texts.size }
+  claim spelled(result, @texts.keys() + new_texts.keys()) == lines
+
   var numbers = List<Number>()
-  for line in lines {
+  for done, line in lines {
+    invariant are_lines(new_texts) and new_texts.keys().starts_with((old new_texts).keys())
+    invariant numbers.size == done and every i, number in numbers {
+      number < @texts.size + new_texts.size
+        and (@texts.keys() + new_texts.keys())[Int(number)] == lines[i]
+    }
+
     if @texts.position(line) is some(number) {
       numbers.push(u32(number))
     } else {
@@ -97,7 +157,15 @@ fn Record.size_of(
 
 // The growth has to have been worked out for the record as it is now.
 pub fn Record.add(edit self, growth: Growth) {
+  require growth.first_number == @texts.size and not growth.texts.any(text => @texts.has(text))
+  require growth.transcripts.all((node, _) => @watched.has(node))
+  require @line_count + growth.line_count <= max_lines and @size + growth.size <= max_size
+  claim every node: Text {
+    @lines_from(node) == (old self).lines_from(node) + (old self).lines_in(growth, node)
+  }
+
   @texts.add_all(growth.texts)
+  prove @texts.keys() == (old @texts).keys() + growth.texts.keys()
   for node, numbers in growth.transcripts { @transcripts.get_or_insert(node, []).extend(numbers) }
 
   @places.add_all(growth.places)
@@ -107,9 +175,40 @@ pub fn Record.add(edit self, growth: Growth) {
 
 // One report of all the lines. `held` has the nodes whose lines may be waiting.
 pub fn Record.summary(self, held: Set<Text>) -> Text {
+  spec rows = rows_of(result)
+  claim every node: Text { credited_to(rows, node) == @lines_from(node) }
+  claim every node: Text {
+    is_called(rows, "silent", node)
+      == (@watched.has(node) and not held.has(node) and @lines_from(node).size == 0)
+  }
+
+  claim every node: Text {
+    is_called(rows, "unsure", node)
+      == (@watched.has(node) and held.has(node) and @lines_from(node).size == 0)
+  }
+
+  claim every node in @watched { reading.is_accounted_for(rows, node) }
+  claim every node: Text {
+    is_called(rows, "different", node) == outliers.is_different(@transcripts, node)
+  }
+
+  claim result.ends_with("end\n") and rows.size > 0 and rows[rows.size - 1].kind == "end"
+  claim every row in rows[..rows.size - 1] { report.is_labeled(row, @watched) }
+
   voices = find_voices(@transcripts)
+  prove every voice in voices {
+    any _, numbers in @transcripts { numbers == voice.transcript }
+  }
+
   lines = voices.map(voice => voice.transcript.map(number => @texts.key_at(Int(number))[..]))
   report.write(@watched, @transcripts, voices, lines, held)
+}
+
+// So going by their numbers calls the same nodes different as going by their lines would.
+pub proof fn numbers_tell_lines_apart(record: Record, a: Text, b: Text) {
+  require record.transcripts.has(a), record.transcripts.has(b)
+  claim (record.transcripts[a] == record.transcripts[b])
+    == (record.lines_from(a) == record.lines_from(b))
 }
 
 // About how much memory making the summary takes.

@@ -172,6 +172,7 @@ pub spec fn has_gathered(transcripts: Map<Text, Text>, posts: [Frozen<Post>]) ->
 // The voice has exactly the nodes that sent its transcript, and each just once.
 spec fn is_voice<T: Key + Copy>(transcripts: Map<Text, T>, transcript: T, nodes: [Text]) -> Bool {
   nodes.size == outliers.votes_for(transcripts, transcript)
+    and nodes.size > 0
     and every node: Text { nodes.has(node) == (transcripts.get(node) == transcript) }
 }
 
@@ -196,7 +197,7 @@ pub fn find_voices<T: Key + Copy>(transcripts: Map<Text, T>) -> List<Voice<T>> {
     }
 
     invariant every lines, nodes in nodes_by_transcript {
-      every other: Text {
+      nodes.size > 0 and every other: Text {
         nodes.has(other) == (transcripts.get(other) == lines and not _rest.has(other))
       }
     }
