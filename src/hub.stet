@@ -333,7 +333,6 @@ fn Watch.refill(edit self, posts: [Frozen<Post>], now: MonotonicTime, length: Du
   claim @post_count() == posts.size and every at, post in posts { @post_at(at) == post }
 
   for done, post in posts {
-    invariant identical(@nodes, old @nodes) and @mask == old @mask
     invariant @post_count() == done and every at in 0..done { @post_at(at) == posts[at] }
 
     growth = if @mask.hides_name { name_growth(post) } else { 0 }

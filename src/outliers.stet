@@ -41,8 +41,6 @@ pub fn different<T: Equal + Copy>(transcripts: Map<Text, T>, usual: T) -> List<T
   if 2 * transcripts.count((_, lines) => lines == usual) <= transcripts.size { return [] }
   prove transcripts.keys().count(node => transcripts[node] != usual)
     == transcripts.values().count(lines => lines != usual)
-  prove transcripts.values().count(lines => lines != usual) + votes_for(transcripts, usual)
-    == transcripts.size
   others = transcripts.keys().filter(node => transcripts[node] != usual)
   prove others.size == transcripts.keys().count(node => transcripts[node] != usual)
   prove 2 * votes_for(transcripts, usual) > transcripts.size

@@ -115,7 +115,6 @@ fn Record.number_lines(self, edit new_texts: Set<Text>, lines: [Str]) -> List<Nu
 
   var numbers = List<Number>()
   for done, line in lines {
-    invariant are_lines(new_texts) and new_texts.keys().starts_with((old new_texts).keys())
     invariant numbers.size == done and every i, number in numbers {
       number < @texts.size + new_texts.size
         and (@texts.keys() + new_texts.keys())[Int(number)] == lines[i]

@@ -88,11 +88,6 @@ pub fn write<T: Key + Copy>(
   different = find_different(transcripts, voices)
   var text = write_lines(proof_only(transcripts), voices, lines)
   spec line_rows = rows_of(text)
-  prove every node: Text {
-    transcripts.has(node) or credited_to(line_rows, node).size == 0
-  } by {
-    only_named_are_credited(line_rows, node)
-  }
 
   prove every node: Text { is_called(line_rows, "line", node) == transcripts.has(node) } by {
     only_named_are_credited(line_rows, node)
