@@ -2,12 +2,14 @@
 
 ## Open questions
 - **Is a connection whose first line is `mask`, `mark` or `summary` an operator's?** Here it is. The command is refused, since there's no selection, and the connection stays open and has one of the 256 places, as after a refused first `watch`.
+- **May making a summary delay my next report?** Here it does, as making a report does. Rule 10 means that no later report can come first, so my next window stays open until the summary has been sent, which can take some seconds. If a flood fills that window meanwhile, its agents are slowed. Rule 13 is taken to be about keeping the record.
+- **If large records don't all fit in memory, which should give way?** Here it's the next one of over 4 MiB to have lines added, so another operator's record can cause mine to be dropped. Without that, eight large records in 1 GiB left no room for live reports. README.md gives the limit.
 
 ## Rules that must always hold
 1. Expanding a printed range gives exactly the nodes that I watch and that sent that line, with their leading zeros. Under a mask, they're those whose line gives that text.
 2. I read each node's lines in the order in which it sent them, also across connections that follow one another, and lose none.
 3. A line that a node repeats is counted each time. While I'm connected, I miss no line of a node that I watch.
-4. A node is called silent exactly when I watch it and it sent no line in the window, unless a flood may be holding its lines back, and then it's `unsure`. It's called different only when it departs from what most nodes said.
+4. A node is called silent exactly when I watch it and it sent no line in the window, or for a summary since the mark, unless a flood may be holding its lines back, and then it's `unsure`. It's called different only when it departs from what most nodes said.
 5. Nothing that a node prints can pass for the broker's own words, or control my terminal.
 6. Another operator who stops reading doesn't stop my reports. In a flood, it can delay the nodes that we both watch by 5 s.
 7. A connection that lingers, or never sends its first line, doesn't keep a node's new lines from me.
@@ -40,8 +42,7 @@
 - An operator's connection is reset if its next window has been full for 5 s and it still hasn't read the last report, or if it reads nothing of a report for 60 s. A report that's cut off has no `end`.
 - Reports take turns at memory. If one gets none for 30 s, its operator is told that the broker is full and is disconnected.
 - `mask` with no word or with several is refused, and so is `mark` or `summary` with any. The connection stays open.
-- Records give way to live reports. README.md gives the limit on all of them together, which can drop a large record because others have grown.
 - A record that has been dropped for its size isn't one of the eight.
 - A summary calls a node unsure just as a report of the window that it closes would, even if that window has no lines. A flood that's over makes nobody unsure.
-- A summary takes its turn at memory and at the connection as a report does, and my next window stays open until it has been sent. If a flood fills that window meanwhile, its agents are slowed as for any report.
+- A summary takes its turn at memory as a report does, and has the same limits on a slow reader.
 - The racks file is read once, at the start. A mistake in it stops the broker with exit code 2, and a file that's missing or isn't UTF-8 stops it with 1.

@@ -35,7 +35,7 @@ end
 
 `--racks` is optional, and `--window` is 500ms by default. There's no sign-in or encryption, so listen only on a network that you trust.
 
-Allow the broker 1.5 open files and 200 KB of memory for each connection, and no less than 512 MiB in all. For 4,096 nodes, that's `ulimit -n 6400` and 1 GiB. A full broker turns new agents and operators away, and those agents' nodes are called silent.
+Allow the broker 1.5 open files and 200 KB of memory for each connection, and no less than 512 MiB in all. For 4,096 nodes, that's `ulimit -n 6400` and 1 GiB. Large [records](#masks-and-summaries) need at least 1 GiB too, however few the nodes. A full broker turns new agents and operators away, and those agents' nodes are called silent.
 
 ## The protocol
 Lines end with LF or CR LF. A connection's first line says what it is.
@@ -69,27 +69,85 @@ An operator's window opens at the first line from a node that it watches. When t
 | `silent COUNT RANGE` | These watched nodes sent no line in this window |
 | `unsure COUNT RANGE` | These have no line in this window either, but a flood may be keeping their lines waiting. They're the nodes that are being held back, or all that have no line if the window filled up |
 | `end` | The report is complete |
-| `error REASON` | A refused selection leaves the earlier one in force. Any other error closes the connection |
+| `masking WHAT`, `marked` | The mask is in force, or the record has begun |
+| `summary` | The report that follows is of all the lines since the mark |
+| `error REASON` | A refused selection, `mask`, `mark` or `summary` changes nothing. Any other error closes the connection |
 | `bye` | The broker is stopping |
 
 In TEXT, a backslash is written `\\`. Control characters other than tabs, and bytes that aren't UTF-8, are written as in `\x1b`. NOTES.md has the limits, and what happens in a flood.
 
+## Masks and summaries
+A real boot has timestamps and host names, and its nodes start seconds apart. To read it once, mask those and ask for a summary:
+
+```bash
+tmp/main --listen 127.0.0.1:7000 --window 100ms &
+sleep 1
+
+exec 3<>/dev/tcp/127.0.0.1/7000
+printf 'watch n[1-6]\nmask time,name\nmark\n' >&3
+sed '/^marked$/q' <&3
+
+for n in 1 2 3 4 5; do
+  { echo "node n$n"; echo "[    0.10$n] Hostname set to n$n"
+    [ $n = 4 ] && echo '[    0.731] ECC error'
+    [ $n = 5 ] || echo "[    1.2$n$n] Ready"; } > /dev/tcp/127.0.0.1/7000
+  sleep 0.3
+done
+echo summary >&3
+sed -n '/^summary$/,/^end$/{p;/^end$/q;}' <&3     # This skips the five live reports.
+kill $!
+```
+```
+listening on 127.0.0.1:7000
+watching 6 n[1-6]
+masking time,name
+marked
+summary
+line 5 n[1-5] x1 \{time} Hostname set to \{name}
+line 1 n4 x1 \{time} ECC error
+line 4 n[1-4] x1 \{time} Ready
+different 2 n[4-5]
+silent 1 n6
+end
+```
+
+These commands need a selection in force. One that's accepted first closes and reports the open window, as `watch` does.
+
+| Command | What it does |
+|-|-|
+| `mask WHAT` | Sets the mask to `time`, `name`, `time,name` or `none`, which is the default. It lasts through a new `watch` |
+| `mark` | Starts a record of the watched nodes' lines, in place of any earlier one. Reports go on as usual |
+| `summary` | Gives one report of all the lines since the mark, masked, as if they had come in one window. So a node that was only late isn't different, and one that stopped early is. The record goes on |
+
+`time` shows a timestamp at the start of a line as `\{time}`. That's `[`, any spaces, digits, `.`, digits and `]`. In what's left, `name` shows the node's own name as `\{name}`, wherever it has no ASCII letter or digit directly before or after it. Both go by the bytes that the node sent, and each piece is masked alone. Folding, repeat counts and `different` go by the masked text. A node that prints `\{name}` itself is shown as `\\{name}`.
+
+An accepted `watch` or `mask` ends the record, and so does disconnecting. Eight operators can have records at once.
+
+**A record holds 5,000,000 lines, and has a size of at most 48 MiB.** A line adds nothing to the size if another node has sent the same masked text in the same place, such as both as their tenth line since the mark. Otherwise it adds its text's bytes and 64 more, or just 16 if it repeats its node's last line. So 4,096 nodes that print the same 1,000 lines of 80 bytes take 141 KiB, and there's room for each to have 80 lines of its own.
+
+To leave memory for live reports, a record of over 4 MiB also has to keep the sizes of all the records within a sixteenth of the broker's memory limit, which `STET_MEMORY` or its container sets. In 1 GiB that's 64 MiB, and 6 GiB is enough for eight full records. A record that outgrows any of these limits is dropped, and `summary` is refused with that reason until the next accepted `mark`, `watch` or `mask`.
+
 ## What's proved, and what isn't
 The claims about text use two short definitions that share no code with the broker. src/notation.stet says what a range or a selection means, and src/reading.stet says how a report is read. The proofs are for calls that return, so they don't rule out a panic. One in making a report would end that operator's connection.
 
-**Proved of a report's text,** given the window that it's made from:
+**Proved of a report's text,** given the window that it's made from, once that has been masked:
 - Reading the `line` rows gives each node exactly the lines that it sent in the window, in order and with every repeat. Nodes that sent the same lines throughout are always in the same rows. How well other nodes' lines fold is only tested.
 - Every range has only watched nodes, and COUNT is how many. This and the other points rest on the check of ranges below.
 - Each watched node is in exactly one of three places: the `line` rows, `silent` or `unsure`. One with no line in the window is unsure if a flood may be holding its lines back, and is silent otherwise. Working out which may be held back is only tested, and so is the order of the kinds of row.
 - A node is called different exactly when more than half of those that spoke sent the same lines, and it sent something else.
 - There's one `end`, which comes last, and every other row is a `line`, `different`, `silent` or `unsure` row, whatever the nodes print.
 
+**Proved of a summary,** given the record that it's made from:
+- Reading its `line` rows gives each node exactly the lines that the record has for it, in order and with every repeat. Its ranges, its kinds of row and who is different, silent or unsure follow the rules for a report, even if nobody has spoken. That it folds as one window would is only tested.
+- A record starts empty. Adding a window's lines puts exactly those after each node's earlier ones, and never leaves it with over 5,000,000 lines or a size over 48 MiB. How the size is counted is only tested. So is that each reported window is added once, or else the record is dropped.
+- No more than eight operators are allowed records at once, and one is only refused when eight others have them.
+
 **Proved of the rest:**
-- Lines that an agent hands over go once to the end of the window of each operator who watches that node, and to no other. Closing a window gives all of its lines in order, with the selection that they were collected under. No operator's joining, leaving, report or new selection changes another's window. That the connections make these calls, at the right times, and send the report is only tested.
+- Lines that an agent hands over go once to the end of the window of each operator who watches that node, and to no other. Closing a window gives all of its lines in order, with the selection and the mask that they were collected under. No operator's joining, leaving, report, new selection, mask or record changes another's window. That the connections make these calls, at the right times, and send the report is only tested.
 - A selection that's accepted holds a node exactly when the last term that mentions it adds it, with leading zeros as described above. Which selections are refused, and reading the racks file, are only tested.
 - The lines that an agent hands over have no ASCII control character but the tab. That they and their pieces join up to what the node sent, with nothing lost or repeated, is only tested, and so are Unicode's control characters.
 - An agent hands over nothing until it has waited for its turn. It's only told to wait for an earlier connection that's still there and may be its node's, so agents never wait for each other in a circle. Each connection is in exactly one queue, in order of arrival, and no index into those queues can be out of range. That it waits for every connection that it should, and is woken afterward, is only tested.
 
 **Checked on every call:** a range is expanded again before it's printed, and has to give exactly the nodes that it was made from, with no space or newline in it. The parser that does this is proved to follow the notation, so a wrong range can't be printed. A range that failed would end the operator's connection. That none does, and that ranges are compact, is only tested.
 
-**Only tested:** the order of a node's lines across its connections, where a pause cuts a line, when a window closes, the limits, floods, waiting for memory, slow operators (both the 5 s and the 60 s) and shutdown. That order also assumes that a close which has already arrived is noticed before the 10 ms that an open connection gets are over. test/load.py runs the built broker with 4,096 agents, 256 operators, the largest selection, a cluster that stops at its prompts, a flood and a burst that overflows a window, and reads its reports with a separate expander. test/reconnect.py runs it with agents that connect again and again, test/pauses.py with unfinished lines while it's suspended or slowing an agent, and test/memory.py with too little memory for all the reports at once.
+**Only tested:** what a mask hides, that putting it back gives what the node sent, and that nothing a node prints can pass for it. A drawn test compares those with a model that works on the bytes as sent. Also only tested are the order of a node's lines across its connections, where a pause cuts a line, when a window closes, the limits, floods, waiting for memory, slow operators (both the 5 s and the 60 s) and shutdown. That order also assumes that a close which has already arrived is noticed before the 10 ms that an open connection gets are over. test/load.py runs the built broker with 4,096 agents, 256 operators, the largest selection, a cluster that stops at its prompts, a flood and a burst that overflows a window, and reads its reports with a separate expander. test/reconnect.py runs it with agents that connect again and again, test/pauses.py with unfinished lines while it's suspended or slowing an agent, test/memory.py with too little memory for all the reports at once, and test/boot.py with whole boots and the largest records in 1 GiB, where it checks the 10 s that a boot's summary may take.
