@@ -1,9 +1,7 @@
 # Notes
 
 ## Open questions
-- **Is a connection whose first line is `mask`, `mark` or `summary` an operator's?** Here it is. The command is refused, since there's no selection, and the connection stays open and has one of the 256 places, as after a refused first `watch`.
-- **May making a summary delay my next report?** Here it does, as making a report does. Rule 10 means that no later report can come first, so my next window stays open until the summary has been sent, which can take some seconds. If a flood fills that window meanwhile, its agents are slowed. Rule 13 is taken to be about keeping the record.
-- **If large records don't all fit in memory, which should give way?** Here it's the next one of over 4 MiB to have lines added, so another operator's record can cause mine to be dropped. Without that, eight large records in 1 GiB left no room for live reports. README.md gives the limit.
+- **Where should `summary without` put a node if every one of its lines contains one of the texts?** Here it keeps its first line, which N doesn't count, so that row does contain a text. With no row it would have to be `silent` though it spoke, `unsure` with no flood, or missing, against rules 4 and 8. Other nodes that sent that text still have it left out, so they aren't in that row's range. For `different`, it's a node that spoke and has no lines left. A new kind of row for such nodes would be shorter, but would change rule 8.
 
 ## Rules that must always hold
 1. Expanding a printed range gives exactly the nodes that I watch and that sent that line, with their leading zeros. Under a mask, they're those whose line gives that text.
@@ -15,10 +13,12 @@
 7. A connection that lingers, or never sends its first line, doesn't keep a node's new lines from me.
 8. In every report, each node that I watch is in exactly one of three places: the `line` rows, `silent` or `unsure`.
 9. Joining a connection's pieces gives exactly what the node sent, in order, with nothing lost or shown twice, wherever the pauses fall.
-10. A summary gives each node exactly the lines that my reports have given it since the mark, in order and with every repeat. I never get a summary of only some of them.
+10. A summary gives each node exactly the lines that my reports have given it since the mark, in order and with every repeat. Only `summary without` may leave any out.
 11. Putting a node's name back for `\{name}`, and its timestamp for `\{time}`, gives exactly what it sent. Nothing that a node prints can pass for either.
 12. My masks and records change no text that another operator reads.
 13. A record never makes an agent wait for room, and never changes a live report.
+14. In `summary without`, every recorded line that contains none of the texts is still there, under exactly the nodes that sent it, in order and with every repeat.
+15. The texts apply to that one reply. My record, my live reports and my next plain `summary` still have every line.
 
 ## Other rules
 - If more than half of the nodes that spoke in a window sent exactly the same lines, the others that spoke are different. If there's no such majority, as when each node prints its own address, nobody is pointed out, and only the labels show who said what.
@@ -41,7 +41,11 @@
 - A window closes early at 64 MiB, counting 64 bytes extra for each line. If names are masked, it also counts what `\{name}` would add wherever a line has its node's name. Until its operator has taken it, the agents of its nodes are slowed down, and lose nothing. Its report calls nobody silent, so every watched node with no line in it is unsure.
 - An operator's connection is reset if its next window has been full for 5 s and it still hasn't read the last report, or if it reads nothing of a report for 60 s. A report that's cut off has no `end`.
 - Reports take turns at memory. If one gets none for 30 s, its operator is told that the broker is full and is disconnected.
-- `mask` with no word or with several is refused, and so is `mark` or `summary` with any. The connection stays open.
+- `mask` with no word or with several is refused, and so is `mark` with any, or `summary` with anything but `without TEXTS`. The connection stays open.
+- A connection whose first line is `mask`, `mark` or `summary` is an operator's. The command is refused, since there's no selection, and the connection stays open and has one of the 256 places.
+- The texts of `summary without` are measured and compared as the bytes that I sent, even if they aren't UTF-8. A text may match part of an escape or of a mask, so `name` matches `\{name}`.
+- Making a summary delays my next report, whose window stays open until the summary has been sent. If a flood fills that window meanwhile, its agents are slowed. Rule 13 is about keeping the record.
+- Large records share the limit in README.md. The one that gives way is the next of over 4 MiB to have lines added, so another operator's record can cause mine to be dropped.
 - A record that has been dropped for its size isn't one of the eight.
 - A summary calls a node unsure just as a report of the window that it closes would, even if that window has no lines. A flood that's over makes nobody unsure.
 - A summary takes its turn at memory as a report does, and has the same limits on a slow reader.
