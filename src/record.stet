@@ -3,7 +3,7 @@
 // Each text is kept once, and a node's transcript has only the numbers of its texts.
 import ./outliers
 import ./reading { credited_to, is_called, lines_of, rows_of }
-import ./report { Post, find_voices, gather, sent_by, split_lines }
+import ./report { Post, find_different, find_voices, gather, sent_by, split_lines }
 
 // A summary takes time and memory for every line, and much more for one that doesn't fold. So a
 // record's size counts the lines that no other node has sent in the same place. Each may need a row
@@ -200,7 +200,7 @@ pub fn Record.summary(self, held: Set<Text>) -> Text {
   }
 
   lines = voices.map(voice => voice.transcript.map(number => @texts.key_at(Int(number))[..]))
-  report.write(@watched, @transcripts, voices, lines, held)
+  report.write(@watched, @transcripts, voices, lines, find_different(@transcripts, voices), held)
 }
 
 // So going by their numbers calls the same nodes different as going by their lines would.

@@ -53,7 +53,8 @@ pub fn render(watched: Set<Text>, posts: [Frozen<Post>], held: Set<Text>) -> Tex
 
   transcripts = gather(posts)
   voices = find_voices(transcripts)
-  write(watched, transcripts, voices, voices.map(voice => split_lines(voice.transcript)), held)
+  lines = voices.map(voice => split_lines(voice.transcript))
+  write(watched, transcripts, voices, lines, find_different(transcripts, voices), held)
 }
 
 // Writes the report of transcripts that may be kept in any form. `lines` has each voice's lines.
@@ -62,10 +63,12 @@ pub fn write<T: Key + Copy>(
   transcripts: Map<Text, T>,
   voices: [Voice<T>],
   lines: [List<Str>],
+  different: [Text],
   held: Set<Text>,
 ) -> Text {
   proved require are_voices(transcripts, voices) and are_lines_for(lines, voices.size)
   proved require every node, _ in transcripts { watched.has(node) }
+  proved require every node in different { transcripts.has(node) }
   spec rows = rows_of(result)
   claim credits(rows, voices, lines)
   claim every node: Text { transcripts.has(node) or credited_to(rows, node).size == 0 }
@@ -79,13 +82,12 @@ pub fn write<T: Key + Copy>(
         == (watched.has(node) and not held.has(node) and not transcripts.has(node))
       and is_called(rows, "unsure", node)
         == (watched.has(node) and held.has(node) and not transcripts.has(node))
-      and is_called(rows, "different", node) == outliers.is_different(transcripts, node)
+      and is_called(rows, "different", node) == different.has(node)
   }
 
   claim result.ends_with("end\n") and rows.size > 0 and rows[rows.size - 1].kind == "end"
   claim every row in rows[..rows.size - 1] { is_labeled(row, watched) }
 
-  different = find_different(transcripts, voices)
   var text = write_lines(proof_only(transcripts), voices, lines)
   spec line_rows = rows_of(text)
 
@@ -212,7 +214,7 @@ pub fn find_voices<T: Key + Copy>(transcripts: Map<Text, T>) -> List<Voice<T>> {
   voices
 }
 
-fn find_different<T: Key + Copy>(transcripts: Map<Text, T>, voices: [Voice<T>]) -> List<Text> {
+pub fn find_different<T: Key + Copy>(transcripts: Map<Text, T>, voices: [Voice<T>]) -> List<Text> {
   proved require are_voices(transcripts, voices)
   claim every node: Text { result.has(node) == outliers.is_different(transcripts, node) }
 
