@@ -1,6 +1,7 @@
 // The lines that an operator has been given since its mark, for a summary of them all.
 //
 // Each text is kept once, and a node's transcript has only the numbers of its texts.
+import ./noise { Noise }
 import ./outliers
 import ./reading { credited_to, is_called, lines_of, rows_of }
 import ./report { Post, find_different, find_voices, gather, sent_by, split_lines }
@@ -201,6 +202,37 @@ pub fn Record.summary(self, held: Set<Text>) -> Text {
 
   lines = voices.map(voice => voice.transcript.map(number => @texts.key_at(Int(number))[..]))
   report.write(@watched, @transcripts, voices, lines, find_different(@transcripts, voices), held)
+}
+
+pub data Filtered { report: Text, left_out: Size }
+
+// The summary without the lines that are noise.
+pub fn Record.summary_without(self, noise: Noise, held: Set<Text>) -> Filtered {
+  var transcripts = @without(noise)
+  different = find_different(transcripts, find_voices(transcripts))
+
+  // A node that spoke can't be called silent or go unmentioned, so it needs a row.
+  for node, edit numbers in transcripts {
+    if numbers.is_empty() { numbers.push(@transcripts[node][0]) }
+  }
+
+  voices = find_voices(transcripts)
+  lines = voices.map(voice => voice.transcript.map(number => @texts.key_at(Int(number))[..]))
+  Filtered {
+    report: report.write(@watched, transcripts, voices, lines, different, held),
+    left_out: @line_count - transcripts.map((_, numbers) => numbers.size).sum(),
+  }
+}
+
+// Each node's transcript without the noise, which may leave it empty.
+fn Record.without(self, noise: Noise) -> Map<Text, List<Number>> {
+  is_noise = @texts.map(text => noise.is_in(text))
+  var left = Map<Text, List<Number>>()
+  for node, numbers in @transcripts {
+    left[node] = numbers.filter(number => not is_noise[Int(number)])
+  }
+
+  left
 }
 
 // So going by their numbers calls the same nodes different as going by their lines would.
