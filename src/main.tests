@@ -5,6 +5,7 @@ import server/scenarios {
   checkpoint, close, main_host, send_sigterm, start, wait, write_bytes, write_bytes_until,
 }
 import ./helpers { unescape }
+import ./noise
 import ./selection
 
 with scenarios
@@ -850,7 +851,7 @@ test "a new mask first reports the open window, and lasts through a new selectio
 test "only `watch` is accepted with no selection in force, and the connection stays open" {
   with_server(() => {
     if each(false, true) { expect send("ann", "watch n[\n").starts_with("error ") }
-    expect send("ann", each("mask time\n", "mark\n", "summary\n"))
+    expect send("ann", each("mask time\n", "mark\n", "summary\n", "summary without a\n"))
       == "error send `watch SELECTION` first\n"
     expect send("ann", "watch n1\n") == "watching 1 n1\n"
     _ = send("n1", "node n1\n[1.0] up\n")
@@ -949,6 +950,7 @@ test "a summary calls a node unsure while a flood is holding back its first line
     _ = send("n4", "node n4\nup\n")
     report = "line 1 n4 x1 up\nsilent 1 n5\nunsure 1 n3\nend\n"
     expect send("ann", "summary\n") == "{report}summary\n{report}"
+    expect send("ann", "summary without ECC\n") == "summary without 0\n{report}"
 
     wait(6s)
     expect send("ann", "summary\n").ends_with("x1 ECC error\nsilent 1 n5\nend\n")
@@ -994,7 +996,7 @@ test "if the open window is too much for the record, `summary` is refused and le
   with_window("20s", () => {
     _ = send("ann", "watch n1\nmark\n")
     rows = overflow_record()
-    expect send("ann", "summary\n", 1s) == outgrown
+    expect send("ann", each("summary\n", "summary without 0\n"), 1s) == outgrown
     _ = send("n1", "up\n")
     expect send("ann", "", 25s) == "{rows}line 1 n1 x1 up\nend\n"
   })
@@ -1075,5 +1077,126 @@ test "while nodes publish and operators mark, each summary has just what the rep
         List.filled_by(4, at => "{if i == 0 { `\{time}` } else { "[{at}.0]" }} step {steps[at]}")
       expect check_summaries(text, nodes) == [sent, sent]
     }
+  })
+}
+
+// Has ann send these commands and `mark`, and read the reports of what n1, n2 and so on then send.
+fn record_output(commands: Str, outputs: [Str]) {
+  expect send("ann", "{commands}\nmark\n").ends_with("marked\n")
+  for i, output in outputs { _ = send("n{i + 1}", "node n{i + 1}\n{output}") }
+
+  expect receive("ann").ends_with("end\n")
+}
+
+test "without the noise, a summary finds the different node, and the next plain one is as before" {
+  with_window("300ms", () => {
+    between: List<Str> = ["", "audit: 17\n", "audit: 18\naudit: 18\n", "ECC error\n"]
+    outputs = between.map(lines => "Booting\n{lines}Ready\n")
+    record_output("watch n[1-5]", outputs.map(output => output[..]))
+    plain = send("ann", "summary\n")
+    expect plain.count("audit:") == 2 and not plain.contains("different")
+    expect send("ann", "summary without audit:\n")
+      == "summary without 3\nline 4 n[1-4] x1 Booting\nline 1 n4 x1 ECC error\n"
+        + "line 4 n[1-4] x1 Ready\ndifferent 1 n4\nsilent 1 n5\nend\n"
+    expect send("ann", "summary\n") == plain
+
+    _ = send("n1", "audit: 19\n")
+    expect receive("ann") == "line 1 n1 x1 audit: 19\nsilent 4 n[2-5]\nend\n"
+  })
+}
+
+fn rows_of_n1(lines: [Str]) -> Text {
+  lines.map(line => "line 1 n1 x1 {line}\n").join("") + "end\n"
+}
+
+test "a text is looked for exactly, and not in the label, and a line is left out only once" {
+  with_window("300ms", () => {
+    lines: List<Str> = ["tick", "audit: 1", "tick", "Audit: 2", "eth0 up", "eth1 up"]
+    record_output("watch n1", [lines.join("\n") + "\n"])
+    expect send("ann", "summary without audit:|eth0 up\n")
+      == "summary without 2\nline 1 n1 x2 tick\n{rows_of_n1(["Audit: 2", "eth1 up"])}"
+    expect send("ann", "summary without eth.|n1|x1\n") == "summary without 0\n{rows_of_n1(lines)}"
+    expect send("ann", "summary without audit|audit: 1\n")
+      == "summary without 1\nline 1 n1 x2 tick\n{rows_of_n1(lines[3..])}"
+  })
+}
+
+test "a text is looked for in the masked and escaped line" {
+  with_window("300ms", () => {
+    record_output("watch n1\nmask time,name", ["[1.0] n1 up\n[2.0] ready\n\x1b[0m\n"])
+    expect send("ann", `summary without \{name} up|\x1b` + "\n")
+      == "summary without 2\n{rows_of_n1([`\{time} ready`])}"
+    expect send("ann", "summary without 1.0\n")
+      == "summary without 0\n{rows_of_n1([`\{time} \{name} up`, `\{time} ready`, `\x1b[0m`])}"
+  })
+}
+
+test "the texts are the bytes after one space, up to the line's ending" {
+  with_window("300ms", () => {
+    record_output("watch n1", ["a\n a\na \nwithout \u{fffd}\n"])
+    for (command, left_out) in [
+      ("summary without  a\n", 1),
+      ("summary without a \r\n", 1),
+      ("summary without  \n", 3),
+      (" summary  without without\n", 1),
+    ] {
+      expect send("ann", command).starts_with("summary without {left_out}\n")
+    }
+
+    not_utf8 = concat(["summary without ", List.filled(each(1, 200), u8(0xff)), "\n"])
+    expect write_bytes("ann", not_utf8, 10ms).bytes().starts_with("summary without 0\n")
+  })
+}
+
+test "each piece is judged alone" {
+  with_window("300ms", () => {
+    record_output("watch n1", ["up\naudit: 1"])
+    wait(3s)
+    _ = send("n1", "7\n", 1s)
+    _ = receive("ann")
+    expect send("ann", "summary without 17\n").starts_with("summary without 0\n")
+    expect send("ann", "summary without audit: 1\\\n")
+      == "summary without 1\n{rows_of_n1(["up", "7"])}"
+  })
+}
+
+test "a refused `summary without` leaves the window open, and an accepted one reports all of it" {
+  with_window("20s", () => {
+    _ = send("ann", "watch n1\nmark\n")
+    _ = send("n1", "node n1\nup\naudit: 1\n")
+    for rest in ["", " ", "\ta", " a||b", " a|", " a{"|a".repeat(16)}", " {"a".repeat(201)}"] {
+      expect send("ann", "summary without{rest}\n") == "error {noise.rule}\n"
+    }
+
+    expect send("ann", "summary with a\n") == "error send `summary` or `summary without TEXTS`\n"
+    expect send("ann", "summary without audit\n")
+      == "{rows_of_n1(["up", "audit: 1"])}summary without 1\n{rows_of_n1(["up"])}"
+    expect send("ann", "watch n1\nsummary without audit\n") == "watching 1 n1\n{no_record}"
+  })
+}
+
+test "a node that sent only noise is still accounted for, and isn't called silent" {
+  with_window("300ms", () => {
+    record_output("watch n[1-4]", ["up\n", "up\naudit: 1\n", "audit: 2\naudit: 3\n"])
+    expect send("ann", "summary without audit\n")
+      == "summary without 2\nline 2 n[1-2] x1 up\nline 1 n3 x1 audit: 2\n"
+        + "different 1 n3\nsilent 1 n4\nend\n"
+  })
+}
+
+test "operators who ask at once each have only their own texts left out" {
+  with_window("20s", () => {
+    for i in 0..3 { _ = send("operator-{i}", "watch n1\nmark\n") }
+
+    _ = send("n1", "node n1\na\nb\n")
+    commands: List<Str> = ["summary without a\n", "summary without b\n", "summary\n"]
+    replies =
+      simulate(only: [], () => tasks.map_index(3, i => send("operator-{i}", commands[i], 0s)))
+    both = rows_of_n1(["a", "b"])
+    expect List.filled_by(3, i => replies[i] + receive_all("operator-{i}")) == [
+      "{both}summary without 1\n{rows_of_n1(["b"])}",
+      "{both}summary without 1\n{rows_of_n1(["a"])}",
+      "{both}summary\n{both}",
+    ]
   })
 }

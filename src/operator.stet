@@ -5,7 +5,8 @@ import tasks
 import server/listener
 import ./hub { ClosedWindow, Hub, OperatorId }
 import ./mask { Mask }
-import ./record { Growth, Record }
+import ./noise { Noise }
+import ./record { Filtered, Growth, Record }
 import ./selection { Racks }
 
 pub const max_command_size = 1 << 20
@@ -39,7 +40,7 @@ pub fn serve(edit connection: listener.Connection, first_command: Str, racks: Ra
   id = shared_state.change(Hub, (state, _) => state.join())
     else return connection.send("error too many operators\n")
   seat = Seat { id }
-  var session = Session { id: seat.id }, line = Text(first_command)
+  var session = Session { id: seat.id }, line = copy first_command.bytes
   loop {
     is_known = session.carry_out(edit connection, line, racks) catch Refusal { reason } {
       send(edit connection, id, "error {reason}\n")
@@ -59,10 +60,10 @@ pub fn serve(edit connection: listener.Connection, first_command: Str, racks: Ra
 fn Session.carry_out(
   edit self,
   edit connection: listener.Connection,
-  line: Str,
+  line: [u8],
   racks: Racks,
 ) -> Bool {
-  match line.words().list() {
+  match line.utf8_lossy().words().list() {
     [] => {}
     ["watch", text] => @watch(edit connection, text, racks)
     ["mask" | "mark" | "summary", ..] if @watched is none => {
@@ -71,8 +72,14 @@ fn Session.carry_out(
     ["mask", word] if mask.parse(word) is some(chosen) => @set_mask(edit connection, chosen)
     ["mask", ..] => fail Refusal { reason: "a mask is `time`, `name`, `time,name` or `none`" }
     ["mark"] => @mark(edit connection)
-    ["summary"] => @summarize(edit connection)
-    ["mark" | "summary", ..] => fail Refusal { reason: "that command is just one word" }
+    ["mark", ..] => fail Refusal { reason: "that command is just one word" }
+    ["summary"] => @summarize(edit connection, without: none)
+    ["summary", "without", ..] => {
+      rest = line.cut_bytes("without").1 else panic("the line has that word")
+      chosen = noise.parse(rest) else fail Refusal { reason: noise.rule }
+      @summarize(edit connection, without: chosen)
+    }
+    ["summary", ..] => fail Refusal { reason: "send `summary` or `summary without TEXTS`" }
     else => return false
   }
 
@@ -130,7 +137,7 @@ fn Session.kept_record(self) -> read Record {
   }
 }
 
-fn Session.summarize(edit self, edit connection: listener.Connection) {
+fn Session.summarize(edit self, edit connection: listener.Connection, without: Noise?) {
   _ = @kept_record()
   (open, held) = shared_state.read(Hub, state => (state.copy_window(@id), state.held_nodes()))
   as_cleanup(() => {
@@ -147,14 +154,20 @@ fn Session.summarize(edit self, edit connection: listener.Connection) {
 
     record = @kept_record()
     wait_for_memory(edit connection, record.summary_memory())
-    text = compute(() => Frozen.of(record.summary(open?.maybe_held() else held)))
-    send(edit connection, @id, "summary\n")
+    maybe_held = open?.maybe_held() else held
+    (heading, text) = compute(() => {
+      chosen = without else return (Text("summary\n"), Frozen.of(record.summary(maybe_held)))
+      Filtered { report, left_out } = take record.summary_without(chosen, maybe_held)
+      ("summary without {left_out}\n", Frozen.of(report))
+    })
+
+    send(edit connection, @id, heading)
     send(edit connection, @id, text)
   })
 }
 
 // Sends each report as it falls due, and returns the operator's next line.
-fn Session.report_until_command(edit self, edit connection: listener.Connection) -> Text {
+fn Session.report_until_command(edit self, edit connection: listener.Connection) -> List<u8> {
   loop {
     if is_due(@id) { @report_window(edit connection) }
     command = wait_for_command(edit connection, @id) catch reason {
@@ -163,7 +176,7 @@ fn Session.report_until_command(edit self, edit connection: listener.Connection)
       fail reason
     }
 
-    if command is some(line) { return line.utf8_lossy() }
+    if command is some(line) { return line }
   }
 }
 
