@@ -37,14 +37,15 @@ class Operator:
                 assert row.split()[0] in ["different", "silent", "unsure", "end"], row
         raise AssertionError("the broker closed an operator's connection")
 
-    def summary(self):
+    def summary(self, without=(), left_out=0):
         """Returns the summary's rows, or none if the record has been dropped."""
         start = time.monotonic()
-        self.socket.sendall(b"summary\n")
+        command = f"summary without {'|'.join(without)}" if without else "summary"
+        self.socket.sendall(f"{command}\n".encode())
         first = self.rows.readline()
         if first == TOO_LARGE:
             return None
-        assert first == "summary\n", first
+        assert first == (f"summary without {left_out}\n" if without else "summary\n"), first
         rows = []
         while (row := self.rows.readline()) != "end\n":
             assert row, "the broker closed an operator's connection"
@@ -53,10 +54,13 @@ class Operator:
         return rows
 
 
-def boot(sent):
+def boot(sent, without=()):
     """The nodes start within 3 s, and stay connected. Checks the summary, and returns its rows."""
     rng = random.Random(1)
     operator = Operator("n[0001-4096]")
+    noise = {step for step in set().union(*sent.values()) if any(text in step for text in without)}
+    left = {node: [step for step in steps if step not in noise] for node, steps in sent.items()}
+    left_out = sum(len(sent[node]) - len(left[node]) for node in sent)
     starts = {node: 3 * rng.random() for node in sent}
     turns = sorted((starts[node] + at / 1000, node, at) for node in sent for at in [0, 300, 600])
     with contextlib.ExitStack() as stack, concurrent.futures.ThreadPoolExecutor() as pool:
@@ -70,7 +74,7 @@ def boot(sent):
             assert len(text) == 80 * len(steps)
             agents[node].sendall(text.replace("NODE_", node).encode())
         reports.result()
-        rows = operator.summary()
+        rows = operator.summary(without, left_out)
     print(f"a summary of {len(rows)} rows took {operator.seconds:.1f} s")
     assert operator.seconds < 10
 
@@ -81,15 +85,31 @@ def boot(sent):
             steps = [text.removeprefix(r"\{time} ").replace(r"\{name}", "NODE_")] * int(times[1:])
             for node in expand(label):
                 seen[node] += steps
-    assert seen == sent
+    assert seen == left
     return rows
 
 
-def one_bad_node():
+def faulty_boot():
     sent = {node: STEPS for node in NODES if node != "n0100"}
     sent["n0042"] = STEPS[:499] + ["Memory error".ljust(64, ".")] + STEPS[500:]
     sent["n0077"] = STEPS[:600]
-    assert boot(sent)[1001:] == ["different 2 n[0042,0077]", "silent 1 n0100"]
+    return sent
+
+
+def one_bad_node():
+    assert boot(faulty_boot())[1001:] == ["different 2 n[0042,0077]", "silent 1 n0100"]
+
+
+def known_noise():
+    """Each node prints its own address, and a thousand have an audit line, at different places."""
+    sent = {node: list(steps) for node, steps in faulty_boot().items()}
+    for number, steps in enumerate(sent.values()):
+        steps.insert(10, f"eth0: hardware address {number:012x}".ljust(64, "."))
+    for at, node in enumerate(NODES[1000:2000]):
+        sent[node].insert(at, f"audit: {at}".ljust(64, "."))
+    assert sum(map(len, sent.values())) - sum(map(len, faulty_boot().values())) == 5095
+    rows = boot(sent, without=["hardware address", "audit:"])
+    assert rows[1001:] == ["different 2 n[0042,0077]", "silent 1 n0100"]
 
 
 def no_two_alike():
@@ -119,9 +139,21 @@ def both_limits():
     """A record with the most lines, and within a kilobyte of the greatest size."""
     operator = Operator("n[1-2]")
     publish([operator], {"n1": b"\n" * 3_145_700, "n2": b"\n" * 1_854_300})
-    assert operator.summary() == ["line 2 n[1-2] x1854300 ", "line 1 n1 x1291400 "]
+    for without in [[], ["a"]]:
+        assert operator.summary(without) == ["line 2 n[1-2] x1854300 ", "line 1 n1 x1291400 "]
     publish([operator], {"n2": b"\n"})
-    assert operator.summary() is None
+    assert operator.summary() is None and operator.summary(["a"]) is None
+
+
+def longest_search():
+    """The most texts, of the greatest size, which nearly match all through a full record."""
+    operator = Operator("n1")
+    lines = [f"{i:08128}" for i in range(6144)]
+    publish([operator], {"n1": "".join(f"{line}\n" for line in lines).encode()})
+    texts = [("0" * at + "x").ljust(200, "0") for at in range(100, 115)] + ["6143".zfill(200)]
+    assert operator.summary(texts, left_out=1) == [f"line 1 n1 x1 {line}" for line in lines[:-1]]
+    print(f"the longest search took {operator.seconds:.1f} s")
+    assert operator.seconds < 10
 
 
 def eight_large_records():
@@ -146,7 +178,10 @@ def main():
             reason.write("4,096 agents need a limit of 8,192 open files")
         return
     resource.setrlimit(resource.RLIMIT_NOFILE, (8192, most_files))
-    for case in [one_bad_node, no_two_alike, both_limits, eight_large_records, short_name]:
+    for case in [
+        one_bad_node, known_noise, no_two_alike, both_limits, longest_search, eight_large_records,
+        short_name,
+    ]:
         with start_broker("--window", "300ms", environment=ENVIRONMENT):
             case()
 
