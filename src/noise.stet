@@ -16,4 +16,12 @@ pub fn parse(rest: [u8]) -> Noise? {
   Noise { texts: texts.map(text => copy text) }
 }
 
-pub fn Noise.is_in(self, line: [u8]) -> Bool { @texts.any(text => line.contains(text)) }
+pub spec fn Noise.spares(self, line: [u8]) -> Bool {
+  every text in @texts { not line.contains(text) }
+}
+
+pub fn Noise.is_in(self, line: [u8]) -> Bool {
+  claim result == not @spares(line)
+
+  @texts.any(text => line.contains(text))
+}

@@ -63,6 +63,11 @@ pub spec fn Record.lines_from(self, node: Text) -> [[u8]] {
   spelled(@transcripts.get(node) else [], @texts.keys())
 }
 
+// Those of them that aren't noise.
+pub spec fn Record.lines_left(self, noise: Noise, node: Text) -> [[u8]] {
+  @lines_from(node).filter(line => noise.spares(line))
+}
+
 // The lines that a growth of this record has for a node.
 pub spec fn Record.lines_in(self, growth: Growth, node: Text) -> [[u8]] {
   spelled(growth.transcripts.get(node) else [], @texts.keys() + growth.texts.keys())
@@ -208,6 +213,40 @@ pub data Filtered { report: Text, left_out: Size }
 
 // The summary without the lines that are noise.
 pub fn Record.summary_without(self, noise: Noise, held: Set<Text>) -> Filtered {
+  spec rows = rows_of(result.report)
+  claim every node: Text {
+    left = @lines_left(noise, node)
+    credited_to(rows, node) == if left.size > 0 { left } else { @lines_from(node).first_items(1) }
+  }
+
+  // No line that isn't noise is lost, moved or made up.
+  claim every node: Text {
+    credited_to(rows, node).filter(line => noise.spares(line)) == @lines_left(noise, node)
+  }
+
+  // Each recorded line is either shown or counted.
+  claim result.left_out
+    == @transcripts.keys().sum(node => @lines_from(node).size - credited_to(rows, node).size)
+
+  // Leaving out a node's lines never makes it look as if it had sent none.
+  claim every node: Text {
+    is_called(rows, "silent", node)
+      == (@watched.has(node) and not held.has(node) and @lines_from(node).size == 0)
+  }
+
+  claim every node: Text {
+    is_called(rows, "unsure", node)
+      == (@watched.has(node) and held.has(node) and @lines_from(node).size == 0)
+  }
+
+  claim every node in @watched { reading.is_accounted_for(rows, node) }
+  claim every node: Text {
+    is_called(rows, "different", node) == outliers.is_different(@without(noise), node)
+  }
+
+  claim result.report.ends_with("end\n") and rows.size > 0 and rows[rows.size - 1].kind == "end"
+  claim every row in rows[..rows.size - 1] { report.is_labeled(row, @watched) }
+
   var transcripts = @without(noise)
   different = find_different(transcripts, find_voices(transcripts))
 
@@ -217,22 +256,54 @@ pub fn Record.summary_without(self, noise: Noise, held: Set<Text>) -> Filtered {
   }
 
   voices = find_voices(transcripts)
-  lines = voices.map(voice => voice.transcript.map(number => @texts.key_at(Int(number))[..]))
-  Filtered {
-    report: report.write(@watched, transcripts, voices, lines, different, held),
-    left_out: @line_count - transcripts.map((_, numbers) => numbers.size).sum(),
+  prove every voice in voices {
+    any _, numbers in transcripts { numbers == voice.transcript }
   }
+
+  lines = voices.map(voice => voice.transcript.map(number => @texts.key_at(Int(number))[..]))
+  text = report.write(@watched, transcripts, voices, lines, different, held)
+  prove every node, numbers in transcripts { credited_to(rows_of(text), node).size == numbers.size }
+  proof sum_same(
+    @transcripts.keys(),
+    node => @transcripts[node].size - transcripts[node].size,
+    node => @lines_from(node).size - credited_to(rows_of(text), node).size,
+  )
+  left_out = @transcripts.keys().sum(node => @transcripts[node].size - transcripts[node].size)
+  Filtered { report: text, left_out }
 }
 
 // Each node's transcript without the noise, which may leave it empty.
 fn Record.without(self, noise: Noise) -> Map<Text, List<Number>> {
+  claim every node: Text { result.has(node) == @transcripts.has(node) }
+  claim every node, numbers in result {
+    spelled(numbers, @texts.keys()) == @lines_left(noise, node)
+      and every number in numbers { number < @texts.size }
+  }
+
   is_noise = @texts.map(text => noise.is_in(text))
   var left = Map<Text, List<Number>>()
   for node, numbers in @transcripts {
+    invariant every other, kept in left {
+      spelled(kept, @texts.keys()) == @lines_left(noise, other)
+    }
+
+    proof filters_alike(numbers, @texts.keys(), is_noise, noise)
     left[node] = numbers.filter(number => not is_noise[Int(number)])
   }
 
   left
+}
+
+// Searching each text once leaves out the same lines as searching each line would.
+proof fn filters_alike(numbers: [Number], texts: [Text], is_noise: [Bool], noise: Noise) {
+  require is_noise.size == texts.size, every number in numbers { number < texts.size }
+  require every i, text in texts { is_noise[i] == not noise.spares(text) }
+  claim spelled(numbers.filter(number => not is_noise[Int(number)]), texts)
+    == spelled(numbers, texts).filter(line => noise.spares(line))
+
+  if numbers.size > 0 {
+    filters_alike(numbers[..numbers.size - 1], texts, is_noise, noise)
+  }
 }
 
 // So going by their numbers calls the same nodes different as going by their lines would.
@@ -240,6 +311,12 @@ pub proof fn numbers_tell_lines_apart(record: Record, a: Text, b: Text) {
   require record.transcripts.has(a), record.transcripts.has(b)
   claim (record.transcripts[a] == record.transcripts[b])
     == (record.lines_from(a) == record.lines_from(b))
+}
+
+pub proof fn numbers_tell_lines_left_apart(record: Record, noise: Noise, a: Text, b: Text) {
+  require record.transcripts.has(a), record.transcripts.has(b)
+  claim (record.without(noise)[a] == record.without(noise)[b])
+    == (record.lines_left(noise, a) == record.lines_left(noise, b))
 }
 
 // About how much memory making the summary takes.
