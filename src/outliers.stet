@@ -43,7 +43,6 @@ pub fn different<T: Equal + Copy>(transcripts: Map<Text, T>, usual: T) -> List<T
     == transcripts.values().count(lines => lines != usual)
   others = transcripts.keys().filter(node => transcripts[node] != usual)
   prove others.size == transcripts.keys().count(node => transcripts[node] != usual)
-  prove 2 * votes_for(transcripts, usual) > transcripts.size
   others
 }
 

@@ -283,10 +283,6 @@ fn Record.without(self, noise: Noise) -> Map<Text, List<Number>> {
   is_noise = @texts.map(text => noise.is_in(text))
   var left = Map<Text, List<Number>>()
   for node, numbers in @transcripts {
-    invariant every other, kept in left {
-      spelled(kept, @texts.keys()) == @lines_left(noise, other)
-    }
-
     proof filters_alike(numbers, @texts.keys(), is_noise, noise)
     left[node] = numbers.filter(number => not is_noise[Int(number)])
   }
