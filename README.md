@@ -71,6 +71,7 @@ An operator's window opens at the first line from a node that it watches. When t
 | `end` | The report is complete |
 | `masking WHAT`, `marked` | The mask is in force, or the record has begun |
 | `summary` | The report that follows is of all the lines since the mark |
+| `summary without N` | The same, but N lines have been [left out](#leaving-out-noise) |
 | `error REASON` | A refused selection, `mask`, `mark` or `summary` changes nothing. Any other error closes the connection |
 | `bye` | The broker is stopping |
 
@@ -118,6 +119,7 @@ These commands need a selection in force. One that's accepted first closes and r
 | `mask WHAT` | Sets the mask to `time`, `name`, `time,name` or `none`, which is the default. It lasts through a new `watch` |
 | `mark` | Starts a record of the watched nodes' lines, in place of any earlier one. Reports go on as usual |
 | `summary` | Gives one report of all the lines since the mark, masked, as if they had come in one window. So a node that was only late isn't different, and one that stopped early is. The record goes on |
+| `summary without TEXTS` | Gives that summary without the lines that contain any of the texts |
 
 `time` shows a timestamp at the start of a line as `\{time}`. That's `[`, any spaces, digits, `.`, digits and `]`. In what's left, `name` shows the node's own name as `\{name}`, wherever it has no ASCII letter or digit directly before or after it. Both go by the bytes that the node sent, and each piece is masked alone. Folding, repeat counts and `different` go by the masked text. A node that prints `\{name}` itself is shown as `\\{name}`.
 
@@ -126,6 +128,24 @@ An accepted `watch` or `mask` ends the record, and so does disconnecting. Eight 
 **A record holds 5,000,000 lines, and has a size of at most 48 MiB.** A line adds nothing to the size if another node has sent the same masked text in the same place, such as both as their tenth line since the mark. Otherwise it adds its text's bytes and 64 more, or just 16 if it repeats its node's last line. So 4,096 nodes that print the same 1,000 lines of 80 bytes take 141 KiB, and there's room for each to have 80 lines of its own.
 
 To leave memory for live reports, a record of over 4 MiB also has to keep the sizes of all the records within a sixteenth of the broker's memory limit, which `STET_MEMORY` or its container sets. In 1 GiB that's 64 MiB, and 6 GiB is enough for eight full records. A record that outgrows any of these limits is dropped, and `summary` is refused with that reason until the next accepted `mark`, `watch` or `mask`.
+
+### Leaving out noise
+Harmless lines can make many nodes different, or leave no majority to differ from. Say that n1 to n4 each print `Booting`, a hardware address and `Ready`, that n2 adds an `audit:` line, and that n4 has a memory error. `summary` calls nobody different, but `summary without hardware address|audit:` gets:
+
+```
+summary without 5
+line 4 n[1-4] x1 Booting
+line 1 n4 x1 ECC error
+line 4 n[1-4] x1 Ready
+different 1 n4
+end
+```
+
+TEXTS is the rest of the line after `without` and one space. It has 1 to 16 texts of 1 to 200 bytes each, with `|` between them, and anything else is refused. A text is looked for in a line as a row shows it, masked and escaped, so you can copy it from a row. The row's label isn't searched. Case and spaces matter, there are no wildcards, and each piece is judged alone.
+
+The first row says how many lines were left out, counting every node's and every repeat. Folding, repeat counts and `different` go by the lines that are left. The texts apply to that one reply, so the record and the live reports still have every line. In other ways it's like `summary`.
+
+**A node that sent nothing but noise keeps its first line,** since it isn't silent and has to be in some row. That line isn't counted as left out, and other nodes that sent it still have it left out. For `different`, all such nodes count as having spoken and said the same.
 
 ## What's proved, and what isn't
 The claims about text use two short definitions that share no code with the broker. src/notation.stet says what a range or a selection means, and src/reading.stet says how a report is read. The proofs are for calls that return, so they don't rule out a panic. One in making a report would end that operator's connection.
@@ -139,6 +159,7 @@ The claims about text use two short definitions that share no code with the brok
 
 **Proved of a summary,** given the record that it's made from:
 - Reading its `line` rows gives each node exactly the lines that the record has for it, in order and with every repeat. Its ranges, its kinds of row and who is different, silent or unsure follow the rules for a report, even if nobody has spoken. That it folds as one window would is only tested.
+- Given its texts, `summary without` gives each node exactly its recorded lines that contain none of them, in order and with every repeat, or its first line if that leaves none. N is how many recorded lines the rows don't give. The same nodes are silent or unsure as in a plain summary, and `different` goes by the lines that contain none of the texts. Reading the texts from the command, writing N in the first row and how well the rest folds are only tested.
 - A record starts empty. Adding a window's lines puts exactly those after each node's earlier ones, and never leaves it with over 5,000,000 lines or a size over 48 MiB. How the size is counted is only tested. So is that each reported window is added once, or else the record is dropped.
 - No more than eight operators are allowed records at once, and one is only refused when eight others have them.
 
@@ -150,4 +171,4 @@ The claims about text use two short definitions that share no code with the brok
 
 **Checked on every call:** a range is expanded again before it's printed, and has to give exactly the nodes that it was made from, with no space or newline in it. The parser that does this is proved to follow the notation, so a wrong range can't be printed. A range that failed would end the operator's connection. That none does, and that ranges are compact, is only tested.
 
-**Only tested:** what a mask hides, that putting it back gives what the node sent, and that nothing a node prints can pass for it. A drawn test compares those with a model that works on the bytes as sent. Also only tested are the order of a node's lines across its connections, where a pause cuts a line, when a window closes, the limits, floods, waiting for memory, slow operators (both the 5 s and the 60 s) and shutdown. That order also assumes that a close which has already arrived is noticed before the 10 ms that an open connection gets are over. test/load.py runs the built broker with 4,096 agents, 256 operators, the largest selection, a cluster that stops at its prompts, a flood and a burst that overflows a window, and reads its reports with a separate expander. test/reconnect.py runs it with agents that connect again and again, test/pauses.py with unfinished lines while it's suspended or slowing an agent, test/memory.py with too little memory for all the reports at once, and test/boot.py with whole boots and the largest records in 1 GiB, where it checks the 10 s that a boot's summary may take.
+**Only tested:** what a mask hides, that putting it back gives what the node sent, and that nothing a node prints can pass for it. A drawn test compares those with a model that works on the bytes as sent. Also only tested are the order of a node's lines across its connections, where a pause cuts a line, when a window closes, the limits, floods, waiting for memory, slow operators (both the 5 s and the 60 s) and shutdown. That order also assumes that a close which has already arrived is noticed before the 10 ms that an open connection gets are over. test/load.py runs the built broker with 4,096 agents, 256 operators, the largest selection, a cluster that stops at its prompts, a flood and a burst that overflows a window, and reads its reports with a separate expander. test/reconnect.py runs it with agents that connect again and again, test/pauses.py with unfinished lines while it's suspended or slowing an agent, test/memory.py with too little memory for all the reports at once, and test/boot.py with whole boots and the largest records in 1 GiB, where it checks the 10 s that a boot's summary may take, with its noise or without.
