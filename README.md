@@ -148,9 +148,11 @@ The first row says how many lines were left out, counting every node's and every
 **A node that sent nothing but noise keeps its first line,** since it isn't silent and has to be in some row. That line isn't counted as left out, and other nodes that sent it still have it left out. For `different`, all such nodes count as having spoken and said the same.
 
 ## What's proved, and what isn't
-The claims about text use two short definitions that share no code with the broker. src/notation.stet says what a range or a selection means, and src/reading.stet says how a report is read. The proofs are for calls that return, so they don't rule out a panic. One in making a report would end that operator's connection.
+The claims about text use two short definitions that share no code with the broker. src/notation.stet says what a range or a selection means, and src/reading.stet says how a report is read.
 
-**Proved of a report's text,** given the window that it's made from, once that has been masked:
+The proofs don't rule out a panic, or running out of memory. A panic ends the connection that it happens in. If that's an agent's, the lines that it hadn't handed over are lost, and no operator is told. A flood on several operators' nodes can cause that, as REVIEWS.md shows.
+
+**Proved of a report's text,** given its window's lines after masking:
 - Reading the `line` rows gives each node exactly the lines that it sent in the window, in order and with every repeat. Nodes that sent the same lines throughout are always in the same rows. How well other nodes' lines fold is only tested.
 - Every range has only watched nodes, and COUNT is how many. This and the other points rest on the check of ranges below.
 - Each watched node is in exactly one of three places: the `line` rows, `silent` or `unsure`. One with no line in the window is unsure if a flood may be holding its lines back, and is silent otherwise. Working out which may be held back is only tested, and so is the order of the kinds of row.
@@ -159,16 +161,31 @@ The claims about text use two short definitions that share no code with the brok
 
 **Proved of a summary,** given the record that it's made from:
 - Reading its `line` rows gives each node exactly the lines that the record has for it, in order and with every repeat. Its ranges, its kinds of row and who is different, silent or unsure follow the rules for a report, even if nobody has spoken. That it folds as one window would is only tested.
-- Given its texts, `summary without` gives each node exactly its recorded lines that contain none of them, in order and with every repeat, or its first line if that leaves none. N is how many recorded lines the rows don't give. The same nodes are silent or unsure as in a plain summary, and `different` goes by the lines that contain none of the texts. Reading the texts from the command, writing N in the first row and how well the rest folds are only tested.
-- A record starts empty. Adding a window's lines puts exactly those after each node's earlier ones, and never leaves it with over 5,000,000 lines or a size over 48 MiB. How the size is counted is only tested. So is that each reported window is added once, or else the record is dropped.
-- No more than eight operators are allowed records at once, and one is only refused when eight others have them.
+- `summary without` gives each node exactly its recorded lines that contain none of the texts, in order and with every repeat. A node with no such line gets its first line, once. So a row that contains a text may not show all who sent it, or how often.
+- In `summary without`, N is how many recorded lines the rows don't give. The same nodes are silent or unsure as in a plain summary, and `different` goes by the lines that contain none of the texts. Reading the texts from the command, writing N in the first row and how well the rest folds are only tested.
+- A record starts empty. Adding a window's lines puts exactly those after each node's earlier ones. That each reported window is added once, or else the record is dropped, is only tested.
+- A record's count of lines never passes 5,000,000, nor its size 48 MiB. That both are counted rightly, and that a record within the limits is kept, is only tested.
+- At most eight operators are listed as having records, and one is only refused when eight others are. That the list matches who has a record is only tested.
 
 **Proved of the rest:**
 - Lines that an agent hands over go once to the end of the window of each operator who watches that node, and to no other. Closing a window gives all of its lines in order, with the selection and the mask that they were collected under. No operator's joining, leaving, report, new selection, mask or record changes another's window. That the connections make these calls, at the right times, and send the report is only tested.
 - A selection that's accepted holds a node exactly when the last term that mentions it adds it, with leading zeros as described above. Which selections are refused, and reading the racks file, are only tested.
 - The lines that an agent hands over have no ASCII control character but the tab. That they and their pieces join up to what the node sent, with nothing lost or repeated, is only tested, and so are Unicode's control characters.
-- An agent hands over nothing until it has waited for its turn. It's only told to wait for an earlier connection that's still there and may be its node's, so agents never wait for each other in a circle. Each connection is in exactly one queue, in order of arrival, and no index into those queues can be out of range. That it waits for every connection that it should, and is woken afterward, is only tested.
+- An agent hands over nothing until it has waited for its turn. It only waits for an earlier connection that's still there and may be its node's, so agents never wait for each other in a circle. That it waits for every connection that it should, and is woken afterward, is only tested.
 
 **Checked on every call:** a range is expanded again before it's printed, and has to give exactly the nodes that it was made from, with no space or newline in it. The parser that does this is proved to follow the notation, so a wrong range can't be printed. A range that failed would end the operator's connection. That none does, and that ranges are compact, is only tested.
 
-**Only tested:** what a mask hides, that putting it back gives what the node sent, and that nothing a node prints can pass for it. A drawn test compares those with a model that works on the bytes as sent. Also only tested are the order of a node's lines across its connections, where a pause cuts a line, when a window closes, the limits, floods, waiting for memory, slow operators (both the 5 s and the 60 s) and shutdown. That order also assumes that a close which has already arrived is noticed before the 10 ms that an open connection gets are over. test/load.py runs the built broker with 4,096 agents, 256 operators, the largest selection, a cluster that stops at its prompts, a flood and a burst that overflows a window, and reads its reports with a separate expander. test/reconnect.py runs it with agents that connect again and again, test/pauses.py with unfinished lines while it's suspended or slowing an agent, test/memory.py with too little memory for all the reports at once, and test/boot.py with whole boots and the largest records in 1 GiB, where it checks the 10 s that a boot's summary may take, with its noise or without.
+**Only tested:**
+- Masking: that it keeps every line, what it hides, that putting that back gives what the node sent, and that nothing a node prints can pass for it. A test compares random lines with a separate model.
+- The order of a node's lines across its connections. This also assumes that when an earlier connection's close has arrived, the broker notices within the 10 ms that it waits for one that seems open.
+- Where a pause cuts a line, when a window closes, the other limits, floods, waiting for memory, slow operators (both the 5 s and the 60 s) and shutdown.
+
+These scripts test the built broker:
+
+| Script | What it tries |
+|-|-|
+| test/load.py | 4,096 agents, 256 operators, the largest selection, a cluster that stops at its prompts, a flood and a burst that overflows a window. It reads the reports with a separate expander |
+| test/reconnect.py | Agents that connect again and again |
+| test/pauses.py | Unfinished lines, while the broker is suspended or slowing an agent |
+| test/memory.py | Too little memory to make all the reports at once, for operators who watch the same node |
+| test/boot.py | Whole boots and the largest records in 1 GiB, and the 10 s that a boot's summary may take, with its noise or without |
