@@ -1,0 +1,155 @@
+#!/usr/bin/env python3
+"""Floods the built broker, in the 1 GiB that README.md asks for. A scene has no memory limit."""
+import collections
+import concurrent.futures
+import contextlib
+import functools
+import itertools
+import multiprocessing
+import os
+import resource
+import selectors
+import socket
+import time
+import zlib
+
+from load import connect, expand, start_broker
+
+
+def broker(*options, memory=1 << 30):
+    return start_broker(*options, environment={**os.environ, "STET_MEMORY": str(memory)})
+
+
+class Operator:
+    def __init__(self, selection, *commands):
+        self.nodes = expand(selection)
+        self.socket = connect("\n".join([f"watch {selection}", *commands]))
+        self.rows = self.socket.makefile("rb")
+        for _ in range(1 + len(commands)):
+            assert self.rows.readline().split()[0] in [b"watching", b"masking", b"marked"]
+
+    def read_report(self):
+        """Returns the fields of each row."""
+        rows = []
+        for row in self.rows:
+            if row == b"end\n":
+                return rows
+            assert not row.startswith(b"error"), row
+            rows.append(row.split(b" ", 4))
+        raise AssertionError("the broker closed an operator's connection")
+
+    def expect(self, shown):
+        """Reads until it has as much as `shown` gives its nodes, and compares the checksums.
+
+        Returns the longest wait between two reports.
+        """
+        owed = sum(len(shown(node)) for node in self.nodes)
+        checksums, ends = collections.defaultdict(int), []
+        nodes_of = functools.lru_cache(1000)(lambda label: expand(label.decode()))
+        while owed > 0:
+            rows = (row for row in self.read_report() if row[0] == b"line")
+            ends.append(time.monotonic())
+            for label, run in itertools.groupby(rows, lambda row: row[2]):
+                text = b"".join([row[4] * int(row[3][1:]) for row in run])
+                for node in nodes_of(label):
+                    checksums[node] = zlib.crc32(text, checksums[node])
+                    owed -= len(text)
+        for node in self.nodes:
+            assert checksums.pop(node, 0) == zlib.crc32(shown(node)), f"{node}'s lines are wrong"
+        assert not checksums
+        return max((b - a for a, b in zip(ends, ends[1:])), default=0)
+
+
+@contextlib.contextmanager
+def reading(operators, read):
+    """Each operator reads in a process of its own, so that none is slowed by the others."""
+    fork = multiprocessing.get_context("fork")
+    readers = [fork.Process(target=read, args=[operator], daemon=True) for operator in operators]
+    for reader in readers:
+        reader.start()
+    yield
+    for reader in readers:
+        reader.join()
+    failures = sum(reader.exitcode != 0 for reader in readers)
+    assert failures == 0, f"{failures} of {len(readers)} operators didn't get what they should"
+
+
+def send_all(outputs):
+    """Every node sends its output as fast as it can. Fails if an agent is reset."""
+    with selectors.DefaultSelector() as selector, contextlib.ExitStack() as stack:
+        agents = {node: stack.enter_context(connect(f"node {node}")) for node in outputs}
+        for node, agent in agents.items():
+            # Otherwise thousands of agents take all the memory that this machine allows for TCP.
+            agent.setsockopt(socket.SOL_SOCKET, socket.SO_SNDBUF, max(65_536, 2**24 // len(agents)))
+            agent.setblocking(False)
+            selector.register(agent, selectors.EVENT_WRITE, memoryview(outputs[node]))
+        while selector.get_map():
+            events = selector.select(120)
+            assert events, "the broker has stopped reading"
+            for (agent, _, _, rest), _ in events:
+                if rest := rest[agent.send(rest):]:
+                    selector.modify(agent, selectors.EVENT_WRITE, rest)
+                else:
+                    selector.unregister(agent)
+                    agent.shutdown(socket.SHUT_WR)
+        for agent in agents.values():
+            agent.settimeout(120)
+            assert agent.recv(1) == b""
+
+
+def numbered(count):
+    return b"".join(b"%080d\n" % i for i in range(count))
+
+
+def own_nodes():
+    """Sixteen operators each watch a node that sends a million lines."""
+    output = numbered(1_000_000)
+    with broker("--window", "2s"):
+        operators = [Operator(f"n{n}") for n in range(1, 17)]
+        with reading(operators, lambda operator: operator.expect(lambda _: output)):
+            send_all({f"n{n}": output for n in range(1, 17)})
+
+
+def own_racks():
+    """Sixty-four operators each watch 64 nodes that send 10,000 lines."""
+    output = numbered(10_000)
+    with broker():
+        operators = [Operator(f"r{rack}n[1-64]") for rack in range(64)]
+        with reading(operators, lambda operator: operator.expect(lambda _: output)):
+            send_all({node: output for operator in operators for node in operator.nodes})
+
+
+def calm_node():
+    """Twelve operators stop reading while their nodes flood, and another's node just ticks."""
+    output = numbered(130_000_000 // 81)
+    ticks = [b"tick %d\n" % i for i in range(100)]
+
+    def read(operator):
+        longest_wait = operator.expect(lambda _: b"".join(ticks))
+        assert longest_wait < 5, longest_wait
+
+    with broker(), concurrent.futures.ThreadPoolExecutor() as pool:
+        stalled = [Operator(f"n{n}") for n in range(12)]
+        with reading([Operator("calm")], read), connect("node calm") as agent:
+            flood = pool.submit(send_all, {operator.nodes[0]: output for operator in stalled})
+            for tick in ticks:
+                agent.sendall(tick)
+                time.sleep(0.1)
+            flood.result()
+
+
+def run(cases):
+    _, most_files = resource.getrlimit(resource.RLIMIT_NOFILE)
+    if 0 <= most_files < 8192:
+        with open(os.environ["SKIP_FILE"], "w") as reason:
+            reason.write("4,096 agents need a limit of 8,192 open files")
+        return
+    resource.setrlimit(resource.RLIMIT_NOFILE, (8192, most_files))
+    for case in cases:
+        start = time.monotonic()
+        case()
+        print(f"{case.__name__} took {time.monotonic() - start:.1f} s", flush=True)
+
+
+if __name__ == "__main__":
+    run([own_nodes, own_racks, calm_node])
