@@ -138,6 +138,27 @@ def calm_node():
             flood.result()
 
 
+def shared_boot():
+    """Eight operators record the same 4,096 nodes, which each send 1,000 lines at once."""
+    output = b"".join(b"[    1.%06d] step %059d\n" % (i, i) for i in range(1000))
+    steps = [b"\\{time} step %059d\n" % i for i in range(1000)]
+    masked = b"".join(steps)
+
+    def read(operator):
+        longest_wait = operator.expect(lambda _: masked)
+        assert longest_wait < 10, longest_wait
+        operator.socket.sendall(b"summary\n")
+        assert operator.rows.readline() == b"summary\n"
+        assert operator.read_report() == [
+            [b"line", b"4096", b"n[1-4096]", b"x1", step] for step in steps
+        ]
+
+    with broker():
+        operators = [Operator("n[1-4096]", "mask time,name", "mark") for _ in range(8)]
+        with reading(operators, read):
+            send_all({node: output for node in operators[0].nodes})
+
+
 def run(cases):
     _, most_files = resource.getrlimit(resource.RLIMIT_NOFILE)
     if 0 <= most_files < 8192:
@@ -152,4 +173,4 @@ def run(cases):
 
 
 if __name__ == "__main__":
-    run([own_nodes, own_racks, calm_node])
+    run([own_nodes, own_racks, calm_node, shared_boot])
