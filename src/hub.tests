@@ -1,3 +1,5 @@
+import random
+
 // The claims are about one change of a State. These tests go through the port, which commits them.
 with Hub = new(1s, memory_limit: 1 << 30)
 
@@ -137,6 +139,38 @@ test "a window is full at 64 MiB, counting 64 bytes extra a line, and holds up j
   }
 
   expect has_room_for("n1")
+}
+
+// Every node floods until it's held up. The windows are closed, but nobody reads the reports, and
+// the flood goes on until it's held up again.
+test "whoever watches a flood, it's held up while most memory is free, and a calm node isn't" (
+  seed: u32,
+) {
+  var rng = random.new(seed)
+  nodes = List.filled_by(1 + rng.below(16), i => "n{i}")
+  operators = List.filled_by(1 + rng.below(if rng.below(4) == 0 { 255 } else { 16 }), _ => join())
+  for id in operators {
+    _ = select(id, List.filled_by(1 + rng.below(2), _ => nodes[rng.below(nodes.size)]))
+  }
+
+  bystander = join()
+  _ = select(bystander, ["calm"])
+  watched = nodes.filter(node => shared_state.read(Hub, state => state.watchers_of(node).size > 0))
+  lines = "\n".repeat(2000)
+  var taken = 0
+  for _ in 0..2 {
+    while watched.any(node => has_room_for(node)) {
+      for node in watched {
+        if has_room_for(node) { publish(node, lines) }
+      }
+    }
+
+    publish("calm", "tick\n".repeat(1000))
+    expect has_room_for("calm")
+    taken += operators.sum(id => close_window(id)?.size else 0)
+  }
+
+  expect 64 << 20 <= taken <= 400 << 20
 }
 
 test "records share a sixteenth of the memory, but one of up to 4 MiB is always kept" {
