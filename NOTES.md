@@ -19,6 +19,7 @@
 13. A record never makes an agent wait for room, and never changes a live report.
 14. In `summary without`, every recorded line that contains none of the texts is still there, under exactly the nodes that sent it, in order and with every repeat.
 15. The texts apply to that one reply. My record, my live reports and my next plain `summary` still have every line.
+16. If I read promptly, a flood or another operator never costs me a line or my connection.
 
 ## Other rules
 - If more than half of the nodes that spoke in a window sent exactly the same lines, the others that spoke are different. If there's no such majority, as when each node prints its own address, nobody is pointed out, and only the labels show who said what.
@@ -38,7 +39,10 @@
 - A line of over 8,192 bytes is passed on in pieces. Each piece but the last ends with a lone backslash.
 - Agents and operators may be quiet for any length of time once they have sent their first line.
 - There can be 256 operators. A command can be 1 MiB long. A selection has to select some node, and may mention 250,000 names, counting those that it removes. A number in brackets can have 18 digits.
-- A window closes early at 64 MiB, counting 64 bytes extra for each line. If names are masked, it also counts what `\{name}` would add wherever a line has its node's name. Until its operator has taken it, the agents of its nodes are slowed down, and lose nothing. Its report calls nobody silent, so every watched node with no line in it is unsure.
+- A window's size is its lines' bytes, and 64 more for each line. If names are masked, it also counts what `\{name}` would add wherever a line has its node's name.
+- All open windows and unsent reports share a fifth of the broker's memory limit. A line takes room for each operator who watches it, and each read from an agent takes 128 bytes more.
+- A window is full at 64 MiB, or as soon as it's as large as what's left of that room, but never below 256 KiB. In 1 GiB, a lone operator's flood gets 64 MiB, sixteen operators' get 6 to 12 MiB each, and 256 operators' get 400 to 800 KiB each, even if they watch the same nodes.
+- A full window closes early. Until its operator has taken it, the agents of its nodes are slowed down, and lose nothing. Its report calls nobody silent, so every watched node with no line in it is unsure.
 - An operator's connection is reset if its next window has been full for 5 s and it still hasn't read the last report, or if it reads nothing of a report for 60 s. A report that's cut off has no `end`.
 - Reports take turns at memory. If one gets none for 30 s, its operator is told that the broker is full and is disconnected.
 - `mask` with no word or with several is refused, and so is `mark` with any, or `summary` with anything but `without TEXTS`. The connection stays open.

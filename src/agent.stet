@@ -5,7 +5,7 @@ import tasks
 import server/listener
 import ./arrivals { Place }
 import ./console
-import ./hub { Hub }
+import ./hub { Hub, OperatorId }
 import ./names
 import ./report { Post }
 
@@ -76,7 +76,11 @@ fn publish(node: Str, take lines: Text) {
   shared_state.change(Hub, (state, tx) => state.publish(edit tx, post, Clock.monotonic()))
 }
 
-fn has_room_for(node: Str) -> Bool { shared_state.read(Hub, state => state.has_room_for(node)) }
+fn has_room_for(node: Str) -> Bool { full_watcher_of(node) is none }
+
+fn full_watcher_of(node: Str) -> OperatorId? {
+  shared_state.read(Hub, state => state.full_watcher_of(node))
+}
 
 // However the wait ends, its Hold is dropped, and the node can be called silent again.
 unique type Hold { node: Text } cleanup release(node)
@@ -88,5 +92,7 @@ fn release(node: Str) { shared_state.change(Hub, (state, _) => state.release(nod
 fn wait_for_room(node: Str) {
   shared_state.change(Hub, (state, _) => state.hold(node))
   _hold = Hold { node }
-  _ = hub.room_made.wait_until(forever, () => has_room_for(node))
+  while full_watcher_of(node) is some(id) {
+    if not hub.room_signal_for(id).wait_until(forever, () => full_watcher_of(node) != id) { return }
+  }
 }

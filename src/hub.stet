@@ -11,21 +11,36 @@ const max_records = 8
 // A record up to this size is kept however large the others are.
 const small_record_size = 4 << 20
 
-// A window closes early at this size, and its nodes' agents wait until its operator has taken it.
-// A line counts for more than its bytes, since it may need a label of its own, and hiding a
-// short name can make it several times as long.
+// A window is full at this size, or sooner if room is short. It then closes early, and its nodes'
+// agents wait until its operator has taken it. A line counts for more than its bytes, since it may
+// need a label of its own, and hiding a short name can make it several times as long.
 const max_window_size = 64 << 20
 const line_overhead = 64
 
-// Wakes the agents that are waiting for a full window to close.
-pub const room_made = tasks.Notify.new()
+// A window has this much room however much the others have taken.
+const small_window_size = 256 << 10
+
+// What keeping a post takes besides its lines, which matters if they come one at a time.
+const post_overhead = 128
+
+const room_made = tasks.Notify.new()
 const window_changed = tasks.Notify.new()
 
 // The posts for one operator's next report, oldest first. Each operator has its own window, which
 // opens at the first line from a node that it watches. So other nodes' chatter can't split a burst.
-type Window { posts: Queue<Frozen<Post>> = Queue(), size: Size = 0, closes_at: MonotonicTime }
+type Window {
+  posts: Queue<Frozen<Post>> = Queue(),
+  size: Size = 0,
+  closes_at: MonotonicTime,
+  is_full: Bool = false,
+}
 
-type Watch { nodes: Frozen<Set<Text>>, mask: Mask = :nothing, window: Window? = none }
+type Watch {
+  nodes: Frozen<Set<Text>>,
+  mask: Mask = :nothing,
+  window: Window? = none,
+  unsent_size: Size = 0,  // of the closed window that's being reported, and then of the text
+}
   // An open window has some posts, and they're all from watched nodes.
   claim if @window is some(window) {
     window.posts.size() > 0 and every at: Int {
@@ -78,6 +93,7 @@ pub type ClosedWindow {
   pub readonly posts: List<Frozen<Post>>,
   pub readonly held: Set<Text>,  // the nodes whose lines were waiting for room as it closed
   pub readonly size: Size,
+  is_full: Bool,
 }
   claim not @posts.is_empty() and every post in @posts { @watched.has(post.node) }
 
@@ -89,7 +105,7 @@ pub fn ClosedWindow.masked(self) -> ClosedWindow {
 // A window that filled up was closed before the broker had read all that had arrived, so any node's
 // lines may be waiting.
 pub fn ClosedWindow.maybe_held(self) -> read Set<Text> {
-  if @size >= max_window_size { @watched } else { @held }
+  if @is_full { @watched } else { @held }
 }
 
 pub fn ClosedWindow.report(self) -> Text {
@@ -103,6 +119,7 @@ pub type OperatorId = distinct Int
 pub type State {
   window_length: Duration,
   room_for_records: Int,
+  room_for_windows: Int,  // for all of them, until their reports have been sent
   watches: Table<OperatorId, Watch> = Table(),
   joined: Int = 0,
   held: Table<Text, Int> = Table(),  // how many of a node's agents are waiting for room, if any are
@@ -123,7 +140,11 @@ spec fn State.leaves_others(self, before: State, id: OperatorId) -> Bool {
 
 pub shared port Hub = SharedState<State>
 
-fn Watch.is_full(self) -> Bool { @window is some(window) and window.size >= max_window_size }
+fn Watch.is_full(self) -> Bool { @window is some(window) and window.is_full }
+
+fn Watch.window_memory(self) -> Size {
+  if @window is some(window) { window.size + post_overhead * window.posts.size() } else { 0 }
+}
 
 fn Watch.visit_tables(edit self, edit visitor: Visitor) {
   if edit @window is some(window) { window.posts.visit(edit visitor) }
@@ -135,12 +156,23 @@ fn State.visit_tables(edit self, edit visitor: Visitor) {
   @recorders.visit(edit visitor)
 }
 
+// The rest of the memory is for connections, and for making a report, which takes four times its
+// window's size.
 pub fn new(window_length: Duration, memory_limit: Int) -> SharedState<State> {
-  shared_state.new(State { window_length, room_for_records: memory_limit / 16 }, State.visit_tables)
+  state = State {
+    window_length,
+    room_for_records: memory_limit / 16,
+    room_for_windows: memory_limit / 5,
+  }
+
+  shared_state.new(state, State.visit_tables)
 }
 
 // Wakes an operator's task when its window may need a report.
 pub fn signal_for(id: OperatorId) -> tasks.Notify { window_changed.derive(Int(id)) }
+
+// Wakes the agents that are waiting for an operator's full window to close.
+pub fn room_signal_for(id: OperatorId) -> tasks.Notify { room_made.derive(Int(id)) }
 
 // Adds an operator who watches nothing yet. Returns none if there are too many.
 pub fn State.join(edit self) -> OperatorId? {
@@ -163,7 +195,7 @@ pub fn State.leave(edit self, edit tx: Tx, id: OperatorId) {
   claim not @watches.has(id) and @leaves_others(old self, id)
   claim not @recorders.has(id)
 
-  if @is_full(id) { tx.wake_all(room_made) }
+  if @is_full(id) { tx.wake_all(room_signal_for(id)) }
   @watches.remove(id)
   @recorders.remove(id)
 }
@@ -196,8 +228,18 @@ pub fn State.end_record(edit self, id: OperatorId) {
 
 pub fn State.is_full(self, id: OperatorId) -> Bool { @watches.at(id).is_full() }
 
-pub fn State.has_room_for(self, node: Str) -> Bool {
-  not @watches.any((_, watch) => watch.is_full() and watch.nodes.has(node))
+// One of the operators whose windows a node has to wait for, if there are any.
+pub fn State.full_watcher_of(self, node: Str) -> OperatorId? {
+  @watches.keys_where((_, watch) => watch.is_full() and watch.nodes.has(node)).first()
+}
+
+// A window is full once it's as large as the room that's left. So flooded windows come to equal
+// shares, and leave one more for the rest. A post counts for each of its operators, because each
+// gets a text of its own, and may be slow to read it.
+fn State.window_limit(self) -> Int {
+  var room = @room_for_windows
+  @watches.each((_, watch) => { room -= watch.window_memory() + watch.unsent_size })
+  room.clamp(small_window_size, max_window_size)
 }
 
 // Notes that one of a node's agents has lines that are waiting for room, so the node isn't silent.
@@ -220,7 +262,7 @@ pub fn State.held_nodes(self) -> Set<Text> {
 }
 
 // Adds a post to the window of each operator who watches its node. It's never refused, so an agent
-// has to wait for `has_room_for` first.
+// has to wait until its node has no full watcher.
 pub fn State.publish(edit self, edit tx: Tx, post: Frozen<Post>, now: MonotonicTime) {
   claim every id: OperatorId {
     if (old @watches).get(id) is some(before) and before.nodes.has(post.node) {
@@ -233,6 +275,7 @@ pub fn State.publish(edit self, edit tx: Tx, post: Frozen<Post>, now: MonotonicT
   size = size_of(post)
   watchers = @watchers_of(post.node)
   growth = if watchers.any(id => @watches.at(id).mask.hides_name) { name_growth(post) } else { 0 }
+  limit = @window_limit()
   for id in watchers {
     invariant @joined == old @joined
     invariant every other: OperatorId {
@@ -247,7 +290,8 @@ pub fn State.publish(edit self, edit tx: Tx, post: Frozen<Post>, now: MonotonicT
 
     edit watch = @watches.at_to_edit(id)
     was_open = watch.window is not none
-    watch.add(post, if watch.mask.hides_name { size + growth } else { size }, now, @window_length)
+    added = if watch.mask.hides_name { size + growth } else { size }
+    watch.add(post, added, limit, now, @window_length)
     if not was_open or watch.is_full() { tx.wake_all(signal_for(id)) }
   }
 }
@@ -269,7 +313,14 @@ fn State.watchers_of(self, node: Str) -> Set<OperatorId> {
   Set.of(ids)
 }
 
-fn Watch.add(edit self, post: Frozen<Post>, size: Size, now: MonotonicTime, length: Duration) {
+fn Watch.add(
+  edit self,
+  post: Frozen<Post>,
+  size: Size,
+  limit: Int,
+  now: MonotonicTime,
+  length: Duration,
+) {
   proved require @nodes.has(post.node)
   claim @has_added(old self, post)
 
@@ -277,7 +328,10 @@ fn Watch.add(edit self, post: Frozen<Post>, size: Size, now: MonotonicTime, leng
   edit window = @window else panic("the window is open")
   window.posts.push_back(post)
   window.size += size
-  if window.size >= max_window_size { window.closes_at = min(window.closes_at, now) }
+  if window.size >= limit {
+    window.is_full = true
+    window.closes_at = min(window.closes_at, now)
+  }
 }
 
 // When an operator's next report is due, or none if no window is open.
@@ -299,6 +353,7 @@ pub fn State.copy_window(self, id: OperatorId) -> ClosedWindow? {
     posts,
     held: @held_nodes(),
     size: window.size,
+    is_full: window.is_full,
   }
 }
 
@@ -312,10 +367,18 @@ pub fn State.close_window(edit self, edit tx: Tx, id: OperatorId) -> ClosedWindo
     every node: Text { closed.held.has(node) == (old @held).has(node) }
   }
 
-  if @is_full(id) { tx.wake_all(room_made) }
+  if @is_full(id) { tx.wake_all(room_signal_for(id)) }
   closed = @copy_window(id)
+  @note_unsent(id, @watches.at(id).window_memory())
   @watches.at_to_edit(id).window = none
   closed
+}
+
+// Notes how much is being kept for an operator, besides its open window.
+pub fn State.note_unsent(edit self, id: OperatorId, size: Size) {
+  claim @watches.at(id).has_dropped((old @watches).at(id), 0) and @leaves_others(old self, id)
+
+  @watches.at_to_edit(id).unsent_size = size
 }
 
 // Closes the window that a copy with `count` posts was made of. Any that have come since then open
@@ -324,10 +387,17 @@ pub fn State.close_copied(edit self, edit tx: Tx, id: OperatorId, count: Size, n
   claim @watches.at(id).has_dropped((old @watches).at(id), count) and @leaves_others(old self, id)
 
   closed = @close_window(edit tx, id) else panic("the window is still open")
-  @watches.at_to_edit(id).refill(closed.posts[count..], now, @window_length)
+  limit = @window_limit()
+  @watches.at_to_edit(id).refill(closed.posts[count..], limit, now, @window_length)
 }
 
-fn Watch.refill(edit self, posts: [Frozen<Post>], now: MonotonicTime, length: Duration) {
+fn Watch.refill(
+  edit self,
+  posts: [Frozen<Post>],
+  limit: Int,
+  now: MonotonicTime,
+  length: Duration,
+) {
   proved require @post_count() == 0 and every post in posts { @nodes.has(post.node) }
   claim identical(@nodes, old @nodes) and @mask == old @mask
   claim @post_count() == posts.size and every at, post in posts { @post_at(at) == post }
@@ -336,7 +406,7 @@ fn Watch.refill(edit self, posts: [Frozen<Post>], now: MonotonicTime, length: Du
     invariant @post_count() == done and every at in 0..done { @post_at(at) == posts[at] }
 
     growth = if @mask.hides_name { name_growth(post) } else { 0 }
-    @add(post, size_of(post) + growth, now, length)
+    @add(post, size_of(post) + growth, limit, now, length)
   }
 }
 

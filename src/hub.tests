@@ -26,7 +26,9 @@ fn leave(id: OperatorId) {
 
 fn due_at(id: OperatorId) -> MonotonicTime? { shared_state.read(Hub, state => state.due_at(id)) }
 
-fn has_room_for(node: Str) -> Bool { shared_state.read(Hub, state => state.has_room_for(node)) }
+fn has_room_for(node: Str) -> Bool {
+  shared_state.read(Hub, state => state.full_watcher_of(node) is none)
+}
 
 type Node = n1 | n01 | n2
 type Seat = ann | bob
@@ -173,8 +175,26 @@ test "whoever watches a flood, it's held up while most memory is free, and a cal
   expect 64 << 20 <= taken <= 400 << 20
 }
 
+test "a window is full once it's as large as the room that's left, and a sent report frees its room" {
+  (ann, bob) = (join(), join())
+  _ = select(ann, ["n1", "n2"])
+  shared_state.change(Hub, (state, _) => state.note_unsent(bob, 1 << 30))
+  publish("n1", "\n".repeat(4000))
+  expect has_room_for("n1")
+  publish("n1", "\n".repeat(40))  // This passes 256 KiB.
+  expect not has_room_for("n1") and due_at(ann) == Clock.monotonic()
+  expect close_window(ann)?.report() == "line 1 n1 x4040 \nunsure 1 n2\nend\n"
+
+  (left, fits) = each((2 << 20, 17), (4 << 20, 33))
+  shared_state.change(Hub, (state, _) => state.note_unsent(ann, 0))
+  shared_state.change(Hub, (state, _) => state.note_unsent(bob, (1 << 30) / 5 - left))
+  while has_room_for("n1") { publish("n1", "\n".repeat(1000)) }
+
+  expect close_window(ann)?.size == fits * 65_000
+}
+
 test "records share a sixteenth of the memory, but one of up to 4 MiB is always kept" {
-  var state = State { window_length: 1s, room_for_records: 64 << 20 }
+  var state = State { window_length: 1s, room_for_records: 64 << 20, room_for_windows: 0 }
   (ann, bob, cy) = (OperatorId(1), OperatorId(2), OperatorId(3))
   expect [ann, bob, cy].all(id => state.allow_record(id))
   expect state.resize_record(ann, 48 << 20) and state.resize_record(bob, 16 << 20)

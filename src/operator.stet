@@ -139,22 +139,10 @@ fn Session.kept_record(self) -> read Record {
 
 fn Session.summarize(edit self, edit connection: listener.Connection, without: Noise?) {
   _ = @kept_record()
-  (open, held) = shared_state.read(Hub, state => (state.copy_window(@id), state.held_nodes()))
   as_cleanup(() => {
-    if open is some(window) {
-      // If its lines are too much for the record, the command is refused, and so mustn't close it.
-      report = @make_report(edit connection, window)
-      _ = @kept_record()
-      shared_state.change(
-        Hub,
-        (state, tx) => state.close_copied(edit tx, @id, window.posts.size, Clock.monotonic()),
-      )
-      send(edit connection, @id, report)
-    }
-
+    maybe_held = @report_before_summary(edit connection)
     record = @kept_record()
     wait_for_memory(edit connection, record.summary_memory())
-    maybe_held = open?.maybe_held() else held
     (heading, text) = compute(() => {
       chosen = without else return (Text("summary\n"), Frozen.of(record.summary(maybe_held)))
       Filtered { report, left_out } = take record.summary_without(chosen, maybe_held)
@@ -164,6 +152,24 @@ fn Session.summarize(edit self, edit connection: listener.Connection, without: N
     send(edit connection, @id, heading)
     send(edit connection, @id, text)
   })
+}
+
+// Reports the open window, if there is one. Returns the nodes whose lines may be waiting.
+fn Session.report_before_summary(edit self, edit connection: listener.Connection) -> Set<Text> {
+  window = shared_state.read(Hub, state => state.copy_window(@id))
+    else return shared_state.read(Hub, state => state.held_nodes())
+
+  // If its lines are too much for the record, the command is refused, and so mustn't close it.
+  text = @make_report(edit connection, window)
+  _ = @kept_record()
+  shared_state.change(
+    Hub,
+    (state, tx) => state.close_copied(edit tx, @id, window.posts.size, Clock.monotonic()),
+  )
+  maybe_held = copy window.maybe_held()
+  _ = take window  // From here on, the hub only counts the text.
+  send(edit connection, @id, text)
+  maybe_held
 }
 
 // Sends each report as it falls due, and returns the operator's next line.
@@ -202,12 +208,11 @@ fn Session.report_window(edit self, edit connection: listener.Connection) {
   @send_report(edit connection, closed)
 }
 
-fn Session.send_report(edit self, edit connection: listener.Connection, window: ClosedWindow) {
+fn Session.send_report(edit self, edit connection: listener.Connection, take window: ClosedWindow) {
   // A shutdown cancels the sessions that are between commands, which mustn't lose a report.
-  as_cleanup(() => {
-    text = @make_report(edit connection, window)
-    send(edit connection, @id, text)
-  })
+  text = as_cleanup(() => @make_report(edit connection, window))
+  _ = take window  // From here on, the hub only counts the text.
+  as_cleanup(() => send(edit connection, @id, text))
 }
 
 // Every report is made here, so a record gets just the lines that the reports give, or is dropped.
@@ -260,6 +265,7 @@ fn compute<R: Copy + Owned, E: Copy>(work: pure fn() -> R fails E) -> R {
 // Fails if the operator's next window fills up, and it still hasn't taken the text after
 // `max_stall`.
 fn send(edit connection: listener.Connection, id: OperatorId, text: Str) {
+  shared_state.change(Hub, (state, _) => state.note_unsent(id, text.size))
   tasks.cancel_when(
     () => {
       connection.send(text)
@@ -273,5 +279,6 @@ fn send(edit connection: listener.Connection, id: OperatorId, text: Str) {
       }
     },
   )
+  shared_state.change(Hub, (state, _) => state.note_unsent(id, 0))
   connection.mark_idle()
 }
