@@ -9,7 +9,8 @@ import ./hub { Hub, OperatorId }
 import ./names
 import ./report { Post }
 
-const max_read_size = 64 << 10
+// In a flood, thousands of agents each keep one read while they wait for room.
+const max_read_size = 8 << 10
 
 // An unfinished line is passed on as a piece once its connection has been quiet for this long.
 const max_pause = 2s
@@ -32,6 +33,14 @@ pub fn serve(edit connection: listener.Connection, place: Place, node: Str) {
   var pending = copy connection.buffered()
   connection.skip(pending.size)
   loop {
+    // Lines wait as they were read, since escaping can make them four times as long. If a piece
+    // follows them, it may fall due meanwhile.
+    must_wait = console.may_have_line(pending) and not has_room_for(node)
+    if must_wait {
+      place.schedule_piece(heard_at + max_pause)
+      wait_for_room(node)
+    }
+
     // This comes first, since a read could let the next connection's turn overtake this one's.
     console.Split { lines, used } = console.split(pending)
     pending = copy pending[used..]
@@ -39,6 +48,9 @@ pub fn serve(edit connection: listener.Connection, place: Place, node: Str) {
     due_at = if ready > 0 { some(heard_at + max_pause) } else { none }
     place.schedule_piece(due_at)
     publish(node, lines)
+
+    // Otherwise the first agent in line could fill every window, and the rest would never get in.
+    if must_wait { _ = tasks.sleep(0s) }
 
     connection.mark_idle()
     input = {
@@ -50,6 +62,7 @@ pub fn serve(edit connection: listener.Connection, place: Place, node: Str) {
 
       connection.read_some(max_read_size)
     } catch reason {
+      if not pending.is_empty() and not has_room_for(node) { wait_for_room(node) }
       publish(node, console.finish(pending))
       fail reason
     }
@@ -72,7 +85,6 @@ fn has_paused(edit connection: listener.Connection, node: Str, due_at: Monotonic
 fn publish(node: Str, take lines: Text) {
   if lines.is_empty() { return }
   post = Frozen.of(Post { node, lines })
-  if not has_room_for(node) { wait_for_room(node) }
   shared_state.change(Hub, (state, tx) => state.publish(edit tx, post, Clock.monotonic()))
 }
 

@@ -38,6 +38,13 @@ pub fn split(input: [u8]) -> Split {
   }
 }
 
+// A quick test, which is true whenever `split` would take some lines.
+pub fn may_have_line(input: [u8]) -> Bool {
+  claim result or split(input).lines.is_empty()
+
+  input.has('\n') or input.size > max_line_size
+}
+
 // How much of an unfinished line may be shown before the rest of it arrives. A final CR may turn
 // out to be part of the line's ending, and a character's first bytes mean nothing by themselves.
 pub fn ready_size(unfinished: [u8]) -> Size {

@@ -159,6 +159,37 @@ def shared_boot():
             send_all({node: output for node in operators[0].nodes})
 
 
+def wrong_baud_rate():
+    """Every node sends lines of its own, which take four times the room once they're escaped."""
+    def output(node, byte):
+        return (node.encode() + byte * 500 + b"\n") * 130
+
+    with broker():
+        operator = Operator("n[1-4096]")
+        with reading([operator], lambda o: o.expect(lambda node: output(node, b"\\xff"))):
+            send_all({node: output(node, b"\xff") for node in operator.nodes})
+
+
+def calm_node_in_line():
+    """A node that waits for the same small windows as a flood gets in before the flood is over."""
+    def flood(agent):
+        with contextlib.suppress(OSError):
+            while True:
+                agent.sendall(b"\n" * 100_000)
+
+    with broker(), concurrent.futures.ThreadPoolExecutor() as pool, connect("node n1") as agent:
+        operators = [Operator("n1,calm") for _ in range(256)]
+        pool.submit(flood, agent)
+        try:
+            for _ in range(5):
+                operators[0].read_report()
+                with connect("node calm\nup"):
+                    reports = (operators[0].read_report() for _ in range(8))
+                    assert any([b"line", b"1", b"calm", b"x1", b"up\n"] in rows for rows in reports)
+        finally:
+            agent.shutdown(socket.SHUT_RDWR)
+
+
 def run(cases):
     _, most_files = resource.getrlimit(resource.RLIMIT_NOFILE)
     if 0 <= most_files < 8192:
@@ -173,4 +204,4 @@ def run(cases):
 
 
 if __name__ == "__main__":
-    run([own_nodes, own_racks, calm_node, shared_boot])
+    run([own_nodes, own_racks, calm_node, shared_boot, wrong_baud_rate, calm_node_in_line])
