@@ -44,7 +44,7 @@
 - A window is full at 64 MiB, or as soon as it's as large as what's left of that room, but never below 256 KiB. In 1 GiB, a lone operator's flood gets 64 MiB, sixteen operators' get 6 to 12 MiB each, and 256 operators' get 400 to 800 KiB each, even if they watch the same nodes.
 - A full window closes early. Until its operator has taken it, the agents of its nodes are slowed down, and lose nothing. Its report calls nobody silent, so every watched node with no line in it is unsure.
 - An operator's connection is reset if its next window has been full for 5 s and it still hasn't read the last report, or if it reads nothing of a report for 60 s. A report that's cut off has no `end`.
-- Reports take turns at memory. If one gets none for 30 s, its operator is told that the broker is full and is disconnected.
+- Making a report takes memory. A window that gets none for 2 s is reported in smaller parts, each as if it had filled up. If a part of 256 KiB, or of one read, gets none for 30 s, its operator is told that the broker is full and is disconnected. That takes less memory than README.md asks for.
 - `mask` with no word or with several is refused, and so is `mark` with any, or `summary` with anything but `without TEXTS`. The connection stays open.
 - A connection whose first line is `mask`, `mark` or `summary` is an operator's. The command is refused, since there's no selection, and the connection stays open and has one of the 256 places.
 - The texts of `summary without` are measured and compared as the bytes that I sent, even if they aren't UTF-8. A text may match part of an escape or of a mask, so `name` matches `\{name}`.
@@ -52,5 +52,5 @@
 - Large records share the limit in README.md. The one that gives way is the next of over 4 MiB to have lines added, so another operator's record can cause mine to be dropped.
 - A record that has been dropped for its size isn't one of the eight.
 - A summary calls a node unsure just as a report of the window that it closes would, even if that window has no lines. A flood that's over makes nobody unsure.
-- A summary takes its turn at memory as a report does, and has the same limits on a slow reader.
+- A summary that gets no memory for 2 s takes what it needs from the room for windows, which then fill sooner. After 30 s it's refused, and the record is kept, though the open window may have been reported. It has a report's limits on a slow reader.
 - The racks file is read once, at the start. A mistake in it stops the broker with exit code 2, and a file that's missing or isn't UTF-8 stops it with 1.

@@ -108,6 +108,29 @@ pub fn ClosedWindow.maybe_held(self) -> read Set<Text> {
   if @is_full { @watched } else { @held }
 }
 
+// What it takes to keep the window, and to make its report.
+pub fn ClosedWindow.memory(self) -> Size { memory_of(@size, @posts.size) }
+pub fn ClosedWindow.report_memory(self) -> Size { 4 * @size }
+
+pub fn ClosedWindow.can_split(self) -> Bool { @posts.size > 1 and @size > small_window_size }
+
+// What the window would have been if it had filled up halfway, and the one that would have
+// followed.
+pub fn ClosedWindow.halves(self) -> (ClosedWindow, ClosedWindow) {
+  require @can_split()
+  claim result.0.posts + result.1.posts == @posts
+
+  // A node whose lines are all in the second half isn't called silent in the first.
+  claim identical(result.0.maybe_held(), @watched.value)
+
+  middle = @posts.size / 2
+  size = @posts[..middle].sum(post => size_under(@mask, post))
+  (
+    ClosedWindow { ..self, posts: @posts[..middle], size, is_full: true },
+    ClosedWindow { ..self, posts: @posts[middle..], size: @size - size },
+  )
+}
+
 pub fn ClosedWindow.report(self) -> Text {
   require @mask is :nothing
 
@@ -143,8 +166,10 @@ pub shared port Hub = SharedState<State>
 fn Watch.is_full(self) -> Bool { @window is some(window) and window.is_full }
 
 fn Watch.window_memory(self) -> Size {
-  if @window is some(window) { window.size + post_overhead * window.posts.size() } else { 0 }
+  if @window is some(window) { memory_of(window.size, window.posts.size()) } else { 0 }
 }
+
+fn memory_of(size: Size, post_count: Size) -> Size { size + post_overhead * post_count }
 
 fn Watch.visit_tables(edit self, edit visitor: Visitor) {
   if edit @window is some(window) { window.posts.visit(edit visitor) }
@@ -298,6 +323,10 @@ pub fn State.publish(edit self, edit tx: Tx, post: Frozen<Post>, now: MonotonicT
 
 fn size_of(post: Post) -> Size { post.lines.size + line_overhead * post.lines.count("\n") }
 
+fn size_under(mask: Mask, post: Post) -> Size {
+  size_of(post) + if mask.hides_name { name_growth(post) } else { 0 }
+}
+
 // It's a Set because a Table doesn't claim that it lists each key only once.
 fn State.watchers_of(self, node: Str) -> Set<OperatorId> {
   claim every id: OperatorId {
@@ -405,8 +434,7 @@ fn Watch.refill(
   for done, post in posts {
     invariant @post_count() == done and every at in 0..done { @post_at(at) == posts[at] }
 
-    growth = if @mask.hides_name { name_growth(post) } else { 0 }
-    @add(post, size_of(post) + growth, limit, now, length)
+    @add(post, size_under(@mask, post), limit, now, length)
   }
 }
 

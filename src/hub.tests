@@ -193,6 +193,19 @@ test "a window is full once it's as large as the room that's left, and a sent re
   expect close_window(ann)?.size == fits * 65_000
 }
 
+test "a window's halves have its posts and its size, and only the second calls a node silent" {
+  ann = join()
+  _ = select(ann, ["n1", "n2", "n3"])
+  _ = shared_state.change(Hub, (state, tx) => state.set_mask(edit tx, ann, :name))
+  for node in ["n1", "n2", "n2"] { publish(node, "{node}\n".repeat(2000)) }
+
+  (first, second) = (close_window(ann) else panic("it's open")).halves()
+  expect first.size == 2000 * (3 + 64 + 5) and second.size == 2 * first.size
+  expect first.masked().report() == "line 1 n1 x2000 \\\{name}\nunsure 2 n[2-3]\nend\n"
+  expect second.masked().report() == "line 1 n2 x4000 \\\{name}\nsilent 2 n[1,3]\nend\n"
+  expect not first.can_split() and second.can_split()
+}
+
 test "records share a sixteenth of the memory, but one of up to 4 MiB is always kept" {
   var state = State { window_length: 1s, room_for_records: 64 << 20, room_for_windows: 0 }
   (ann, bob, cy) = (OperatorId(1), OperatorId(2), OperatorId(3))

@@ -14,8 +14,11 @@ pub const max_command_size = 1 << 20
 // How long an operator who isn't reading may keep agents waiting, before it's disconnected.
 const max_stall = 5s
 
-// How long a report keeps asking for memory. It's as long as the listener waits by itself.
+// How long a report keeps asking for memory.
 const max_memory_wait = 30s
+
+// After this long without memory, a window is reported in parts, and a summary has room made.
+const patience = 2s
 
 // However the connection ends, even in a panic, its Seat is dropped and the watch ends.
 unique type Seat { id: OperatorId } cleanup leave(id)
@@ -142,14 +145,14 @@ fn Session.summarize(edit self, edit connection: listener.Connection, without: N
   as_cleanup(() => {
     maybe_held = @report_before_summary(edit connection)
     record = @kept_record()
-    wait_for_memory(edit connection, record.summary_memory())
+    wait_for_summary_memory(edit connection, @id, record.summary_memory())
     (heading, text) = compute(() => {
       chosen = without else return (Text("summary\n"), Frozen.of(record.summary(maybe_held)))
       Filtered { report, left_out } = take record.summary_without(chosen, maybe_held)
       ("summary without {left_out}\n", Frozen.of(report))
     })
 
-    send(edit connection, @id, heading)
+    send(edit connection, @id, heading, also_kept: text.size)
     send(edit connection, @id, text)
   })
 }
@@ -160,7 +163,8 @@ fn Session.report_before_summary(edit self, edit connection: listener.Connection
     else return shared_state.read(Hub, state => state.held_nodes())
 
   // If its lines are too much for the record, the command is refused, and so mustn't close it.
-  text = @make_report(edit connection, window)
+  wait_for_summary_memory(edit connection, @id, window.report_memory())
+  text = @make_report(window)
   _ = @kept_record()
   shared_state.change(
     Hub,
@@ -209,19 +213,29 @@ fn Session.report_window(edit self, edit connection: listener.Connection) {
 }
 
 fn Session.send_report(edit self, edit connection: listener.Connection, take window: ClosedWindow) {
+  var parts: List<ClosedWindow> = [window]  // with the next one last
+
   // A shutdown cancels the sessions that are between commands, which mustn't lose a report.
-  text = as_cleanup(() => @make_report(edit connection, window))
-  _ = take window  // From here on, the hub only counts the text.
-  as_cleanup(() => send(edit connection, @id, text))
+  as_cleanup(() => {
+    split_at = Clock.monotonic() + patience
+    while take parts.pop() is some(part) {
+      deadline = if part.can_split() { split_at } else { Clock.monotonic() + max_memory_wait }
+      if gets_memory(edit connection, part.report_memory(), deadline) {
+        text = @make_report(part)
+        _ = take part  // From here on, the hub only counts the text.
+        send(edit connection, @id, text, also_kept: parts.sum(rest => rest.memory()))
+      } else if part.can_split() {
+        (first, second) = part.halves()
+        parts.append([second, first])
+      } else {
+        fail listener.EndReason.full
+      }
+    }
+  })
 }
 
 // Every report is made here, so a record gets just the lines that the reports give, or is dropped.
-fn Session.make_report(
-  edit self,
-  edit connection: listener.Connection,
-  window: ClosedWindow,
-) -> Frozen<Text> {
-  wait_for_memory(edit connection, 4 * window.size)
+fn Session.make_report(edit self, window: ClosedWindow) -> Frozen<Text> {
   (text, growth) = compute(() => {
     masked = window.masked()
     (
@@ -242,18 +256,31 @@ fn Session.grow_record(edit self, growth: Growth?) {
   }
 }
 
-// The listener gives up its wait as soon as the operator's input ends. The report is still owed
-// then, so this asks again.
-fn wait_for_memory(edit connection: listener.Connection, size: Int) {
-  deadline = Clock.monotonic() + max_memory_wait
+// A summary can't be made in parts. So if it has to wait, it takes what it needs from the room for
+// windows, which keeps them small until it has its turn.
+fn wait_for_summary_memory(edit connection: listener.Connection, id: OperatorId, size: Size) {
+  start = Clock.monotonic()
+  if gets_memory(edit connection, size, start + patience) { return }
+  note_unsent(id, size)
+  if gets_memory(edit connection, size, start + max_memory_wait) { return note_unsent(id, 0) }
+  fail Refusal { reason: "there isn't enough memory for a summary now" }
+}
+
+// This keeps asking, and never stands in the listener's line. There it would hold up the reports
+// behind it, which may have the very memory that it needs.
+fn gets_memory(edit connection: listener.Connection, size: Size, deadline: MonotonicTime) -> Bool {
   loop {
-    connection.reserve_memory(size) catch :full {
+    tasks.limit_waits(0s, () => connection.reserve_memory(size)) catch :full | :idle {
       if Clock.monotonic() < deadline and tasks.sleep(10ms) is :woke { continue }
-      fail listener.EndReason.full
+      return false
     }
 
-    return
+    return true
   }
+}
+
+fn note_unsent(id: OperatorId, size: Size) {
+  shared_state.change(Hub, (state, _) => state.note_unsent(id, size))
 }
 
 // Does long work on another thread. On this one, it would delay the agents' lines past the ends of
@@ -263,9 +290,9 @@ fn compute<R: Copy + Owned, E: Copy>(work: pure fn() -> R fails E) -> R {
 }
 
 // Fails if the operator's next window fills up, and it still hasn't taken the text after
-// `max_stall`.
-fn send(edit connection: listener.Connection, id: OperatorId, text: Str) {
-  shared_state.change(Hub, (state, _) => state.note_unsent(id, text.size))
+// `max_stall`. `also_kept` is how much else is waiting to be sent.
+fn send(edit connection: listener.Connection, id: OperatorId, text: Str, also_kept: Size = 0) {
+  note_unsent(id, text.size + also_kept)
   tasks.cancel_when(
     () => {
       connection.send(text)
@@ -279,6 +306,6 @@ fn send(edit connection: listener.Connection, id: OperatorId, text: Str) {
       }
     },
   )
-  shared_state.change(Hub, (state, _) => state.note_unsent(id, 0))
+  note_unsent(id, also_kept)
   connection.mark_idle()
 }

@@ -1,7 +1,9 @@
 #!/usr/bin/env python3
 """Checks that reports which have to wait their turn for memory still arrive. A scene has no limit."""
+import itertools
 import os
 import re
+import select
 import signal
 import socket
 import time
@@ -9,14 +11,22 @@ import time
 from load import connect, start_broker
 
 ENVIRONMENT = {**os.environ, "STET_MEMORY": str(1 << 30)}
-OPERATORS = 12  # The broker sets a quarter of its memory aside for each one's report.
-NEARLY_A_WINDOW = 1_000_000  # in empty lines
+OPERATORS = 12  # Beside a few large selections, there's no memory for all their reports at once.
+NEARLY_A_WINDOW = 245_000  # in empty lines, for each of that many operators
+NO_SUMMARY = b"error there isn't enough memory for a summary now\n"
 
 
 def join():
     operator = connect("watch n1")
     assert operator.recv(100) == b"watching 1 n1\n"
     return operator
+
+
+def crowd_in(count):
+    """Operators whose selections take about 14 MiB each."""
+    crowd = [connect("watch other[1-250000]") for _ in range(count)]
+    assert all(other.recv(100).startswith(b"watching") for other in crowd)
+    return crowd
 
 
 def publish(count):
@@ -37,11 +47,14 @@ def check_reply(operator, lines, last_words):
         assert lines == 0 and rows.read(len(last_words)) == last_words
 
 
-def check(ends_input, window="1h", lines=NEARLY_A_WINDOW, pause=0, command=b"", stops=False,
-          last_words=b""):
+def check(ends_input, window="1h", fills=False, pause=0, command=b"", stops=False, last_words=b""):
+    lines = NEARLY_A_WINDOW + (25_000 if fills else 0)
     with start_broker("--window", window, environment=ENVIRONMENT) as broker:
+        _crowd = crowd_in(4)
         operators = [join() for _ in range(OPERATORS)]
         publish(lines)
+        if window == "1h":
+            assert bool(select.select(operators, [], [], 60 if fills else 0)[0]) == fills
         broker.send_signal(signal.SIGSTOP)  # So all the reports are due at once.
         for operator in operators:
             operator.sendall(command)
@@ -57,16 +70,35 @@ def check(ends_input, window="1h", lines=NEARLY_A_WINDOW, pause=0, command=b"", 
             broker.wait()
 
 
-def main():
+def crowded_out():
+    """Large selections leave too little for a full window's report, or for a long summary."""
+    with start_broker("--window", "1h", environment={**os.environ, "STET_MEMORY": str(512 << 20)}):
+        crowd = crowd_in(14)
+        with connect("watch n[1-2]\nmark") as operator, operator.makefile("rb") as rows:
+            assert [rows.readline() for _ in range(2)] == [b"watching 2 n[1-2]\n", b"marked\n"]
+            publish(2_000_000)
+            operator.sendall(b"summary\n")
+            reports = b"".join(itertools.takewhile(lambda row: row != NO_SUMMARY, rows))
+            assert b"summary" not in reports and b"error" not in reports, reports
+            for other in crowd:
+                other.close()
+            operator.sendall(b"summary\n")
+            reports += b"".join(itertools.takewhile(lambda row: row != b"summary\n", rows))
+            assert sum(map(int, re.findall(rb"x(\d+)", reports))) == 2_000_000
+            assert rows.readline() == b"line 1 n1 x2000000 \n"
+
+
+def every_closing():
     """Closes a window in each way that there is, with the operators' input open and ended."""
     check(ends_input=True)
     for ends_input in [False, True]:
         check(ends_input, window="1s", pause=1)
-        check(ends_input, lines=1_032_445)  # This just fills a window.
+        check(ends_input, fills=True, command=b"mask none\n", last_words=b"masking none\n")
         check(ends_input, command=b"watch n2\n", last_words=b"watching 1 n2\n")
         check(ends_input, command=b"quit\n", last_words=b"error expected `watch SELECTION`\n")
         check(ends_input, stops=True, last_words=b"" if ends_input else b"bye\n")
 
 
 if __name__ == "__main__":
-    main()
+    every_closing()
+    crowded_out()
