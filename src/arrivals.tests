@@ -1,5 +1,4 @@
 import fake_net
-import sim
 
 with fake_net.Network = fake_net.new_fake_network(fake_net.no_faults), Net = fake_net.FakeNet {}
 
@@ -182,8 +181,6 @@ test "every agent has its turn soon, and after each of its node's connections th
     link
   })
 
-  // A close that the system took a whole head start to report would look like an open connection.
-  sim.set_max_delay(4ms)
   start = Clock.monotonic()
   turns = simulate(only: [], () => tasks.map_index(visits.size, i => visits[i].serve(links[i])))
   for i, visit in visits {

@@ -2,12 +2,14 @@
 """Checks that a closed connection's last words come before the next boot, on a busy broker."""
 import contextlib
 import multiprocessing
+import random
 import socket
+import struct
 import time
 
 from floods import broker, run
-from load import connect, expand
-from reconnect import say, stopped
+from load import connect, expand, watch
+from reconnect import read_lines, say, stopped
 
 
 @contextlib.contextmanager
@@ -66,5 +68,32 @@ def beside_flood():
         crash_and_boot(1000, flooded)
 
 
+def any_connections(seed, busy):
+    """Each node's connections have any amount of input, and end in any way."""
+    rng = random.Random(seed)
+    sent = {node: [] for node in expand("n[1-1000]")}
+    with broker() as process, watch("n[1-1000]", sent) as rows:
+        first = {node: connect(f"node {node}") for node in sent}
+        with busy(process):
+            for node, so_far in sent.items():
+                first[node].shutdown(socket.SHUT_WR)
+                for visit in range(rng.randrange(2, 5)):
+                    lines = [f"{visit}.{i:0100}" for i in range(rng.choice([1] * 20 + [2, 300]))]
+                    so_far += lines
+                    with connect(f"node {node}") as agent:
+                        resets = struct.pack("ii", rng.randrange(2), 0)
+                        agent.setsockopt(socket.IPPROTO_TCP, socket.TCP_NODELAY, 1)
+                        agent.setsockopt(socket.SOL_SOCKET, socket.SO_LINGER, resets)
+                        agent.sendall(("\n".join(lines) + rng.choice(["", "\n", "\r"])).encode())
+        seen = read_lines(rows, sum(map(len, sent.values())))
+    wrong = sum(seen[node] != lines for node, lines in sent.items())
+    assert wrong == 0, f"{wrong} nodes' lines are wrong, with seed {seed}"
+
+
+def drawn():
+    for seed in range(4):
+        any_connections(seed, [stopped, flooded][seed % 2])
+
+
 if __name__ == "__main__":
-    run([in_suspension, beside_flood])
+    run([in_suspension, beside_flood, drawn])
