@@ -5,7 +5,7 @@
 
 ## Rules that must always hold
 1. Expanding a printed range gives exactly the nodes that I watch and that sent that line, with their leading zeros. Under a mask, they're those whose line gives that text.
-2. I read each node's lines in the order in which it sent them, also across connections that follow one another, and lose none.
+2. I read each node's lines in the order in which it sent them, unfinished last words included, also across connections that follow one another, and lose none.
 3. A line that a node repeats is counted each time. While I'm connected, I miss no line of a node that I watch.
 4. A node is called silent exactly when I watch it and it sent no line in the window, or for a summary since the mark, unless a flood may be holding its lines back, and then it's `unsure`. It's called different only when it departs from what most nodes said.
 5. Nothing that a node prints can pass for the broker's own words, or control my terminal.
@@ -33,7 +33,7 @@
 - A CR that's a connection's last byte ends a line, as CR LF does. So `abc` and CR, a pause and then a close give `abc\` and an empty line.
 - Each node's order is kept, but the rows don't show which of two nodes spoke first. If nodes disagree about the order, a line may take more than one row.
 - An accepted `watch`, `mask`, `mark` or `summary`, an operator's end of input and a shutdown each close the open window early and report it. Lines that the broker reads after a shutdown has done that aren't reported. Nor is what's still held of an unfinished line, or a report that it can't deliver in about 4 s.
-- Several connections may have the same node's name, as after a reboot. README.md says when their order is kept. An earlier connection that's still open, and has unread input that may be the same node's, delays a new one's first lines by about 10 ms. One whose piece is overdue delays them until it has been passed on.
+- Several connections may have the same node's name, as after a reboot. README.md says when their order is kept. An earlier connection that's still open, and has unread input that may be the same node's, delays a new one's first lines until that has been read. If it keeps sending, that's as much as its socket's buffer holds, and 256 KiB more. One whose piece is overdue delays them until it has been passed on.
 - If the broker is full while some connections are waiting for earlier ones, new clients wait to be accepted and aren't turned away. A shutdown drops those.
 - The 2 s before an unfinished line is shown count from when the broker last read from its connection. A piece that's held back in a flood isn't cut until there's room for it, so if the rest of its line or the connection's end has come by then, there's no cut.
 - A line of over 8,192 bytes is passed on in pieces. Each piece but the last ends with a lone backslash.

@@ -177,7 +177,7 @@ The proofs don't rule out a panic, or running out of memory. A panic ends the co
 
 **Only tested:**
 - Masking: that it keeps every line, what it hides, that putting that back gives what the node sent, and that nothing a node prints can pass for it. A test compares random lines with a separate model.
-- The order of a node's lines across its connections. This also assumes that when an earlier connection's close has arrived, the broker notices within the 10 ms that it waits for one that seems open.
+- The order of a node's lines across its connections. This also assumes that the system holds little more of a connection's input than the size that it gives for the socket's buffer.
 - Where a pause cuts a line, when a window closes, the other limits, floods, waiting for memory, slow operators (both the 5 s and the 60 s) and shutdown.
 
 These scripts test the built broker:

@@ -68,6 +68,7 @@ pub fn serve(edit connection: listener.Connection, place: Place, node: Str) {
     }
 
     heard_at = Clock.monotonic()
+    place.note_read(input.size)
     pending.extend(input)
   }
 }

@@ -2,16 +2,21 @@
 //
 // An agent waits for each earlier connection whose end has reached this machine, unless that turns
 // out not to be its node's. Such a connection has all of its input, so it's sure to finish. One
-// that's still open may never finish, so it only gets a head start, unless it has a piece of a line
-// that's due to be shown.
+// that's still open may never finish, so it's passed, unless it has a piece of a line that's due to
+// be shown.
+//
+// A busy broker can be any amount of time late in hearing of a close. So a connection only counts
+// as open once it has nothing left to read, or has given more than could have been waiting.
 must only panic explicitly
 
 import net
+import sockets { Sockets }
 import tasks
 import server/listener
 
-// How long an earlier connection that's still open may take to read the input that it has.
-const head_start = 10ms
+// Besides what a socket's buffer holds, the listener reads ahead, and the system lets the buffer
+// overflow by a packet.
+const buffer_slack = 256 << 10
 
 // How often to look for what comes with no wake, such as the listener turning a connection away.
 const recheck_interval = 10ms
@@ -28,11 +33,15 @@ type Arrival {
   number: Int,
   socket: net.ConnId,
   open_through: Int = 0,  // Its end hadn't come when the connections up to this one arrived.
+  backlog: Backlog? = none,
   piece_due_at: MonotonicTime? = none,  // when its unfinished line is to be shown
 }
 
+// At most `size` bytes are left of what had come when the connections up to `through` arrived.
+data Backlog { through: Int, size: Int }
+
 // An earlier connection that may have lines of the same node to publish.
-type Ahead { number: Int, socket: net.ConnId, is_unknown: Bool, is_waiting: Bool, owes_piece: Bool }
+type Ahead { number: Int, is_unknown: Bool }
 
 pub type State {
   slots: Int,
@@ -70,7 +79,7 @@ pub shared port Arrivals = State {
   identify,
   count_unknown,
   find_ahead,
-  mark_open,
+  note_read,
   schedule_piece,
   stop_waiting,
   remove,
@@ -109,7 +118,7 @@ pub fn Place.wait_for_turn(self, node: Str) {
   if Arrivals.count_unknown() > many_unknown { _ = tasks.sleep(1ms) }
 
   while Arrivals.find_ahead(@number, node) is some(ahead) {
-    signal_for(ahead.number).watch(watch => @wait_for(ahead, watch))
+    _ = signal_for(ahead.number).wait(if ahead.is_unknown { recheck_interval } else { forever })
     if tasks.is_canceled() { fail listener.EndReason.draining }
   }
 
@@ -123,20 +132,8 @@ pub fn Place.schedule_piece(self, due_at: MonotonicTime?) {
   Arrivals.schedule_piece(@number, due_at)
 }
 
-// Waits until `ahead` has moved on, or has been open throughout its head start.
-fn Place.wait_for(self, ahead: Ahead, watch: tasks.Watch) {
-  if not ahead.is_waiting and not ahead.owes_piece {
-    // This sees a close or a reset even behind unread input. It's a race, because on a broker
-    // that's held up, a time limit could run out before the socket had been looked at.
-    (end, close) = tasks.race(() => watch.wait(head_start), () => Net.wait_for_close(ahead.socket))
-    if close is not :closed {
-      if end is :timed_out { Arrivals.mark_open(ahead.number, through: @number) }
-      return
-    }
-  }
-
-  _ = watch.wait(if ahead.is_unknown { recheck_interval } else { forever })
-}
+// The node's new connections look at this one again after each of its reads.
+pub fn Place.note_read(self, size: Size) { Arrivals.note_read(@number, size) }
 
 // What the agents that are waiting for this connection listen to.
 fn signal_for(number: Int) -> tasks.Notify { changed.derive(number) }
@@ -189,7 +186,6 @@ fn State.find_ahead(edit self, number: Int, node: Str) -> Ahead? {
   claim if result is some(ahead) {
     ahead.number < number
       and @callers.get(ahead.number) == if ahead.is_unknown { Caller.unknown } else { :agent(node) }
-      and ahead.is_waiting == @waiting.has(ahead.number)
   }
 
   claim identical(@callers, old @callers) and identical(@waiting, old @waiting)
@@ -204,32 +200,44 @@ fn State.find_ahead(edit self, number: Int, node: Str) -> Ahead? {
       }
 
       // A socket whose end has come is never quiet, even once that has been read.
-      is_waiting = @waiting.has(earlier.number)
-      if is_waiting or owes_piece or Net.peek(earlier.socket) is not :quiet {
-        is_unknown = caller is :unknown
-        return Ahead {
-          number: earlier.number,
-          socket: earlier.socket,
-          is_unknown,
-          is_waiting,
-          owes_piece,
+      if @waiting.has(earlier.number) or owes_piece or Net.peek(earlier.socket) is not :quiet {
+        if earlier.backlog is none {
+          earlier.backlog = Backlog { through: @newest, size: most_unread(earlier.socket) }
         }
+
+        return Ahead { number: earlier.number, is_unknown: caller is :unknown }
       }
 
       earlier.open_through = @newest
+      earlier.backlog = none
     }
   }
 
   none
 }
 
-fn State.mark_open(edit self, number: Int, through: Int) {
-  claim identical(@callers, old @callers) and identical(@waiting, old @waiting)
+// The most input that can have reached this machine without having been read. If the system
+// won't say, it may be any amount.
+fn most_unread(socket: net.ConnId) -> Int {
+  :ok(:number(size)) = Sockets.get_option(socket, :receive_buffer) else return Int.max_value()
+  size + buffer_slack
+}
 
-  caller = @callers.get(number) else return  // It has gone since.
+fn State.note_read(edit self, number: Int, size: Size) {
+  claim identical(@callers, old @callers) and identical(@waiting, old @waiting)
+  claim has_woken(number)
+
+  wake_those_behind(number)
+  caller = @callers.get(number) else panic("the connection has a Place")
   edit queue = @queues[caller]
   edit arrival = queue[position(queue, number)]
-  arrival.open_through = max(arrival.open_through, through)
+  edit backlog = arrival.backlog else return
+  if size <= backlog.size {
+    backlog.size -= size
+  } else {
+    arrival.open_through = max(arrival.open_through, backlog.through)
+    arrival.backlog = none
+  }
 }
 
 fn State.schedule_piece(edit self, number: Int, due_at: MonotonicTime?) {
@@ -238,8 +246,6 @@ fn State.schedule_piece(edit self, number: Int, due_at: MonotonicTime?) {
   caller = @callers.get(number) else panic("the connection has a Place")
   edit queue = @queues[caller]
   edit arrival = queue[position(queue, number)]
-
-  // A wake at every read would keep starting a busy connection's head start again.
   if arrival.owes_piece() { wake_those_behind(number) }
   arrival.piece_due_at = due_at
 }

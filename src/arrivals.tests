@@ -1,6 +1,8 @@
 import fake_net
 
-with fake_net.Network = fake_net.new_fake_network(fake_net.no_faults), Net = fake_net.FakeNet {}
+with fake_net.Network = fake_net.new_fake_network(fake_net.no_faults),
+  Net = fake_net.FakeNet {},
+  Sockets = fake_net.FakeSockets {}
 
 const port = 7000
 
@@ -30,7 +32,18 @@ fn time_to_turn(place: Place, node: Str) -> Duration? {
   Clock.monotonic() - start
 }
 
-test "an agent waits for what may be its node's lines, and only briefly for an open connection"
+// The same, if the earlier connection reads `size` bytes after 50 ms.
+fn time_to_pass(place: Place, earlier: Place, size: Size) -> Duration? {
+  tasks.all(
+    () => time_to_turn(place, "n1"),
+    () => {
+      _ = tasks.sleep(50ms)
+      earlier.note_read(size)
+    },
+  ).0
+}
+
+test "an agent waits for what may be its node's lines, as long as there's any to read"
     with Arrivals = new(10) {
   listening = net.listen("127.0.0.1", port)
   earlier = dial(listening)
@@ -48,18 +61,31 @@ test "an agent waits for what may be its node's lines, and only briefly for an o
   expect time_to_turn(later.place(), "n1") == match input {
     _ if caller is :agent("n2") | :operator => some(0s)
     :nothing => some(0s)
-    :lines => some(10ms)
-    :lines_and_end => none
+    :lines | :lines_and_end => none
   }
+}
+
+test "a connection that's never quiet is passed once it has given more than could have been waiting"
+    with Arrivals = new(10) {
+  listening = net.listen("127.0.0.1", port)
+  earlier = dial(listening)
+  earlier_place = earlier.place()
+  earlier_place.wait_for_turn("n1")
+  earlier.deliver(:lines)
+  later = dial(listening)
+  extra = each(0, 1)
+  expect time_to_pass(later.place(), earlier_place, most_unread(earlier.server.id()) + extra)
+    == if extra > 0 { some(50ms) } else { none }
 }
 
 test "a connection that was passed while it was open is waited for once it has ended"
     with Arrivals = new(10) {
   listening = net.listen("127.0.0.1", port)
   first = dial(listening)
+  first_place = first.place()
   first.deliver(each(Input.nothing, Input.lines))
   second = dial(listening)
-  expect time_to_turn(second.place(), "n1") is not none
+  expect time_to_pass(second.place(), first_place, most_unread(first.server.id()) + 1) is not none
 
   first.deliver(:lines_and_end)
   third = dial(listening)
@@ -87,10 +113,9 @@ test "an agent waits for an open connection of its node just while that owes a p
   expect waited == expected
 }
 
-test "a connection that leaves during its head start is forgotten" with Arrivals = new(10) {
+test "a connection that leaves before its first line is forgotten" with Arrivals = new(10) {
   _link = dial(net.listen("127.0.0.1", port))
   Arrivals.remove(1)
-  Arrivals.mark_open(1, through: 2)
   Arrivals.identify(1, :agent("n1"))
   expect Arrivals.find_ahead(2, "n1") is none
 }
@@ -161,6 +186,9 @@ fn Visit.serve(self, link: Link) -> Turn? {
       start = Clock.monotonic()
       _ = tasks.sleep(@work.length)
       turn = Turn { start, end: Clock.monotonic() }
+      var input = List<u8>()
+      _ = Net.read_some(link.server, edit input, 100)
+      place.note_read(input.size)
     }
     :operator => place.step_aside()
     :bad_first_line => return none
