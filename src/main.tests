@@ -1175,12 +1175,24 @@ test "a refused `summary without` leaves the window open, and an accepted one re
   })
 }
 
-test "a node that sent only noise is still accounted for, and isn't called silent" {
-  with_window("300ms", () => {
-    record_output("watch n[1-4]", ["up\n", "up\naudit: 1\n", "audit: 2\naudit: 3\n"])
-    expect send("ann", "summary without audit\n")
-      == "summary without 2\nline 2 n[1-2] x1 up\nline 1 n3 x1 audit: 2\n"
-        + "different 1 n3\nsilent 1 n4\nend\n"
+test "a node that sent only noise is in a row of its own, and none of its lines is shown" {
+  with_window("500ms", () => {
+    only_noise = "audit: x\n".repeat(5)
+    record_output("watch n[1-5]", [only_noise, "audit: x\nup\n", "up\n", "up\nECC error\n"])
+    lines = "line 3 n[2-4] x1 up\nline 1 n4 x1 ECC error\n"
+    expect send("ann", "summary without audit:\n")
+      == "summary without 6\n{lines}different 1 n4\nnoise 1 n1\nsilent 1 n5\nend\n"
+    expect send("ann", "summary\n")
+      == "summary\nline 2 n[1-2] x1 audit: x\nline 1 n1 x4 audit: x\n{lines}silent 1 n5\nend\n"
+  })
+}
+
+test "nodes that sent only noise make no majority, and may leave no line at all" {
+  with_window("500ms", () => {
+    record_output("watch n[1-5]", ["audit: x\n", "audit: x\n", "audit: x\n", "up\n", "up\n"])
+    expect send("ann", "summary without audit:\n")
+      == "summary without 3\nline 2 n[4-5] x1 up\nnoise 3 n[1-3]\nend\n"
+    expect send("ann", "summary without audit:|up\n") == "summary without 5\nnoise 5 n[1-5]\nend\n"
   })
 }
 

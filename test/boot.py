@@ -135,6 +135,17 @@ def publish(operators, outputs):
             report.result()
 
 
+def idle_cluster():
+    """Nearly every node sends nothing but noise."""
+    operator = Operator("n[0001-4096]")
+    outputs = {node: b"eth0: hardware address %012x\n" % n for n, node in enumerate(NODES)}
+    outputs["n0042"] += b"ECC error\n"
+    publish([operator], outputs)
+    assert operator.summary(["hardware address"], left_out=4096) == [
+        "line 1 n0042 x1 ECC error", "noise 4095 n[0001-0041,0043-4096]"
+    ]
+
+
 def both_limits():
     """A record with the most lines, and within a kilobyte of the greatest size."""
     operator = Operator("n[1-2]")
@@ -179,8 +190,8 @@ def main():
         return
     resource.setrlimit(resource.RLIMIT_NOFILE, (8192, most_files))
     for case in [
-        one_bad_node, known_noise, no_two_alike, both_limits, longest_search, eight_large_records,
-        short_name,
+        one_bad_node, known_noise, no_two_alike, idle_cluster, both_limits, longest_search,
+        eight_large_records, short_name,
     ]:
         with start_broker("--window", "300ms", environment=ENVIRONMENT):
             case()
