@@ -52,11 +52,14 @@ pub spec fn is_called(rows: [Row], kind: [u8], node: Text) -> Bool {
   any row in rows { row.kind == kind and notation.has_node(row.range, node) }
 }
 
-// The node is in exactly one of three places: the `line` rows, `silent` or `unsure`.
+// The node is in exactly one of four places: the `line` rows, `noise`, `silent` or `unsure`.
 pub spec fn is_accounted_for(rows: [Row], node: Text) -> Bool {
+  is_noise = is_called(rows, "noise", node)
   is_silent = is_called(rows, "silent", node)
   is_unsure = is_called(rows, "unsure", node)
   if is_called(rows, "line", node) {
+    not is_noise and not is_silent and not is_unsure
+  } else if is_noise {
     not is_silent and not is_unsure
   } else {
     is_silent != is_unsure

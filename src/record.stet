@@ -214,14 +214,11 @@ pub data Filtered { report: Text, left_out: Size }
 // The summary without the lines that are noise.
 pub fn Record.summary_without(self, noise: Noise, held: Set<Text>) -> Filtered {
   spec rows = rows_of(result.report)
-  claim every node: Text {
-    left = @lines_left(noise, node)
-    credited_to(rows, node) == if left.size > 0 { left } else { @lines_from(node).first_items(1) }
-  }
+  claim every node: Text { credited_to(rows, node) == @lines_left(noise, node) }
 
-  // No line that isn't noise is lost, moved or made up.
-  claim every node: Text {
-    credited_to(rows, node).filter(line => noise.spares(line)) == @lines_left(noise, node)
+  // Nothing that the operator asked to leave out is shown.
+  claim every row in rows {
+    if row.kind == "line" { noise.spares(row.text) }
   }
 
   // Each recorded line is either shown or counted.
@@ -229,6 +226,11 @@ pub fn Record.summary_without(self, noise: Noise, held: Set<Text>) -> Filtered {
     == @transcripts.keys().sum(node => @lines_from(node).size - credited_to(rows, node).size)
 
   // Leaving out a node's lines never makes it look as if it had sent none.
+  claim every node: Text {
+    is_called(rows, "noise", node)
+      == (@lines_from(node).size > 0 and @lines_left(noise, node).size == 0)
+  }
+
   claim every node: Text {
     is_called(rows, "silent", node)
       == (@watched.has(node) and not held.has(node) and @lines_from(node).size == 0)
@@ -272,9 +274,9 @@ pub fn Record.summary_without(self, noise: Noise, held: Set<Text>) -> Filtered {
   Filtered { report: text, left_out }
 }
 
-// Each node's transcript without the noise, which may leave it empty.
+// The transcripts without the noise, of the nodes that have any lines left.
 fn Record.without(self, noise: Noise) -> Map<Text, List<Number>> {
-  claim every node: Text { result.has(node) == @transcripts.has(node) }
+  claim every node: Text { result.has(node) == (@lines_left(noise, node).size > 0) }
   claim every node, numbers in result {
     spelled(numbers, @texts.keys()) == @lines_left(noise, node)
       and every number in numbers { number < @texts.size }

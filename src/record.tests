@@ -42,43 +42,49 @@ test "a summary is the report of all the lines, wherever the windows closed" (
 
 fn noise_of(texts: Str) -> Noise { noise.parse(" {texts}") else panic("refused") }
 
-test "without the noise, it's the report of a window that had only the other lines" (
+test "without the noise, it's the report of the other lines, and a row of the nodes that have none" (
   windows: List<List<(Node, Line)>>,
   held: List<Node>,
 ) {
-  var record = record_of("n[1-4,02]"), left = List<Frozen<Post>>(), left_out = 0
+  var record = record_of("n[1-4,02]"), rest = List<(Node, Line)>(), speakers = List<Node>()
   held_names = Set.of(held.map(node => "{node.name}"))
-
-  // The next tests have nodes that send nothing but noise.
-  last_window = Node.all.map(node => (node, Line.c))
-  for window in windows + [last_window] {
+  for window in windows {
     expect record.takes(window.map(((node, line)) => post(node.name, "{line.name}\n")))
-    for (node, line) in window {
-      is_noise = line is :a | :end
-      if is_noise { left_out += 1 }
+    rest.extend(window.filter(((_, line)) => line is :b | :c))
+    for (node, _) in window { speakers.push_unique(node) }
+  }
 
-      // An empty post keeps the order in which the nodes first spoke, which breaks a fold's ties.
-      left.push(post(node.name, if is_noise { "" } else { "{line.name}\n" }))
-    }
+  // The order in which the nodes first spoke breaks a fold's ties.
+  rest.sort_by(((node, _)) => speakers.find(node) else panic("it spoke"))
+  noisy = Set.of(speakers.map(node => "{node.name}"))
+    .difference(Set.of(rest.map(((node, _)) => "{node.name}")))
+  var others = Record(Frozen.of(record.watched.difference(noisy)))
+  expect others.takes(rest.map(((node, line)) => post(node.name, "{line.name}\n")))
+
+  var rows = others.summary(held_names).lines().map(row => "{row}\n")
+  if not noisy.is_empty() {
+    at = rows.count(row => row.starts_with("line ") or row.starts_with("different "))
+    rows.insert(at, "noise {noisy.size} {selection.format(noisy)}\n")
   }
 
   expect record.summary_without(noise_of("a|nd|e"), held_names)
-    == Filtered { report: report.render(record.watched, left, held_names), left_out }
+    == Filtered { report: rows.join(""), left_out: windows.sum(window => window.size) - rest.size }
 }
 
-test "a node that sent only noise keeps its first line, so it's neither silent nor unsure" {
+test "a node that sent only noise isn't different, silent or unsure" {
   var record = record_of("n[1-5]")
   expect record.takes([post("n1", "up\n"), post("n2", "up\na2\n"), post("n3", "a1\na1\na2\n")])
   expect record.summary_without(noise_of("a"), Set.of(["n3", "n5"])) == Filtered {
-    report: "line 2 n[1-2] x1 up\nline 1 n3 x1 a1\ndifferent 1 n3\nsilent 1 n4\nunsure 1 n5\nend\n",
-    left_out: 3,
+    report: "line 2 n[1-2] x1 up\nnoise 1 n3\nsilent 1 n4\nunsure 1 n5\nend\n",
+    left_out: 4,
   }
 }
 
-test "the noise that nodes keep doesn't hide the one that said something else" {
+test "noise doesn't hide the one node that said something else" {
   var record = record_of("n[1-3]")
   expect record.takes([post("n1", "a1\n"), post("n2", "a2\n"), post("n3", "a3\nECC error\n")])
-  expect record.summary_without(noise_of("a"), Set()).report.ends_with("different 1 n3\nend\n")
+  expect record.summary_without(noise_of("a"), Set()).report
+    == "line 1 n3 x1 ECC error\nnoise 2 n[1-2]\nend\n"
 }
 
 test "a line adds to the size unless another node sent it in the same place, and a repeat adds 16" {
