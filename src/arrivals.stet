@@ -220,7 +220,7 @@ fn State.find_ahead(edit self, number: Int, node: Str) -> Ahead? {
 // won't say, it may be any amount.
 fn most_unread(socket: net.ConnId) -> Int {
   :ok(:number(size)) = Sockets.get_option(socket, :receive_buffer) else return Int.max_value()
-  size + buffer_slack
+  size.checked_add(buffer_slack) else panic("a buffer's size fits in 32 bits")
 }
 
 fn State.note_read(edit self, number: Int, size: Size) {

@@ -20,6 +20,9 @@ pub fn split(input: [u8]) -> Split {
   claim result.used <= input.size and not input[result.used..].has('\n')
   claim input.size - result.used <= max_line_size + 1
 
+  // A line is only taken at its end, or for its length.
+  claim result.lines.is_empty() or input.has('\n') or input.size > max_line_size
+
   var lines = "", rest = input
   loop {
     // Two more bytes tell a line of the greatest size that ends with CR LF from a longer one.
