@@ -1,7 +1,7 @@
 # Notes
 
 ## Open questions
-- **Where should `summary without` put a node if every one of its lines contains one of the texts?** Here it keeps its first line, which N doesn't count, so that row does contain a text. With no row it would have to be `silent` though it spoke, `unsure` with no flood, or missing, against rules 4 and 8. Other nodes that sent that text still have it left out, so they aren't in that row's range. For `different`, it's a node that spoke and has no lines left. A new kind of row for such nodes would be shorter, but would change rule 8.
+None.
 
 ## Rules that must always hold
 1. Expanding a printed range gives exactly the nodes that I watch and that sent that line, with their leading zeros. Under a mask, they're those whose line gives that text.
@@ -11,13 +11,13 @@
 5. Nothing that a node prints can pass for the broker's own words, or control my terminal.
 6. Another operator who stops reading doesn't stop my reports. In a flood, it can delay the nodes that we both watch by 5 s.
 7. A connection that lingers, or never sends its first line, doesn't keep a node's new lines from me.
-8. In every report, each node that I watch is in exactly one of three places: the `line` rows, `silent` or `unsure`.
+8. In every report, each node that I watch is in exactly one place: the `line` rows, `silent`, `unsure` or, in `summary without`, `noise`.
 9. Joining a connection's pieces gives exactly what the node sent, in order, with nothing lost or shown twice, wherever the pauses fall.
 10. A summary gives each node exactly the lines that my reports have given it since the mark, in order and with every repeat. Only `summary without` may leave any out.
 11. Putting a node's name back for `\{name}`, and its timestamp for `\{time}`, gives exactly what it sent. Nothing that a node prints can pass for either.
 12. My masks and records change no text that another operator reads.
 13. A record never makes an agent wait for room, and never changes a live report.
-14. In `summary without`, every recorded line that contains none of the texts is still there, under exactly the nodes that sent it, in order and with every repeat.
+14. In `summary without`, every recorded line that contains none of the texts is still there, under exactly the nodes that sent it, in order and with every repeat. No other line is shown, and N counts them all.
 15. The texts apply to that one reply. My record, my live reports and my next plain `summary` still have every line.
 16. If I read promptly, a flood or another operator never costs me a line or my connection.
 

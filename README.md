@@ -66,6 +66,7 @@ An operator's window opens at the first line from a node that it watches. When t
 | `watching COUNT RANGE` | The selection is in force |
 | `line COUNT RANGE xN TEXT` | Each of these nodes sent TEXT, N times in a row |
 | `different COUNT RANGE` | More than half of the nodes that spoke sent exactly the same lines, and these sent something else |
+| `noise COUNT RANGE` | These sent lines, which were all left out. Only `summary without` has this row |
 | `silent COUNT RANGE` | These watched nodes sent no line in this window |
 | `unsure COUNT RANGE` | These have no line in this window either, but a flood may be keeping their lines waiting. They're the nodes that are being held back, or all that have no line if the window filled up |
 | `end` | The report is complete |
@@ -145,7 +146,7 @@ TEXTS is the rest of the line after `without` and one space. It has 1 to 16 text
 
 The first row says how many lines were left out, counting every node's and every repeat. Folding, repeat counts and `different` go by the lines that are left. The texts apply to that one reply, so the record and the live reports still have every line. In other ways it's like `summary`.
 
-**A node that sent nothing but noise keeps its first line,** since it isn't silent and has to be in some row. That line isn't counted as left out, and other nodes that sent it still have it left out. For `different`, all such nodes count as having spoken and said the same.
+A node whose lines were all left out is in the row `noise COUNT RANGE`. It's never different, silent or unsure, and the majority is counted among the nodes that have lines left.
 
 ## What's proved, and what isn't
 The claims about text use two short definitions that share no code with the broker. src/notation.stet says what a range or a selection means, and src/reading.stet says how a report is read.
@@ -161,8 +162,8 @@ The proofs don't rule out a panic, or running out of memory. A panic ends the co
 
 **Proved of a summary,** given the record that it's made from:
 - Reading its `line` rows gives each node exactly the lines that the record has for it, in order and with every repeat. Its ranges, its kinds of row and who is different, silent or unsure follow the rules for a report, even if nobody has spoken. That it folds as one window would is only tested.
-- `summary without` gives each node exactly its recorded lines that contain none of the texts, in order and with every repeat. A node with no such line gets its first line, once. So a row that contains a text may not show all who sent it, or how often.
-- In `summary without`, N is how many recorded lines the rows don't give. The same nodes are silent or unsure as in a plain summary, and `different` goes by the lines that contain none of the texts. Reading the texts from the command, writing N in the first row and how well the rest folds are only tested.
+- `summary without` gives each node exactly its recorded lines that contain none of the texts, in order and with every repeat. No `line` row's text contains any of them. A node is in `noise` exactly when it has recorded lines and none is left, and each watched node is in exactly one of the `line` rows, `noise`, `silent` or `unsure`.
+- In `summary without`, N is how many recorded lines the rows don't give. The same nodes are silent or unsure as in a plain summary, and `different` goes by the lines that are left, among the nodes that have any. Reading the texts from the command, writing N in the first row and how well the rest folds are only tested.
 - A record starts empty. Adding a window's lines puts exactly those after each node's earlier ones. That each reported window is added once, or else the record is dropped, is only tested.
 - A record's count of lines never passes 5,000,000, nor its size 48 MiB. That both are counted rightly, and that a record within the limits is kept, is only tested.
 - At most eight operators are listed as having records, and one is only refused when eight others are. That the list matches who has a record is only tested.

@@ -1,22 +1,13 @@
 // The nodes that a report points out. `transcripts` has all that each node sent in the window, and
 // no entry for a node that sent nothing.
 
-// A node in `held` may have sent lines that will be in a later window.
-pub fn silent<T>(watched: Set<Text>, transcripts: Map<Text, T>, held: Set<Text>) -> List<Text> {
+// The watched nodes that no line has come from. Those in `noisy` sent lines that were all left out.
+pub fn unheard<T>(watched: Set<Text>, transcripts: Map<Text, T>, noisy: Set<Text>) -> List<Text> {
   claim every node: Text {
-    result.has(node) == (watched.has(node) and not transcripts.has(node) and not held.has(node))
+    result.has(node) == (watched.has(node) and not transcripts.has(node) and not noisy.has(node))
   }
 
-  watched.keys().filter(node => not transcripts.has(node) and not held.has(node))
-}
-
-// The broker can't tell whether these were silent.
-pub fn unsure<T>(watched: Set<Text>, transcripts: Map<Text, T>, held: Set<Text>) -> List<Text> {
-  claim every node: Text {
-    result.has(node) == (watched.has(node) and not transcripts.has(node) and held.has(node))
-  }
-
-  watched.keys().filter(node => held.has(node) and not transcripts.has(node))
+  watched.keys().filter(node => not transcripts.has(node) and not noisy.has(node))
 }
 
 // How many nodes sent exactly these lines.

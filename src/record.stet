@@ -4,7 +4,7 @@
 import ./noise { Noise }
 import ./outliers
 import ./reading { credited_to, is_called, lines_of, rows_of }
-import ./report { Post, find_different, find_voices, gather, sent_by, split_lines }
+import ./report { Post, find_voices, gather, sent_by, split_lines }
 
 // A summary takes time and memory for every line, and much more for one that doesn't fold. So a
 // record's size counts the lines that no other node has sent in the same place. Each may need a row
@@ -199,6 +199,7 @@ pub fn Record.summary(self, held: Set<Text>) -> Text {
 
   claim result.ends_with("end\n") and rows.size > 0 and rows[rows.size - 1].kind == "end"
   claim every row in rows[..rows.size - 1] { report.is_labeled(row, @watched) }
+  claim every row in rows { row.kind != "noise" }
 
   voices = find_voices(@transcripts)
   prove every voice in voices {
@@ -206,7 +207,7 @@ pub fn Record.summary(self, held: Set<Text>) -> Text {
   }
 
   lines = voices.map(voice => voice.transcript.map(number => @texts.key_at(Int(number))[..]))
-  report.write(@watched, @transcripts, voices, lines, find_different(@transcripts, voices), held)
+  report.write(@watched, @transcripts, voices, lines, noisy: Set(), held: held)
 }
 
 pub data Filtered { report: Text, left_out: Size }
@@ -249,28 +250,42 @@ pub fn Record.summary_without(self, noise: Noise, held: Set<Text>) -> Filtered {
   claim result.report.ends_with("end\n") and rows.size > 0 and rows[rows.size - 1].kind == "end"
   claim every row in rows[..rows.size - 1] { report.is_labeled(row, @watched) }
 
-  var transcripts = @without(noise)
-  different = find_different(transcripts, find_voices(transcripts))
-
-  // A node that spoke can't be called silent or go unmentioned, so it needs a row.
-  for node, edit numbers in transcripts {
-    if numbers.is_empty() { numbers.push(@transcripts[node][0]) }
+  left = @without(noise)
+  noisy = Set.of(@transcripts.keys().filter(node => not left.has(node)))
+  prove every node: Text {
+    noisy.has(node) == (@transcripts.has(node) and not left.has(node))
   }
 
-  voices = find_voices(transcripts)
+  voices = find_voices(left)
   prove every voice in voices {
-    any _, numbers in transcripts { numbers == voice.transcript }
+    any _, numbers in left { numbers == voice.transcript }
   }
 
   lines = voices.map(voice => voice.transcript.map(number => @texts.key_at(Int(number))[..]))
-  text = report.write(@watched, transcripts, voices, lines, different, held)
-  prove every node, numbers in transcripts { credited_to(rows_of(text), node).size == numbers.size }
+  prove every speaker, voice in voices {
+    lines[speaker] == spelled(voice.transcript, @texts.keys())
+  }
+
+  prove every node, numbers in left {
+    any voice in voices { voice.transcript == numbers and voice.nodes.has(node) }
+  }
+
+  text = report.write(@watched, left, voices, lines, noisy, held)
+  prove every node, numbers in left {
+    credited_to(rows_of(text), node) == spelled(numbers, @texts.keys())
+  }
+
+  prove every node: Text {
+    credited_to(rows_of(text), node).size == (left.get(node)?.size else 0)
+  }
+
   proof sum_same(
     @transcripts.keys(),
-    node => @transcripts[node].size - transcripts[node].size,
+    node => @transcripts[node].size - (left.get(node)?.size else 0),
     node => @lines_from(node).size - credited_to(rows_of(text), node).size,
   )
-  left_out = @transcripts.keys().sum(node => @transcripts[node].size - transcripts[node].size)
+  left_out =
+    @transcripts.keys().sum(node => @transcripts[node].size - (left.get(node)?.size else 0))
   Filtered { report: text, left_out }
 }
 
@@ -286,7 +301,8 @@ fn Record.without(self, noise: Noise) -> Map<Text, List<Number>> {
   var left = Map<Text, List<Number>>()
   for node, numbers in @transcripts {
     proof filters_alike(numbers, @texts.keys(), is_noise, noise)
-    left[node] = numbers.filter(number => not is_noise[Int(number)])
+    kept = numbers.filter(number => not is_noise[Int(number)])
+    if not kept.is_empty() { left[node] = kept }
   }
 
   left
@@ -312,7 +328,7 @@ pub proof fn numbers_tell_lines_apart(record: Record, a: Text, b: Text) {
 }
 
 pub proof fn numbers_tell_lines_left_apart(record: Record, noise: Noise, a: Text, b: Text) {
-  require record.transcripts.has(a), record.transcripts.has(b)
+  require record.lines_left(noise, a).size > 0, record.lines_left(noise, b).size > 0
   claim (record.without(noise)[a] == record.without(noise)[b])
     == (record.lines_left(noise, a) == record.lines_left(noise, b))
 }

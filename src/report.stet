@@ -50,39 +50,50 @@ pub fn render(watched: Set<Text>, posts: [Frozen<Post>], held: Set<Text>) -> Tex
   // Whatever the nodes print, there's one `end`, and every other row has a true label.
   claim result.ends_with("end\n") and rows.size > 0 and rows[rows.size - 1].kind == "end"
   claim every row in rows[..rows.size - 1] { is_labeled(row, watched) }
+  claim every row in rows { row.kind != "noise" }
 
   transcripts = gather(posts)
   voices = find_voices(transcripts)
   lines = voices.map(voice => split_lines(voice.transcript))
-  write(watched, transcripts, voices, lines, find_different(transcripts, voices), held)
+  write(watched, transcripts, voices, lines, noisy: Set(), held: held)
 }
 
 // Writes the report of transcripts that may be kept in any form. `lines` has each voice's lines.
+// `noisy` has the nodes that have no transcript because all their lines were left out.
 pub fn write<T: Key + Copy>(
   watched: Set<Text>,
   transcripts: Map<Text, T>,
   voices: [Voice<T>],
   lines: [List<Str>],
-  different: [Text],
+  noisy: Set<Text>,
   held: Set<Text>,
 ) -> Text {
   proved require are_voices(transcripts, voices) and are_lines_for(lines, voices.size)
   proved require every node, _ in transcripts { watched.has(node) }
-  proved require every node in different { transcripts.has(node) }
+  proved require every node in noisy { watched.has(node) and not transcripts.has(node) }
   spec rows = rows_of(result)
   claim credits(rows, voices, lines)
   claim every node: Text { transcripts.has(node) or credited_to(rows, node).size == 0 }
   claim every row in rows {
-    if row.kind == "line" { keeps_together(row.range, transcripts) }
+    if row.kind == "line" {
+      keeps_together(row.range, transcripts) and is_among(row.text, lines)
+    }
   }
 
   claim every node: Text {
     is_called(rows, "line", node) == transcripts.has(node)
-      and is_called(rows, "silent", node)
-        == (watched.has(node) and not held.has(node) and not transcripts.has(node))
-      and is_called(rows, "unsure", node)
-        == (watched.has(node) and held.has(node) and not transcripts.has(node))
-      and is_called(rows, "different", node) == different.has(node)
+      and is_called(rows, "noise", node) == noisy.has(node)
+      and is_called(rows, "different", node) == outliers.is_different(transcripts, node)
+  }
+
+  claim every node: Text {
+    is_unheard = watched.has(node) and not transcripts.has(node) and not noisy.has(node)
+    is_called(rows, "silent", node) == (is_unheard and not held.has(node))
+      and is_called(rows, "unsure", node) == (is_unheard and held.has(node))
+  }
+
+  claim if noisy.is_empty() {
+    every row in rows { row.kind != "noise" }
   }
 
   claim result.ends_with("end\n") and rows.size > 0 and rows[rows.size - 1].kind == "end"
@@ -95,9 +106,11 @@ pub fn write<T: Key + Copy>(
     only_named_are_credited(line_rows, node)
   }
 
-  add_outliers(edit text, "different", different)
-  add_outliers(edit text, "silent", outliers.silent(watched, transcripts, held))
-  add_outliers(edit text, "unsure", outliers.unsure(watched, transcripts, held))
+  unheard = outliers.unheard(watched, transcripts, noisy)
+  add_outliers(edit text, "different", find_different(transcripts, voices))
+  add_outliers(edit text, "noise", noisy.keys())
+  add_outliers(edit text, "silent", unheard.filter(node => not held.has(node)))
+  add_outliers(edit text, "unsure", unheard.filter(node => held.has(node)))
   add_end(edit text)
   text
 }
@@ -106,6 +119,12 @@ pub fn write<T: Key + Copy>(
 pub spec fn are_lines_for(lines: [List<Str>], voice_count: Int) -> Bool {
   lines.size == voice_count and every said in lines {
     said.size > 0 and every line in said { not line.has('\n') }
+  }
+}
+
+spec fn is_among(text: [u8], lines: [List<Str>]) -> Bool {
+  any said in lines {
+    any line in said { line.bytes == text }
   }
 }
 
@@ -120,6 +139,7 @@ pub spec fn credits<T>(rows: [Row], voices: [Voice<T>], lines: [List<Str>]) -> B
 pub spec fn is_labeled(row: Row, watched: Set<Text>) -> Bool {
   ((row.kind == "line" and row.times >= 1)
       or row.kind == "different"
+      or row.kind == "noise"
       or row.kind == "silent"
       or row.kind == "unsure")
     and row.count is some(count)
@@ -214,7 +234,7 @@ pub fn find_voices<T: Key + Copy>(transcripts: Map<Text, T>) -> List<Voice<T>> {
   voices
 }
 
-pub fn find_different<T: Key + Copy>(transcripts: Map<Text, T>, voices: [Voice<T>]) -> List<Text> {
+fn find_different<T: Key + Copy>(transcripts: Map<Text, T>, voices: [Voice<T>]) -> List<Text> {
   proved require are_voices(transcripts, voices)
   claim every node: Text { result.has(node) == outliers.is_different(transcripts, node) }
 
@@ -232,6 +252,7 @@ fn write_lines<T: Key + Copy>(
   proved require are_voices(transcripts, voices) and are_lines_for(lines, voices.size)
   claim is_whole(result) and every row in rows_of(result) { is_line_row(row, transcripts) }
   claim credits(rows_of(result), voices, lines)
+  claim every row in rows_of(result) { is_among(row.text, lines) }
 
   groups = fold(lines, plan(lines, voices.map(voice => voice.nodes.size)))
 
