@@ -1088,6 +1088,22 @@ fn record_output(commands: Str, outputs: [Str]) {
   expect receive("ann").ends_with("end\n")
 }
 
+test "nodes that start a boot again don't have it repeated, in a report or in a summary" {
+  with_window("500ms", () => {
+    nodes: List<Str> = ["n1", "n2", "n3", "n4", "n5", "n6", "n7"]
+    steps = List.filled_by(8, i => "s{i + 1}")
+    sent = List.filled_by(7, i => steps[..i + 1] + steps)
+    _ = send("ann", "watch n[1-7]\nmark\n")
+    for i, node in nodes { _ = send(node, "node {node}\n{sent[i].join("\n")}\n") }
+
+    report = receive("ann")
+    expect report.count("line ") == 15 and not report.contains("different")
+    expect report.ends_with(steps.map(step => "line 7 n[1-7] x1 {step}\n").join("") + "end\n")
+    expect check_summaries(report, nodes) == sent
+    expect send("ann", "summary\n") == "summary\n{report}"
+  })
+}
+
 test "without the noise, a summary finds the different node, and the next plain one is as before" {
   with_window("300ms", () => {
     between: List<Str> = ["", "audit: 17\n", "audit: 18\naudit: 18\n", "ECC error\n"]

@@ -112,6 +112,12 @@ def known_noise():
     assert rows[1001:] == ["different 2 n[0042,0077]", "silent 1 n0100"]
 
 
+def restarts():
+    """Ninety nodes get partway, and start again."""
+    sent = {node: STEPS[:10 * j if j <= 90 else 0] + STEPS for j, node in enumerate(NODES, 1)}
+    assert boot(sent)[1900:] == ["different 90 n[0001-0090]"]
+
+
 def no_two_alike():
     """Each node has ten lines of its own, and takes two steps in the other order."""
     rng = random.Random(2)
@@ -190,7 +196,7 @@ def main():
         return
     resource.setrlimit(resource.RLIMIT_NOFILE, (8192, most_files))
     for case in [
-        one_bad_node, known_noise, no_two_alike, idle_cluster, both_limits, longest_search,
+        one_bad_node, known_noise, restarts, no_two_alike, idle_cluster, both_limits, longest_search,
         eight_large_records, short_name,
     ]:
         with start_broker("--window", "300ms", environment=ENVIRONMENT):
