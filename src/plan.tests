@@ -104,3 +104,28 @@ test "speakers who follow one script take no more rows than it has, whatever the
   weights = List.filled_by(transcripts.size, _ => Size(1 + rng.below(100)))
   expect fold(transcripts, plan(transcripts, weights)).size <= script.size
 }
+
+test "if one speaker's lines include everyone's, in order, there are no more rows than it has lines" (
+  script: List<Word>,
+  seed: u32,
+) {
+  var rng = random.new(seed), transcripts = List<List<Str>>()
+  lines = script.map(word => word.name[..])
+  for _ in 0..rng.below(10) { transcripts.push(lines.filter(_ => rng.below(3) > 0)) }
+
+  transcripts.insert(rng.below(transcripts.size + 1), lines)
+  weights = List.filled_by(transcripts.size, _ => Size(1 + rng.below(100)))
+  expect fold(transcripts, plan(transcripts, weights)).size <= script.size
+}
+
+test "however far each speaker got before it began again, there are no more rows than one has lines" (
+  step_count: u8,
+  speakers: List<(u8, u8)>,
+) {
+  script = List.filled_by(step_count % 30 + 1, i => "step {i}")
+  steps = script.map(step => step[..])
+  transcripts = speakers.map(((got, _)) => steps[..Int(got) % (steps.size + 1)] + steps)
+  weights = speakers.map(((_, weight)) => Size(Int(weight) + 1))
+  most_lines = transcripts.map(lines => lines.size).max() else 0
+  expect fold(transcripts, plan(transcripts, weights)).size <= most_lines
+}
