@@ -76,6 +76,8 @@ An operator's window opens at the first line from a node that it watches. When t
 | `error REASON` | A refused selection, `mask`, `mark` or `summary` changes nothing. Any other error closes the connection |
 | `bye` | The broker is stopping |
 
+Folding isn't always the shortest. But if one node's lines include every other node's, in order, a report or a summary has no more `line` rows than that node has lines. That covers a boot that some nodes begin twice. Otherwise there's no such limit: if some nodes restart and another prints a line of its own, the same step can take many rows.
+
 In TEXT, a backslash is written `\\`. Control characters other than tabs, and bytes that aren't UTF-8, are written as in `\x1b`. NOTES.md has the limits, and what happens in a flood.
 
 ## Masks and summaries

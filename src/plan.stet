@@ -2,7 +2,8 @@
 //
 // The shortest plan is NP-hard to find, so this is greedy. A line is *ready* when everyone who has
 // yet to say it has it next, and saying it then costs nobody a chance to share it. When no line is
-// ready, it has to guess. Each way of guessing is poor on some input, so it tries both.
+// ready, it has to guess. Each way of guessing is poor on some input, so it tries both. Both are
+// poor when speakers begin again, but then the longest transcript is a plan for them all.
 
 // Which line goes first when none is ready.
 type Guess =
@@ -53,8 +54,38 @@ pub fn plan(transcripts: [List<Str>], weights: [Size]) -> List<List<Size>> {
 
   first = draft(transcripts, weights, :earliest)
   if not first.has_guessed { return first.steps }
-  second = draft(transcripts, weights, :repeated)
-  if second.row_count < first.row_count { second.steps } else { first.steps }
+  best = shorter(first, draft(transcripts, weights, :repeated))
+  longest = transcripts.max_by(lines => lines.size) else panic("a guess needs speakers")
+  if best.row_count <= longest.size { return best.steps }
+  follow(longest, transcripts) else best.steps
+}
+
+fn shorter(take first: Draft, take second: Draft) -> Draft {
+  if second.row_count < first.row_count { second } else { first }
+}
+
+// A step for each line of `script`, or none unless it has all of each speaker's lines, in order. It
+// works back from the end, so a boot that was begun again is shared where it ran to its end.
+fn follow(script: [Str], transcripts: [List<Str>]) -> List<List<Size>>? {
+  var lines_left = transcripts.map(lines => lines.size), waiting = Map<Str, List<Size>>()
+  for speaker, lines in transcripts {
+    if lines.last() is some(line) { waiting.get_or_insert(line, []).push(speaker) }
+  }
+
+  var steps = List<List<Size>>()
+  for _, line in reverse script {
+    speakers = (waiting.swap_remove(line) else []).sorted()
+    for speaker in speakers {
+      lines_left[speaker] -= 1
+      earlier = transcripts[speaker].get(lines_left[speaker] - 1) else continue
+      waiting.get_or_insert(earlier, []).push(speaker)
+    }
+
+    steps.push(speakers)
+  }
+
+  steps.reverse()
+  if waiting.is_empty() { steps } else { none }
 }
 
 fn draft(transcripts: [List<Str>], weights: [Size], guess: Guess) -> Draft {
