@@ -19,7 +19,7 @@ None.
 13. A record never makes an agent wait for room, and never changes a live report.
 14. In `summary without`, every recorded line that contains none of the texts is still there, under exactly the nodes that sent it, in order and with every repeat. No other line is shown, and N counts them all.
 15. The texts apply to that one reply. My record, my live reports and my next plain `summary` still have every line.
-16. If I read promptly, a flood or another operator never costs me a line or my connection.
+16. If I read promptly, a flood or another operator never costs me a line or my connection, if the broker has the memory that README.md asks for.
 
 ## Other rules
 - If more than half of the nodes that spoke in a window sent exactly the same lines, the others that spoke are different. If there's no such majority, as when each node prints its own address, nobody is pointed out, and only the labels show who said what.
@@ -43,7 +43,7 @@ None.
 - All open windows and unsent reports share a fifth of the broker's memory limit. A line takes room for each operator who watches it, and each read from an agent takes 128 bytes more.
 - A window is full at 64 MiB, or as soon as it's as large as what's left of that room, but never below 256 KiB. In 1 GiB, a lone operator's flood gets 64 MiB, sixteen operators' get 6 to 12 MiB each, and 256 operators' get 400 to 800 KiB each, even if they watch the same nodes.
 - A full window closes early. Until its operator has taken it, the agents of its nodes are slowed down, and lose nothing. Its report calls nobody silent, so every watched node with no line in it is unsure.
-- An operator's connection is reset if its next window has been full for 5 s and it still hasn't read the last report, or if it reads nothing of a report for 60 s. A report that's cut off has no `end`.
+- An operator's connection is reset if its next window has been full for 5 s and it still hasn't read the last report, or if it reads nothing of a report for 60 s, or sooner if memory is low, as README.md says. With many operators, one burst can fill a window. A report that's cut off has no `end`.
 - Making a report takes memory. A window that gets none for 2 s is reported in smaller parts, each as if it had filled up. If a part of 256 KiB, or of one read, gets none for 30 s, its operator is told that the broker is full and is disconnected. That takes less memory than README.md asks for.
 - `mask` with no word or with several is refused, and so is `mark` with any, or `summary` with anything but `without TEXTS`. The connection stays open.
 - A connection whose first line is `mask`, `mark` or `summary` is an operator's. The command is refused, since there's no selection, and the connection stays open and has one of the 256 places.

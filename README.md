@@ -37,6 +37,10 @@ end
 
 Allow the broker 1.5 open files and 200 KB of memory for each connection, and no less than 512 MiB in all. For 4,096 nodes, that's `ulimit -n 6400` and 1 GiB. Large [records](#masks-and-summaries) need at least 1 GiB too, however few the nodes. A full broker turns new agents and operators away, and those agents' nodes are called silent.
 
+- **A lingering connection counts toward memory and files** until TCP finds that it's dead, which takes 100 to 200 s. So allow for two connections a node if the whole cluster may lose power. After a power cycle, 4,096 nodes were all heard in 2 GiB, but only 1,364 in 1 GiB.
+- **Very large selections need more memory,** about 14 MiB for each operator who watches 250,000 short names. In 1 GiB, the 53rd such operator is reset with no `error`, and fewer than that can take the memory that agents and reports need.
+- **An operator who pauses can be reset early when memory is low,** after as little as 2 s of reading nothing of a large report.
+
 ## The protocol
 Lines end with LF or CR LF. A connection's first line says what it is.
 
@@ -153,7 +157,7 @@ A node whose lines were all left out is in the row `noise COUNT RANGE`. It's nev
 ## What's proved, and what isn't
 The claims about text use two short definitions that share no code with the broker. src/notation.stet says what a range or a selection means, and src/reading.stet says how a report is read.
 
-The proofs don't rule out a panic, or running out of memory. A panic ends the connection that it happens in. If that's an agent's, the lines that it hadn't handed over are lost, and no operator is told. A flood on several operators' nodes can cause that, as REVIEWS.md shows.
+The proofs don't rule out a panic, or running out of memory. A panic ends the connection that it happens in. If that's an agent's, the lines that it hadn't handed over are lost, and no operator is told. That a flood stays within the memory that's asked for above is only tested.
 
 **Proved of a report's text,** given its window's lines after masking:
 - Reading the `line` rows gives each node exactly the lines that it sent in the window, in order and with every repeat. Nodes that sent the same lines throughout are always in the same rows. How well other nodes' lines fold is only tested.
@@ -171,7 +175,7 @@ The proofs don't rule out a panic, or running out of memory. A panic ends the co
 - At most eight operators are listed as having records, and one is only refused when eight others are. That the list matches who has a record is only tested.
 
 **Proved of the rest:**
-- Lines that an agent hands over go once to the end of the window of each operator who watches that node, and to no other. Closing a window gives all of its lines in order, with the selection and the mask that they were collected under. No operator's joining, leaving, report, new selection, mask or record changes another's window. That the connections make these calls, at the right times, and send the report is only tested.
+- Lines that an agent hands over go once to the end of the window of each operator who watches that node, and to no other. Closing a window gives all of its lines in order, with the selection and the mask that they were collected under. Halving a closed window keeps its lines and their order. No operator's joining, leaving, report, new selection, mask or record changes another's window. That the connections make these calls, at the right times, and send the report is only tested.
 - A selection that's accepted holds a node exactly when the last term that mentions it adds it, with leading zeros as described above. Which selections are refused, and reading the racks file, are only tested.
 - The lines that an agent hands over have no ASCII control character but the tab. That they and their pieces join up to what the node sent, with nothing lost or repeated, is only tested, and so are Unicode's control characters.
 - An agent hands over nothing until it has waited for its turn. It only waits for an earlier connection that's still there and may be its node's, so agents never wait for each other in a circle. That it waits for every connection that it should, and is woken afterward, is only tested.
@@ -189,6 +193,9 @@ These scripts test the built broker:
 |-|-|
 | test/load.py | 4,096 agents, 256 operators, the largest selection, a cluster that stops at its prompts, a flood and a burst that overflows a window. It reads the reports with a separate expander |
 | test/reconnect.py | Agents that connect again and again |
+| test/last_words.py | Nodes that close and connect again, while the broker is suspended or flooded |
 | test/pauses.py | Unfinished lines, while the broker is suspended or slowing an agent |
-| test/memory.py | Too little memory to make all the reports at once, for operators who watch the same node |
+| test/memory.py | Too little memory to make all the reports at once, a whole window's report, or a summary |
+| test/floods.py | Floods in 1 GiB, on many operators' nodes, beside stalled operators, and with eight records of one boot |
+| slow/any_flood.py | Floods of random shapes. It takes about five minutes, so run it by hand |
 | test/boot.py | Whole boots and the largest records in 1 GiB, and the 10 s that a boot's summary may take, with its noise or without |
