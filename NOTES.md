@@ -1,39 +1,28 @@
 # Notes
 
-## Open questions
-None.
-
 ## Rules that must always hold
+"I" is an operator.
+
 1. Expanding a printed range gives exactly the nodes that I watch and that sent that line, with their leading zeros. Under a mask, they're those whose line gives that text.
-2. I read each node's lines in the order in which it sent them, unfinished last words included, also across connections that follow one another, and lose none.
-3. A line that a node repeats is counted each time. While I'm connected, I miss no line of a node that I watch.
-4. A node is called silent exactly when I watch it and it sent no line in the window, or for a summary since the mark, unless a flood may be holding its lines back, and then it's `unsure`. It's called different only when it departs from what most nodes said.
-5. Nothing that a node prints can pass for the broker's own words, or control my terminal.
-6. Another operator who stops reading doesn't stop my reports. In a flood, it can delay the nodes that we both watch by 5 s.
-7. A connection that lingers, or never sends its first line, doesn't keep a node's new lines from me.
-8. In every report, each node that I watch is in exactly one place: the `line` rows, `silent`, `unsure` or, in `summary without`, `noise`.
-9. Joining a connection's pieces gives exactly what the node sent, in order, with nothing lost or shown twice, wherever the pauses fall.
-10. A summary gives each node exactly the lines that my reports have given it since the mark, in order and with every repeat. Only `summary without` may leave any out.
-11. Putting a node's name back for `\{name}`, and its timestamp for `\{time}`, gives exactly what it sent. Nothing that a node prints can pass for either.
-12. My masks and records change no text that another operator reads.
-13. A record never makes an agent wait for room, and never changes a live report.
-14. In `summary without`, every recorded line that contains none of the texts is still there, under exactly the nodes that sent it, in order and with every repeat. No other line is shown, and N counts them all.
-15. The texts apply to that one reply. My record, my live reports and my next plain `summary` still have every line.
-16. If I read promptly, a flood or another operator never costs me a line or my connection, if the broker has the memory that README.md asks for.
+2. While I'm connected, I lose no line of a node that I watch. I read its lines in the order in which it sent them, with every repeat and any unfinished last words, also across connections that follow one another. Joining a connection's pieces gives exactly what it sent, with nothing shown twice, wherever the pauses fall. If I read promptly, and the broker has the memory that README.md asks for, a flood or another operator never costs me a line or my connection.
+3. In every report, each node that I watch is in exactly one place: the `line` rows, `silent`, `unsure` or, in `summary without`, `noise`. It's silent exactly when it sent no line in the window, or for a summary since the mark, unless a flood may be holding its lines back, and then it's unsure. It's called different only when it departs from what most nodes said.
+4. Nothing that a node prints can pass for the broker's own words, `\{name}` and `\{time}` included, or control my terminal.
+5. Putting a node's name back for `\{name}`, and its timestamp for `\{time}`, gives exactly what it sent.
+6. Another operator's masks and records change no text that I read. One who stops reading doesn't stop my reports, though in a flood it can delay the nodes that we both watch by 5 s.
+7. While the broker has room for another connection, one that lingers, or never sends its first line, doesn't keep a node's new lines from me.
+8. A summary gives each node exactly the lines that my reports have given it since the mark, in order and with every repeat. Only `summary without` leaves any out. It leaves out exactly those that contain one of its texts, and N counts them all. That's for one reply, so my record, my live reports and my next plain `summary` still have every line.
+9. Keeping a record never makes an agent wait for room, and never changes a live report.
 
 ## Other rules
-- If more than half of the nodes that spoke in a window sent exactly the same lines, the others that spoke are different. If there's no such majority, as when each node prints its own address, nobody is pointed out, and only the labels show who said what.
-- A node has stayed silent after one window in which another watched node spoke. A node that has never connected is silent too.
+- A node that has never connected is silent, like any other that sent no line.
 - Each window is judged alone, even if a node is only late. If ten nodes print the same lines and two are 100 ms behind as the window closes, those two are called different, and the other eight are silent in the next report. A summary judges all the lines since the mark together.
 - A flood slows nodes down and drops nothing. So it can make a calm node's line many seconds late.
 - Operators have no places kept for them. They share the broker's connections with the agents, so a broker that's full of agents can't be watched.
-- There's no sign-in. Anyone who can reach the port may watch, or publish under any node's name.
 - An operator sees no lines from before its `watch`. A window with no lines gives no report.
-- Lines fold only when their texts are the same, once the operator's mask has been applied.
 - A CR that's a connection's last byte ends a line, as CR LF does. So `abc` and CR, a pause and then a close give `abc\` and an empty line.
 - Each node's order is kept, but the rows don't show which of two nodes spoke first. If nodes disagree about the order, a line may take more than one row.
 - An accepted `watch`, `mask`, `mark` or `summary`, an operator's end of input and a shutdown each close the open window early and report it. Lines that the broker reads after a shutdown has done that aren't reported. Nor is what's still held of an unfinished line, or a report that it can't deliver in about 4 s.
-- Several connections may have the same node's name, as after a reboot. README.md says when their order is kept. An earlier connection that's still open, and has unread input that may be the same node's, delays a new one's first lines until that has been read. If it keeps sending, that's as much as its socket's buffer holds, and 256 KiB more. One whose piece is overdue delays them until it has been passed on.
+- An earlier connection that's still open, and has unread input that may be the same node's, delays a new one's first lines until that has been read. If it keeps sending, that's as much as its socket's buffer holds, and 256 KiB more. One whose piece is overdue delays them until it has been passed on.
 - If the broker is full while some connections are waiting for earlier ones, new clients wait to be accepted and aren't turned away. A shutdown drops those.
 - The 2 s before an unfinished line is shown count from when the broker last read from its connection. A piece that's held back in a flood isn't cut until there's room for it, so if the rest of its line or the connection's end has come by then, there's no cut.
 - A line of over 8,192 bytes is passed on in pieces. Each piece but the last ends with a lone backslash.
@@ -48,7 +37,7 @@ None.
 - `mask` with no word or with several is refused, and so is `mark` with any, or `summary` with anything but `without TEXTS`. The connection stays open.
 - A connection whose first line is `mask`, `mark` or `summary` is an operator's. The command is refused, since there's no selection, and the connection stays open and has one of the 256 places.
 - The texts of `summary without` are measured and compared as the bytes that I sent, even if they aren't UTF-8. A text may match part of an escape or of a mask, so `name` matches `\{name}`.
-- Making a summary delays my next report, whose window stays open until the summary has been sent. If a flood fills that window meanwhile, its agents are slowed. Rule 13 is about keeping the record.
+- Making a summary delays my next report, whose window stays open until the summary has been sent. If a flood fills that window meanwhile, its agents are slowed.
 - Large records share the limit in README.md. The one that gives way is the next of over 4 MiB to have lines added, so another operator's record can cause mine to be dropped.
 - A record that has been dropped for its size isn't one of the eight.
 - A summary calls a node unsure just as a report of the window that it closes would, even if that window has no lines. A flood that's over makes nobody unsure.
