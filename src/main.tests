@@ -1,5 +1,6 @@
 // These tests run the real main on a simulated network and clock, so a wait takes no time and a
 // race can be repeated.
+import net
 import tasks
 import server/scenarios {
   checkpoint, close, main_host, send_sigterm, start, wait, write_bytes, write_bytes_until,
@@ -152,6 +153,19 @@ test "a line is cut at a long pause, and not at several short ones" {
     for part in ["a", "b", "c", "d\n"] { _ = send("n1", part, 1s) }
 
     expect receive_all("ann") == reports_of(["abcd"])
+  })
+}
+
+test "a node that keeps showing progress with CRs alone is silent until its line ends" {
+  with_window("1h", () => {
+    connect_agents(["n1"])
+    _ = send("ann", "watch n1\nmark\n")
+    for percent in 1..=4 { _ = send("n1", "\r{percent}%", 1s) }
+
+    expect send("ann", "summary\n") == "summary\nsilent 1 n1\nend\n"
+    _ = send("n1", "\n")
+    report = `line 1 n1 x1 \x0d1%\x0d2%\x0d3%\x0d4%` + "\nend\n"
+    expect send("ann", "summary\n") == "{report}summary\n{report}"
   })
 }
 
@@ -433,6 +447,24 @@ test "the broker doesn't start with a bad racks file" {
   )
 }
 
+test "a racks file that can't be read stops the broker with 1, and a bad option with 2" {
+  (option, value, code) =
+    each(("--racks", "missing.txt", 1), ("--racks", "racks.txt", 1), ("--window", "soon", 2))
+  not_utf8 = concat(["rack1 n1 # ", [0xff], "\n"])
+  scenarios.run(
+    main,
+    autostart: false,
+    settings: ["--listen", "127.0.0.1:8090", option, value],
+    files: [("racks.txt", not_utf8[..])],
+    () => {
+      since = checkpoint()
+      start([])
+      expect since.exit_codes() == [code]
+      expect not since.output().contains("listening on")
+    },
+  )
+}
+
 test "a new selection first reports what the old one had collected" {
   with_server(() => {
     connect_agents(["n1", "n2", "n3"])
@@ -481,6 +513,17 @@ test "an unknown or endless command closes the connection, after the last report
   })
 }
 
+test "a word too many after `mark` is only refused, but a mistyped command closes the connection" {
+  with_window("1h", () => {
+    _ = send("ann", "watch n1\nmark\n")
+    _ = send("n1", "node n1\nup\n")
+    expect send("ann", "mark now\n") == "error that command is just one word\n"
+    reply = write_bytes("ann", each("sumary\n", "watch\n", "watch n1, n2\n"), 1s)
+    expect reply.bytes() == "line 1 n1 x1 up\nend\nerror expected `watch SELECTION`\n"
+    expect reply.is_closed()
+  })
+}
+
 test "a command can be exactly 1 MiB long" {
   with_server(() => {
     _ = send("ann", "watch n1\n")
@@ -517,6 +560,18 @@ test "a shutdown reports the open window, and waits for nobody" {
   })
 }
 
+test "a shutdown doesn't report what's still held of an unfinished line" {
+  with_window("1h", () => {
+    _ = send("ann", "watch n[1-2]\n")
+    _ = send("n1", "node n1\nup\n")
+    _ = send("n2", "node n2\nlogin: ", 500ms)
+    since = checkpoint()
+    send_sigterm()
+    expect since.exit_codes() == [0]
+    expect receive("ann") == "line 1 n1 x1 up\nsilent 1 n2\nend\nbye\n"
+  })
+}
+
 test "a bad selection is refused with the reason" {
   with_server(() => {
     expect send("ann", "watch n[3-1]\n") == "error a range looks like n[001-016,020]\n"
@@ -536,6 +591,19 @@ test "a bad first line closes the connection" {
     refusal = write_bytes("agent", "node n[1-2]\nup\n", 1s)
     expect refusal.bytes() == "error a name is 1 to 64 letters, digits, `-`, `_` or `.`\n"
     expect refusal.is_closed()
+  })
+}
+
+test "a connection whose first command was refused is one of the 256 operators" {
+  with_window("1h", () => {
+    for i in 0..256 {
+      expect send("operator-{i}", "mark\n") == "error send `watch SELECTION` first\n"
+    }
+
+    reply = write_bytes("late", "watch n1\n", 1s)
+    expect reply.bytes() == "error too many operators\n"
+    expect reply.is_closed()
+    expect send("operator-0", "watch n1\n") == "watching 1 n1\n"
   })
 }
 
@@ -830,6 +898,22 @@ test "a mask goes by what the node sent, in a line or in a piece" {
 
     _ = send("x1b", "\x1b\n")
     expect receive("ann") == "line 1 x1b x1 \\x1b\nsilent 1 n1\nend\n"
+  })
+}
+
+test "a name or a timestamp straight after a color code or a CR isn't masked" {
+  with_window("1h", () => {
+    // A named connection can't end its input and go on reading.
+    operator = net.connect("127.0.0.1", 8090)
+    operator.add("watch n1\nmask time,name\n".bytes)
+    wait(10ms)
+    _ = send("n1", "node n1\n\x1b[1mn1\n\r[1.5] n1\n")
+    _ = Net.shutdown(operator)
+    var reply = List<u8>()
+    while operator.next() is some(bytes) { reply.extend(bytes) }
+
+    expect reply.utf8_lossy()
+      == "watching 1 n1\nmasking time,name\n" + rows_of_n1([`\x1b[1mn1`, `\x0d[1.5] \{name}`])
   })
 }
 
@@ -1144,6 +1228,17 @@ test "a text is looked for in the masked and escaped line" {
       == "summary without 2\n{rows_of_n1([`\{time} ready`])}"
     expect send("ann", "summary without 1.0\n")
       == "summary without 0\n{rows_of_n1([`\{time} \{name} up`, `\{time} ready`, `\x1b[0m`])}"
+  })
+}
+
+test "a text can match part of a mask or of an escape" {
+  with_window("1h", () => {
+    _ = send("ann", "watch n[1-3]\nmask name\nmark\n")
+    _ = send("n1", "node n1\nn1 up\n")
+    _ = send("n2", "node n2\n\x1b[0m\nReady\n")
+    expect send("ann", "summary without name|x1b\n")
+      == "line 1 n1 x1 \\\{name} up\nline 1 n2 x1 \\x1b[0m\nline 1 n2 x1 Ready\nsilent 1 n3\nend\n"
+        + "summary without 2\nline 1 n2 x1 Ready\nnoise 1 n1\nsilent 1 n3\nend\n"
   })
 }
 
