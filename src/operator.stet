@@ -3,10 +3,12 @@ import cores
 import shared_state
 import tasks
 import server/listener
+import ./command
 import ./hub { ClosedWindow, Hub, OperatorId }
 import ./mask { Mask }
 import ./noise { Noise }
 import ./record { Filtered, Growth, Record }
+import ./refusal { Refusal }
 import ./selection { Racks }
 
 pub const max_command_size = 1 << 20
@@ -36,57 +38,34 @@ type Session {
 
 type Recording = unmarked | kept(Record) | outgrown
 
-// Why a command wasn't carried out. It has changed nothing, and the connection stays open.
-type Refusal { reason: Text }
-
 pub fn serve(edit connection: listener.Connection, first_command: Str, racks: Racks) {
   id = shared_state.change(Hub, (state, _) => state.join())
     else return connection.send("error too many operators\n")
   seat = Seat { id }
   var session = Session { id: seat.id }, line = copy first_command.bytes
   loop {
-    is_known = session.carry_out(edit connection, line, racks) catch Refusal { reason } {
-      send(edit connection, id, "error {reason}\n")
-      true
-    }
+    session.carry_out(edit connection, line, racks) catch Refusal(reason) {
+      reply = "error {reason.message()}\n"
+      if reason is :not_a_command {
+        session.report_window(edit connection)
+        return send(edit connection, id, reply)
+      }
 
-    if not is_known {
-      session.report_window(edit connection)
-      return send(edit connection, id, "error expected `watch SELECTION`\n")
+      send(edit connection, id, reply)
     }
 
     line = session.report_until_command(edit connection)
   }
 }
 
-// Returns false if the line isn't a command.
-fn Session.carry_out(
-  edit self,
-  edit connection: listener.Connection,
-  line: [u8],
-  racks: Racks,
-) -> Bool {
-  match line.utf8_lossy().words().list() {
-    [] => {}
-    ["watch", text] => @watch(edit connection, text, racks)
-    ["mask" | "mark" | "summary", ..] if @watched is none => {
-      fail Refusal { reason: "send `watch SELECTION` first" }
-    }
-    ["mask", word] if mask.parse(word) is some(chosen) => @set_mask(edit connection, chosen)
-    ["mask", ..] => fail Refusal { reason: "a mask is `time`, `name`, `time,name` or `none`" }
-    ["mark"] => @mark(edit connection)
-    ["mark", ..] => fail Refusal { reason: "that command is just one word" }
-    ["summary"] => @summarize(edit connection, without: none)
-    ["summary", "without", ..] => {
-      rest = line.cut_bytes("without").1 else panic("the line has that word")
-      chosen = noise.parse(rest) else fail Refusal { reason: noise.rule }
-      @summarize(edit connection, without: chosen)
-    }
-    ["summary", ..] => fail Refusal { reason: "send `summary` or `summary without TEXTS`" }
-    else => return false
+fn Session.carry_out(edit self, edit connection: listener.Connection, line: [u8], racks: Racks) {
+  match command.parse(line, has_selection: @watched is not none) {
+    :blank => {}
+    :watch(text) => @watch(edit connection, text, racks)
+    :mask(chosen) => @set_mask(edit connection, chosen)
+    :mark => @mark(edit connection)
+    :summary(without) => @summarize(edit connection, without)
   }
-
-  true
 }
 
 fn Session.watch(edit self, edit connection: listener.Connection, text: Str, racks: Racks) {
@@ -94,7 +73,7 @@ fn Session.watch(edit self, edit connection: listener.Connection, text: Str, rac
     parsed = selection.parse(text, racks)
     (Frozen.of(parsed), selection.format(parsed))
   }) catch selection.Error(e) {
-    fail Refusal { reason: e.message() }
+    fail Refusal.bad_selection(e)
   }
 
   @end_record(:unmarked)
@@ -117,7 +96,7 @@ fn Session.set_mask(edit self, edit connection: listener.Connection, chosen: Mas
 
 fn Session.mark(edit self, edit connection: listener.Connection) {
   if not shared_state.change(Hub, (state, _) => state.allow_record(@id)) {
-    fail Refusal { reason: "too many operators have records" }
+    fail Refusal.too_many_records
   }
 
   // If the open window outgrew the earlier record, that would give up the new one's place.
@@ -135,8 +114,8 @@ fn Session.end_record(edit self, take reason: Recording) {
 fn Session.kept_record(self) -> read Record {
   match @recording {
     :kept(record) => record
-    :unmarked => fail Refusal { reason: "there's no record, so send `mark` first" }
-    :outgrown => fail Refusal { reason: "the record grew too large, and was dropped" }
+    :unmarked => fail Refusal.no_record
+    :outgrown => fail Refusal.record_outgrown
   }
 }
 
@@ -263,7 +242,7 @@ fn wait_for_summary_memory(edit connection: listener.Connection, id: OperatorId,
   if gets_memory(edit connection, size, start + patience) { return }
   note_unsent(id, size)
   if gets_memory(edit connection, size, start + max_memory_wait) { return note_unsent(id, 0) }
-  fail Refusal { reason: "there isn't enough memory for a summary now" }
+  fail Refusal.no_memory
 }
 
 // This keeps asking, and never stands in the listener's line. There it would hold up the reports
