@@ -7,7 +7,8 @@ import ./command
 import ./hub { ClosedWindow, Hub, OperatorId }
 import ./mask { Mask }
 import ./noise { Noise }
-import ./record { Filtered, Growth, Record }
+import ./record { Filtered }
+import ./recorder { Recorder }
 import ./refusal { Refusal }
 import ./selection { Racks }
 
@@ -30,19 +31,13 @@ fn leave(id: OperatorId) {
 }
 
 // What an operator has asked for. Only its own task has this, so it can't affect another's reports.
-type Session {
-  id: OperatorId,
-  watched: Frozen<Set<Text>>? = none,
-  recording: Recording = :unmarked,
-}
-
-type Recording = unmarked | kept(Record) | outgrown
+type Session { id: OperatorId, watched: Frozen<Set<Text>>? = none, recorder: Recorder }
 
 pub fn serve(edit connection: listener.Connection, first_command: Str, racks: Racks) {
   id = shared_state.change(Hub, (state, _) => state.join())
     else return connection.send("error too many operators\n")
   seat = Seat { id }
-  var session = Session { id: seat.id }, line = copy first_command.bytes
+  var session = Session { id: seat.id, recorder: Recorder(id) }, line = copy first_command.bytes
   loop {
     session.carry_out(edit connection, line, racks) catch Refusal(reason) {
       reply = "error {reason.message()}\n"
@@ -76,7 +71,7 @@ fn Session.watch(edit self, edit connection: listener.Connection, text: Str, rac
     fail Refusal.bad_selection(e)
   }
 
-  @end_record(:unmarked)
+  @recorder.stop()
   if shared_state.change(Hub, (state, tx) => state.select(edit tx, @id, nodes)) is some(closed) {
     @send_report(edit connection, closed)
   }
@@ -86,7 +81,7 @@ fn Session.watch(edit self, edit connection: listener.Connection, text: Str, rac
 }
 
 fn Session.set_mask(edit self, edit connection: listener.Connection, chosen: Mask) {
-  @end_record(:unmarked)
+  @recorder.stop()
   if shared_state.change(Hub, (state, tx) => state.set_mask(edit tx, @id, chosen)) is some(closed) {
     @send_report(edit connection, closed)
   }
@@ -95,35 +90,17 @@ fn Session.set_mask(edit self, edit connection: listener.Connection, chosen: Mas
 }
 
 fn Session.mark(edit self, edit connection: listener.Connection) {
-  if not shared_state.change(Hub, (state, _) => state.allow_record(@id)) {
-    fail Refusal.too_many_records
-  }
-
-  // If the open window outgrew the earlier record, that would give up the new one's place.
-  @recording = :unmarked
+  @recorder.prepare()
   @report_window(edit connection)
-  @recording = :kept(Record(@watched else panic("a selection is in force")))
+  @recorder.start(@watched else panic("a selection is in force"))
   send(edit connection, @id, "marked\n")
 }
 
-fn Session.end_record(edit self, take reason: Recording) {
-  @recording = reason
-  shared_state.change(Hub, (state, _) => state.end_record(@id))
-}
-
-fn Session.kept_record(self) -> read Record {
-  match @recording {
-    :kept(record) => record
-    :unmarked => fail Refusal.no_record
-    :outgrown => fail Refusal.record_outgrown
-  }
-}
-
 fn Session.summarize(edit self, edit connection: listener.Connection, without: Noise?) {
-  _ = @kept_record()
+  @recorder.refuse_unless_recording()
   as_cleanup(() => {
     maybe_held = @report_before_summary(edit connection)
-    record = @kept_record()
+    record = @recorder.record() else panic("the command would have been refused")
     wait_for_summary_memory(edit connection, @id, record.summary_memory())
     (heading, text) = compute(() => {
       chosen = without else return (Text("summary\n"), Frozen.of(record.summary(maybe_held)))
@@ -144,7 +121,7 @@ fn Session.report_before_summary(edit self, edit connection: listener.Connection
   // If its lines are too much for the record, the command is refused, and so mustn't close it.
   wait_for_summary_memory(edit connection, @id, window.report_memory())
   text = @make_report(window)
-  _ = @kept_record()
+  @recorder.refuse_unless_recording()
   shared_state.change(
     Hub,
     (state, tx) => state.close_copied(edit tx, @id, window.posts.size, Clock.monotonic()),
@@ -217,22 +194,11 @@ fn Session.send_report(edit self, edit connection: listener.Connection, take win
 fn Session.make_report(edit self, window: ClosedWindow) -> Frozen<Text> {
   (text, growth) = compute(() => {
     masked = window.masked()
-    (
-      Frozen.of(masked.report()),
-      Frozen.of(if @recording is :kept(record) { record.growth(masked.posts) } else { none }),
-    )
+    (Frozen.of(masked.report()), Frozen.of(@recorder.growth(masked.posts)))
   })
 
-  @grow_record(growth.value)
+  @recorder.grow(growth.value)
   text
-}
-
-fn Session.grow_record(edit self, growth: Growth?) {
-  :kept(record) = edit @recording else return
-  record.add(growth else return @end_record(:outgrown))
-  if not shared_state.change(Hub, (state, _) => state.resize_record(@id, record.size)) {
-    @end_record(:outgrown)
-  }
 }
 
 // A summary can't be made in parts. So if it has to wait, it takes what it needs from the room for
