@@ -39,7 +39,11 @@ type Watch {
   nodes: Frozen<Set<Text>>,
   mask: Mask = :nothing,
   window: Window? = none,
-  unsent_size: Size = 0,  // of the closed window that's being reported, and then of the text
+
+  // What the operator has of the room for windows, besides its open one. That's for a closed window
+  // until its report has been made, for text until it has been sent, or for a summary that's
+  // waiting for memory.
+  reserved_room: Size = 0,
 }
   // An open window has some posts, and they're all from watched nodes.
   claim if @window is some(window) {
@@ -199,6 +203,10 @@ pub fn signal_for(id: OperatorId) -> tasks.Notify { window_changed.derive(Int(id
 // Wakes the agents that are waiting for an operator's full window to close.
 pub fn room_signal_for(id: OperatorId) -> tasks.Notify { room_made.derive(Int(id)) }
 
+pub fn reserve_room(id: OperatorId, size: Size) {
+  shared_state.change(Hub, (state, _) => state.reserve_room(id, size))
+}
+
 // Adds an operator who watches nothing yet. Returns none if there are too many.
 pub fn State.join(edit self) -> OperatorId? {
   claim if result is some(id) {
@@ -263,7 +271,7 @@ pub fn State.full_watcher_of(self, node: Str) -> OperatorId? {
 // gets a text of its own, and may be slow to read it.
 fn State.window_limit(self) -> Int {
   var room = @room_for_windows
-  @watches.each((_, watch) => { room -= watch.window_memory() + watch.unsent_size })
+  @watches.each((_, watch) => { room -= watch.window_memory() + watch.reserved_room })
   room.clamp(small_window_size, max_window_size)
 }
 
@@ -398,16 +406,16 @@ pub fn State.close_window(edit self, edit tx: Tx, id: OperatorId) -> ClosedWindo
 
   if @is_full(id) { tx.wake_all(room_signal_for(id)) }
   closed = @copy_window(id)
-  @note_unsent(id, @watches.at(id).window_memory())
+  @reserve_room(id, @watches.at(id).window_memory())
   @watches.at_to_edit(id).window = none
   closed
 }
 
-// Notes how much is being kept for an operator, besides its open window.
-pub fn State.note_unsent(edit self, id: OperatorId, size: Size) {
+// Sets an operator's `reserved_room`, in place of what it had.
+pub fn State.reserve_room(edit self, id: OperatorId, size: Size) {
   claim @watches.at(id).has_dropped((old @watches).at(id), 0) and @leaves_others(old self, id)
 
-  @watches.at_to_edit(id).unsent_size = size
+  @watches.at_to_edit(id).reserved_room = size
 }
 
 // Closes the window that a copy with `count` posts was made of. Any that have come since then open

@@ -178,7 +178,7 @@ test "whoever watches a flood, it's held up while most memory is free, and a cal
 test "a window is full once it's as large as the room that's left, and a sent report frees its room" {
   (ann, bob) = (join(), join())
   _ = select(ann, ["n1", "n2"])
-  shared_state.change(Hub, (state, _) => state.note_unsent(bob, 1 << 30))
+  shared_state.change(Hub, (state, _) => state.reserve_room(bob, 1 << 30))
   publish("n1", "\n".repeat(4000))
   expect has_room_for("n1")
   publish("n1", "\n".repeat(40))  // This passes 256 KiB.
@@ -186,8 +186,8 @@ test "a window is full once it's as large as the room that's left, and a sent re
   expect close_window(ann)?.report() == "line 1 n1 x4040 \nunsure 1 n2\nend\n"
 
   (left, fits) = each((2 << 20, 17), (4 << 20, 33))
-  shared_state.change(Hub, (state, _) => state.note_unsent(ann, 0))
-  shared_state.change(Hub, (state, _) => state.note_unsent(bob, (1 << 30) / 5 - left))
+  shared_state.change(Hub, (state, _) => state.reserve_room(ann, 0))
+  shared_state.change(Hub, (state, _) => state.reserve_room(bob, (1 << 30) / 5 - left))
   while has_room_for("n1") { publish("n1", "\n".repeat(1000)) }
 
   expect close_window(ann)?.size == fits * 65_000

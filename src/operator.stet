@@ -6,6 +6,7 @@ import server/listener
 import ./command
 import ./hub { ClosedWindow, Hub, OperatorId }
 import ./mask { Mask }
+import ./memory
 import ./noise { Noise }
 import ./record { Filtered }
 import ./recorder { Recorder }
@@ -16,12 +17,6 @@ pub const max_command_size = 1 << 20
 
 // How long an operator who isn't reading may keep agents waiting, before it's disconnected.
 const max_stall = 5s
-
-// How long a report keeps asking for memory.
-const max_memory_wait = 30s
-
-// After this long without memory, a window is reported in parts, and a summary has room made.
-const patience = 2s
 
 // However the connection ends, even in a panic, its Seat is dropped and the watch ends.
 unique type Seat { id: OperatorId } cleanup leave(id)
@@ -101,7 +96,7 @@ fn Session.summarize(edit self, edit connection: listener.Connection, without: N
   as_cleanup(() => {
     maybe_held = @report_before_summary(edit connection)
     record = @recorder.record() else panic("the command would have been refused")
-    wait_for_summary_memory(edit connection, @id, record.summary_memory())
+    memory.wait_for_summary(edit connection, @id, record.summary_memory())
     (heading, text) = compute(() => {
       chosen = without else return (Text("summary\n"), Frozen.of(record.summary(maybe_held)))
       Filtered { report, left_out } = take record.summary_without(chosen, maybe_held)
@@ -119,7 +114,7 @@ fn Session.report_before_summary(edit self, edit connection: listener.Connection
     else return shared_state.read(Hub, state => state.held_nodes())
 
   // If its lines are too much for the record, the command is refused, and so mustn't close it.
-  wait_for_summary_memory(edit connection, @id, window.report_memory())
+  memory.wait_for_summary(edit connection, @id, window.report_memory())
   text = @make_report(window)
   @recorder.refuse_unless_recording()
   shared_state.change(
@@ -169,23 +164,14 @@ fn Session.report_window(edit self, edit connection: listener.Connection) {
 }
 
 fn Session.send_report(edit self, edit connection: listener.Connection, take window: ClosedWindow) {
-  var parts: List<ClosedWindow> = [window]  // with the next one last
+  var parts = memory.Parts(window)
 
   // A shutdown cancels the sessions that are between commands, which mustn't lose a report.
   as_cleanup(() => {
-    split_at = Clock.monotonic() + patience
-    while take parts.pop() is some(part) {
-      deadline = if part.can_split() { split_at } else { Clock.monotonic() + max_memory_wait }
-      if gets_memory(edit connection, part.report_memory(), deadline) {
-        text = @make_report(part)
-        _ = take part  // From here on, the hub only counts the text.
-        send(edit connection, @id, text, also_kept: parts.sum(rest => rest.memory()))
-      } else if part.can_split() {
-        (first, second) = part.halves()
-        parts.append([second, first])
-      } else {
-        fail listener.EndReason.full
-      }
+    while take parts.wait_for_next(edit connection) is some(part) {
+      text = @make_report(part)
+      _ = take part  // From here on, the hub only counts the text.
+      send(edit connection, @id, text, also_kept: parts.memory())
     }
   })
 }
@@ -201,33 +187,6 @@ fn Session.make_report(edit self, window: ClosedWindow) -> Frozen<Text> {
   text
 }
 
-// A summary can't be made in parts. So if it has to wait, it takes what it needs from the room for
-// windows, which keeps them small until it has its turn.
-fn wait_for_summary_memory(edit connection: listener.Connection, id: OperatorId, size: Size) {
-  start = Clock.monotonic()
-  if gets_memory(edit connection, size, start + patience) { return }
-  note_unsent(id, size)
-  if gets_memory(edit connection, size, start + max_memory_wait) { return note_unsent(id, 0) }
-  fail Refusal.no_memory
-}
-
-// This keeps asking, and never stands in the listener's line. There it would hold up the reports
-// behind it, which may have the very memory that it needs.
-fn gets_memory(edit connection: listener.Connection, size: Size, deadline: MonotonicTime) -> Bool {
-  loop {
-    tasks.limit_waits(0s, () => connection.reserve_memory(size)) catch :full | :idle {
-      if Clock.monotonic() < deadline and tasks.sleep(10ms) is :woke { continue }
-      return false
-    }
-
-    return true
-  }
-}
-
-fn note_unsent(id: OperatorId, size: Size) {
-  shared_state.change(Hub, (state, _) => state.note_unsent(id, size))
-}
-
 // Does long work on another thread. On this one, it would delay the agents' lines past the ends of
 // other operators' windows.
 fn compute<R: Copy + Owned, E: Copy>(work: pure fn() -> R fails E) -> R {
@@ -237,7 +196,7 @@ fn compute<R: Copy + Owned, E: Copy>(work: pure fn() -> R fails E) -> R {
 // Fails if the operator's next window fills up, and it still hasn't taken the text after
 // `max_stall`. `also_kept` is how much else is waiting to be sent.
 fn send(edit connection: listener.Connection, id: OperatorId, text: Str, also_kept: Size = 0) {
-  note_unsent(id, text.size + also_kept)
+  hub.reserve_room(id, text.size + also_kept)
   tasks.cancel_when(
     () => {
       connection.send(text)
@@ -251,6 +210,6 @@ fn send(edit connection: listener.Connection, id: OperatorId, text: Str, also_ke
       }
     },
   )
-  note_unsent(id, also_kept)
+  hub.reserve_room(id, also_kept)
   connection.mark_idle()
 }
