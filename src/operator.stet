@@ -37,7 +37,7 @@ pub fn serve(edit connection: listener.Connection, first_command: Str, racks: Ra
     session.carry_out(edit connection, line, racks) catch Refusal(reason) {
       reply = "error {reason.message()}\n"
       if reason is :not_a_command {
-        session.report_window(edit connection)
+        session.close_and_report(edit connection)
         return send(edit connection, id, reply)
       }
 
@@ -67,26 +67,22 @@ fn Session.watch(edit self, edit connection: listener.Connection, text: Str, rac
   }
 
   @recorder.stop()
-  if shared_state.change(Hub, (state, tx) => state.select(edit tx, @id, nodes)) is some(closed) {
-    @send_report(edit connection, closed)
-  }
-
+  closed = shared_state.change(Hub, (state, tx) => state.select(edit tx, @id, nodes))
+  @report_closed(edit connection, closed)
   @watched = nodes
   send(edit connection, @id, "watching {nodes.size} {label}\n")
 }
 
 fn Session.set_mask(edit self, edit connection: listener.Connection, chosen: Mask) {
   @recorder.stop()
-  if shared_state.change(Hub, (state, tx) => state.set_mask(edit tx, @id, chosen)) is some(closed) {
-    @send_report(edit connection, closed)
-  }
-
+  closed = shared_state.change(Hub, (state, tx) => state.set_mask(edit tx, @id, chosen))
+  @report_closed(edit connection, closed)
   send(edit connection, @id, "masking {chosen.word}\n")
 }
 
 fn Session.mark(edit self, edit connection: listener.Connection) {
   @recorder.prepare()
-  @report_window(edit connection)
+  @close_and_report(edit connection)
   @recorder.start(@watched else panic("a selection is in force"))
   send(edit connection, @id, "marked\n")
 }
@@ -94,46 +90,48 @@ fn Session.mark(edit self, edit connection: listener.Connection) {
 fn Session.summarize(edit self, edit connection: listener.Connection, without: Noise?) {
   @recorder.refuse_unless_recording()
   as_cleanup(() => {
-    maybe_held = @report_before_summary(edit connection)
-    record = @recorder.record() else panic("the command would have been refused")
-    memory.wait_for_summary(edit connection, @id, record.summary_memory())
-    (heading, text) = compute(() => {
-      chosen = without else return (Text("summary\n"), Frozen.of(record.summary(maybe_held)))
-      Filtered { report, left_out } = take record.summary_without(chosen, maybe_held)
-      ("summary without {left_out}\n", Frozen.of(report))
-    })
+    copied = shared_state.read(Hub, state => state.copy_window(@id))
+    maybe_held = if copied is some(window) {
+      copy window.maybe_held()
+    } else {
+      shared_state.read(Hub, state => state.held_nodes())
+    }
 
-    send(edit connection, @id, heading, also_kept: text.size)
-    send(edit connection, @id, text)
+    if take copied is some(window) {
+      memory.wait_for_summary(edit connection, @id, window.report_memory())
+      @send_report(edit connection, window, :copied_for_summary)
+      @recorder.refuse_unless_recording()  // The window may have been too much for the record.
+    }
+
+    @send_summary(edit connection, without, maybe_held)
   })
 }
 
-// Reports the open window, if there is one. Returns the nodes whose lines may be waiting.
-fn Session.report_before_summary(edit self, edit connection: listener.Connection) -> Set<Text> {
-  window = shared_state.read(Hub, state => state.copy_window(@id))
-    else return shared_state.read(Hub, state => state.held_nodes())
+fn Session.send_summary(
+  self,
+  edit connection: listener.Connection,
+  without: Noise?,
+  maybe_held: Set<Text>,
+) {
+  record = @recorder.record() else panic("the command would have been refused")
+  memory.wait_for_summary(edit connection, @id, record.summary_memory())
+  (heading, text) = compute(() => {
+    chosen = without else return (Text("summary\n"), Frozen.of(record.summary(maybe_held)))
+    Filtered { report, left_out } = take record.summary_without(chosen, maybe_held)
+    ("summary without {left_out}\n", Frozen.of(report))
+  })
 
-  // If its lines are too much for the record, the command is refused, and so mustn't close it.
-  memory.wait_for_summary(edit connection, @id, window.report_memory())
-  text = @make_report(window)
-  @recorder.refuse_unless_recording()
-  shared_state.change(
-    Hub,
-    (state, tx) => state.close_copied(edit tx, @id, window.posts.size, Clock.monotonic()),
-  )
-  maybe_held = copy window.maybe_held()
-  _ = take window  // From here on, the hub only counts the text.
+  send(edit connection, @id, heading, also_kept: text.size)
   send(edit connection, @id, text)
-  maybe_held
 }
 
 // Sends each report as it falls due, and returns the operator's next line.
 fn Session.report_until_command(edit self, edit connection: listener.Connection) -> List<u8> {
   loop {
-    if is_due(@id) { @report_window(edit connection) }
+    if is_due(@id) { @close_and_report(edit connection) }
     command = wait_for_command(edit connection, @id) catch reason {
       // The lines that have been collected are still owed, as at a shutdown.
-      @report_window(edit connection)
+      @close_and_report(edit connection)
       fail reason
     }
 
@@ -158,26 +156,53 @@ fn wait_for_command(edit connection: listener.Connection, id: OperatorId) -> Lis
   if has_line { connection.read_line(max_command_size) } else { none }
 }
 
-fn Session.report_window(edit self, edit connection: listener.Connection) {
-  closed = shared_state.change(Hub, (state, tx) => state.close_window(edit tx, @id)) else return
-  @send_report(edit connection, closed)
+fn Session.close_and_report(edit self, edit connection: listener.Connection) {
+  closed = shared_state.change(Hub, (state, tx) => state.close_window(edit tx, @id))
+  @report_closed(edit connection, closed)
 }
 
-fn Session.send_report(edit self, edit connection: listener.Connection, take window: ClosedWindow) {
-  var parts = memory.Parts(window)
+// `closed` is none if no window was open.
+fn Session.report_closed(
+  edit self,
+  edit connection: listener.Connection,
+  take closed: ClosedWindow?,
+) {
+  var parts = memory.Parts(closed else return)
 
   // A shutdown cancels the sessions that are between commands, which mustn't lose a report.
   as_cleanup(() => {
     while take parts.wait_for_next(edit connection) is some(part) {
-      text = @make_report(part)
-      _ = take part  // From here on, the hub only counts the text.
-      send(edit connection, @id, text, also_kept: parts.memory())
+      @send_report(edit connection, part, :closed, also_kept: parts.memory())
     }
   })
 }
 
-// Every report is made here, so a record gets just the lines that the reports give, or is dropped.
-fn Session.make_report(edit self, window: ClosedWindow) -> Frozen<Text> {
+// If the open window is too much for the record, `summary` is refused, and mustn't close it. So it
+// works on a copy, and only closes and reports the window once the record has taken its lines.
+type Source = closed | copied_for_summary
+
+// Every report goes through here, so a record gets just the lines that the reports give, or is
+// dropped.
+fn Session.send_report(
+  edit self,
+  edit connection: listener.Connection,
+  take window: ClosedWindow,
+  source: Source,
+  also_kept: Size = 0,
+) {
+  count = window.posts.size
+  text = @make_report(window)
+  if source is :copied_for_summary {
+    if @recorder.record() is none { return }
+    now = Clock.monotonic()
+    shared_state.change(Hub, (state, tx) => state.close_copied(edit tx, @id, count, now))
+  }
+
+  send(edit connection, @id, text, also_kept)
+}
+
+// This takes the window so that it's freed before the send, when only the text has room reserved.
+fn Session.make_report(edit self, take window: ClosedWindow) -> Frozen<Text> {
   (text, growth) = compute(() => {
     masked = window.masked()
     (Frozen.of(masked.report()), Frozen.of(@recorder.growth(masked.posts)))
