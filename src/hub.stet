@@ -2,26 +2,15 @@
 // operator has yet to be shown.
 import shared_state { Queue, SharedState, Table, Tx, Visitor }
 import tasks
+import ./budget
 import ./mask { Mask, name_growth }
 import ./report { Post, render }
 
 const max_operators = 256
 const max_records = 8
 
-// A record up to this size is kept however large the others are.
-const small_record_size = 4 << 20
-
-// A window is full at this size, or sooner if room is short. It then closes early, and its nodes'
-// agents wait until its operator has taken it. A line counts for more than its bytes, since it may
-// need a label of its own, and hiding a short name can make it several times as long.
-const max_window_size = 64 << 20
+// A line counts for more than its bytes, since it may need a label of its own.
 const line_overhead = 64
-
-// A window has this much room however much the others have taken.
-const small_window_size = 256 << 10
-
-// What keeping a post takes besides its lines, which matters if they come one at a time.
-const post_overhead = 128
 
 const room_made = tasks.Notify.new()
 const window_changed = tasks.Notify.new()
@@ -113,10 +102,10 @@ pub fn ClosedWindow.maybe_held(self) -> read Set<Text> {
 }
 
 // What it takes to keep the window, and to make its report.
-pub fn ClosedWindow.memory(self) -> Size { memory_of(@size, @posts.size) }
-pub fn ClosedWindow.report_memory(self) -> Size { 4 * @size }
+pub fn ClosedWindow.memory(self) -> Size { budget.window_memory(@size, @posts.size) }
+pub fn ClosedWindow.report_memory(self) -> Size { budget.report_memory(@size) }
 
-pub fn ClosedWindow.can_split(self) -> Bool { @posts.size > 1 and @size > small_window_size }
+pub fn ClosedWindow.can_split(self) -> Bool { @posts.size > 1 and @size > budget.small_window_size }
 
 // What the window would have been if it had filled up halfway, and the one that would have
 // followed.
@@ -146,7 +135,7 @@ pub type OperatorId = distinct Int
 pub type State {
   window_length: Duration,
   room_for_records: Int,
-  room_for_windows: Int,  // for all of them, until their reports have been sent
+  room_for_windows: Int,
   watches: Table<OperatorId, Watch> = Table(),
   joined: Int = 0,
   held: Table<Text, Int> = Table(),  // how many of a node's agents are waiting for room, if any are
@@ -170,10 +159,8 @@ pub shared port Hub = SharedState<State>
 fn Watch.is_full(self) -> Bool { @window is some(window) and window.is_full }
 
 fn Watch.window_memory(self) -> Size {
-  if @window is some(window) { memory_of(window.size, window.posts.size()) } else { 0 }
+  if @window is some(window) { budget.window_memory(window.size, window.posts.size()) } else { 0 }
 }
-
-fn memory_of(size: Size, post_count: Size) -> Size { size + post_overhead * post_count }
 
 fn Watch.visit_tables(edit self, edit visitor: Visitor) {
   if edit @window is some(window) { window.posts.visit(edit visitor) }
@@ -185,13 +172,11 @@ fn State.visit_tables(edit self, edit visitor: Visitor) {
   @recorders.visit(edit visitor)
 }
 
-// The rest of the memory is for connections, and for making a report, which takes four times its
-// window's size.
 pub fn new(window_length: Duration, memory_limit: Int) -> SharedState<State> {
   state = State {
     window_length,
-    room_for_records: memory_limit / 16,
-    room_for_windows: memory_limit / 5,
+    room_for_records: budget.room_for_records(memory_limit),
+    room_for_windows: budget.room_for_windows(memory_limit),
   }
 
   shared_state.new(state, State.visit_tables)
@@ -249,7 +234,7 @@ pub fn State.resize_record(edit self, id: OperatorId, size: Size) -> Bool {
   claim identical(@watches, old @watches)
 
   @recorders.at_to_edit(id) = size
-  size <= small_record_size
+  size <= budget.small_record_size
     or @recorders.keys().sum(other => @recorders.at(other)) <= @room_for_records
 }
 
@@ -266,13 +251,12 @@ pub fn State.full_watcher_of(self, node: Str) -> OperatorId? {
   @watches.keys_where((_, watch) => watch.is_full() and watch.nodes.has(node)).first()
 }
 
-// A window is full once it's as large as the room that's left. So flooded windows come to equal
-// shares, and leave one more for the rest. A post counts for each of its operators, because each
+// The size at which a window is full. A post takes room for each of its operators, because each
 // gets a text of its own, and may be slow to read it.
 fn State.window_limit(self) -> Int {
   var room = @room_for_windows
   @watches.each((_, watch) => { room -= watch.window_memory() + watch.reserved_room })
-  room.clamp(small_window_size, max_window_size)
+  budget.window_limit(room)
 }
 
 // Notes that one of a node's agents has lines that are waiting for room, so the node isn't silent.
