@@ -3,14 +3,12 @@
 import shared_state { Queue, SharedState, Table, Tx, Visitor }
 import tasks
 import ./budget
-import ./mask { Mask, name_growth }
-import ./report { Post, render }
+import ./closed_window { ClosedWindow }
+import ./mask { Mask }
+import ./report { Post }
 
 const max_operators = 256
 const max_records = 8
-
-// A line counts for more than its bytes, since it may need a label of its own.
-const line_overhead = 64
 
 const room_made = tasks.Notify.new()
 const window_changed = tasks.Notify.new()
@@ -77,57 +75,6 @@ spec fn Watch.closes_as(self, closed: ClosedWindow?) -> Bool {
     and window.mask == @mask
     and window.posts.size == @post_count()
     and every at, post in window.posts { @post_at(at) == post }
-}
-
-// All that a report is made from.
-pub type ClosedWindow {
-  pub readonly watched: Frozen<Set<Text>>,
-  mask: Mask,  // the one that has yet to be applied to the posts
-  pub readonly posts: List<Frozen<Post>>,
-  pub readonly held: Set<Text>,  // the nodes whose lines were waiting for room as it closed
-  pub readonly size: Size,
-  is_full: Bool,
-}
-  claim not @posts.is_empty() and every post in @posts { @watched.has(post.node) }
-
-// Other operators' windows share the posts, which stay as they are.
-pub fn ClosedWindow.masked(self) -> ClosedWindow {
-  ClosedWindow { ..self, mask: :nothing, posts: @posts.map(post => @mask.apply(post)) }
-}
-
-// A window that filled up was closed before the broker had read all that had arrived, so any node's
-// lines may be waiting.
-pub fn ClosedWindow.maybe_held(self) -> read Set<Text> {
-  if @is_full { @watched } else { @held }
-}
-
-// What it takes to keep the window, and to make its report.
-pub fn ClosedWindow.memory(self) -> Size { budget.window_memory(@size, @posts.size) }
-pub fn ClosedWindow.report_memory(self) -> Size { budget.report_memory(@size) }
-
-pub fn ClosedWindow.can_split(self) -> Bool { @posts.size > 1 and @size > budget.small_window_size }
-
-// What the window would have been if it had filled up halfway, and the one that would have
-// followed.
-pub fn ClosedWindow.halves(self) -> (ClosedWindow, ClosedWindow) {
-  require @can_split()
-  claim result.0.posts + result.1.posts == @posts
-
-  // A node whose lines are all in the second half isn't called silent in the first.
-  claim identical(result.0.maybe_held(), @watched.value)
-
-  middle = @posts.size / 2
-  size = @posts[..middle].sum(post => size_under(@mask, post))
-  (
-    ClosedWindow { ..self, posts: @posts[..middle], size, is_full: true },
-    ClosedWindow { ..self, posts: @posts[middle..], size: @size - size },
-  )
-}
-
-pub fn ClosedWindow.report(self) -> Text {
-  require @mask is :nothing
-
-  render(@watched, @posts, held: @maybe_held())
 }
 
 pub type OperatorId = distinct Int
@@ -289,10 +236,11 @@ pub fn State.publish(edit self, edit tx: Tx, post: Frozen<Post>, now: MonotonicT
     }
   }
 
-  size = size_of(post)
   watchers = @watchers_of(post.node)
-  growth = if watchers.any(id => @watches.at(id).mask.hides_name) { name_growth(post) } else { 0 }
   limit = @window_limit()
+
+  // Measuring reads the whole post, so it's done once for each mask, and not for each watcher.
+  var sizes = Map<Mask, Size>()
   for id in watchers {
     invariant @joined == old @joined
     invariant every other: OperatorId {
@@ -307,16 +255,10 @@ pub fn State.publish(edit self, edit tx: Tx, post: Frozen<Post>, now: MonotonicT
 
     edit watch = @watches.at_to_edit(id)
     was_open = watch.window is not none
-    added = if watch.mask.hides_name { size + growth } else { size }
-    watch.add(post, added, limit, now, @window_length)
+    size = sizes.get_or_insert_by(watch.mask, () => budget.size_under(watch.mask, post))
+    watch.add(post, size, limit, now, @window_length)
     if not was_open or watch.is_full() { tx.wake_all(signal_for(id)) }
   }
-}
-
-fn size_of(post: Post) -> Size { post.lines.size + line_overhead * post.lines.count("\n") }
-
-fn size_under(mask: Mask, post: Post) -> Size {
-  size_of(post) + if mask.hides_name { name_growth(post) } else { 0 }
 }
 
 // It's a Set because a Table doesn't claim that it lists each key only once.
@@ -368,14 +310,7 @@ pub fn State.copy_window(self, id: OperatorId) -> ClosedWindow? {
   watch = @watches.at(id)
   window = try watch.window
   posts = List.filled_by(window.posts.size(), at => copy (window.posts.get(at) else never))
-  ClosedWindow {
-    watched: watch.nodes,
-    mask: watch.mask,
-    posts,
-    held: @held_nodes(),
-    size: window.size,
-    is_full: window.is_full,
-  }
+  ClosedWindow(watch.nodes, watch.mask, posts, @held_nodes(), window.size, window.is_full)
 }
 
 // Closes an operator's window, if one is open.
@@ -426,7 +361,7 @@ fn Watch.refill(
   for done, post in posts {
     invariant @post_count() == done and every at in 0..done { @post_at(at) == posts[at] }
 
-    @add(post, size_under(@mask, post), limit, now, length)
+    @add(post, budget.size_under(@mask, post), limit, now, length)
   }
 }
 

@@ -2,7 +2,8 @@
 // memory until its next send.
 import tasks
 import server/listener
-import ./hub { ClosedWindow, OperatorId }
+import ./closed_window { ClosedWindow }
+import ./hub { OperatorId }
 import ./refusal { Refusal }
 
 // How long a report or a summary keeps asking for memory.

@@ -3,8 +3,9 @@ import cores
 import shared_state
 import tasks
 import server/listener
+import ./closed_window { ClosedWindow }
 import ./command
-import ./hub { ClosedWindow, Hub, OperatorId }
+import ./hub { Hub, OperatorId }
 import ./mask { Mask }
 import ./memory
 import ./noise { Noise }
