@@ -1,14 +1,14 @@
-// The state that all connections share: who is watching which nodes, and the lines that each
-// operator has yet to be shown.
+// The state that all connections share: who is watching which nodes, the lines that each operator
+// has yet to be shown, and the permits for records.
 import shared_state { Queue, SharedState, Table, Tx, Visitor }
 import tasks
 import ./budget
 import ./closed_window { ClosedWindow }
 import ./mask { Mask }
+import ./permits { Permits }
 import ./report { Post }
 
 const max_operators = 256
-const max_records = 8
 
 const room_made = tasks.Notify.new()
 const window_changed = tasks.Notify.new()
@@ -50,6 +50,11 @@ spec fn Watch.post_at(self, at: Int) -> Frozen<Post>? {
   if @window is some(window) { window.posts.get(at) } else { none }
 }
 
+// The watch has the selection, the mask and the window that it had `before`.
+spec fn Watch.is_unchanged(self, before: Watch) -> Bool {
+  identical(@nodes, before.nodes) and @mask == before.mask and identical(@window, before.window)
+}
+
 // The watch is as it was `before`, with one more post at the end of its window.
 spec fn Watch.has_added(self, before: Watch, post: Frozen<Post>) -> Bool {
   identical(@nodes, before.nodes)
@@ -81,15 +86,12 @@ pub type OperatorId = distinct Int
 
 pub type State {
   window_length: Duration,
-  room_for_records: Int,
   room_for_windows: Int,
   watches: Table<OperatorId, Watch> = Table(),
   joined: Int = 0,
   held: Table<Text, Int> = Table(),  // how many of a node's agents are waiting for room, if any are
-  recorders: Table<OperatorId, Size> = Table(),  // the size of each operator's record, if any
+  pub permits: Permits,
 }
-  claim @recorders.size() <= 8
-
   // So a new operator never takes over another's watch.
   claim every id: OperatorId {
     if @watches.has(id) { Int(id) <= @joined }
@@ -116,14 +118,14 @@ fn Watch.visit_tables(edit self, edit visitor: Visitor) {
 fn State.visit_tables(edit self, edit visitor: Visitor) {
   @watches.visit_with_rows(edit visitor, Watch.visit_tables)
   @held.visit(edit visitor)
-  @recorders.visit(edit visitor)
+  @permits.visit_tables(edit visitor)
 }
 
 pub fn new(window_length: Duration, memory_limit: Int) -> SharedState<State> {
   state = State {
     window_length,
-    room_for_records: budget.room_for_records(memory_limit),
     room_for_windows: budget.room_for_windows(memory_limit),
+    permits: Permits(memory_limit),
   }
 
   shared_state.new(state, State.visit_tables)
@@ -158,37 +160,11 @@ pub fn State.join(edit self) -> OperatorId? {
 
 pub fn State.leave(edit self, edit tx: Tx, id: OperatorId) {
   claim not @watches.has(id) and @leaves_others(old self, id)
-  claim not @recorders.has(id)
+  claim not @permits.has(id)
 
   if @is_full(id) { tx.wake_all(room_signal_for(id)) }
   @watches.remove(id)
-  @recorders.remove(id)
-}
-
-// Lets an operator have a record, unless too many others have one. Its own task keeps the record.
-pub fn State.allow_record(edit self, id: OperatorId) -> Bool {
-  claim result == ((old @recorders).has(id) or (old @recorders).size() < 8)
-  claim @recorders.has(id) == result and identical(@watches, old @watches)
-
-  if not @recorders.has(id) and @recorders.size() >= max_records { return false }
-  @recorders.put(id, 0)
-  true
-}
-
-// Notes a record's new size. Returns false if it has to be dropped, because the records together
-// could take the memory that live reports need.
-pub fn State.resize_record(edit self, id: OperatorId, size: Size) -> Bool {
-  claim identical(@watches, old @watches)
-
-  @recorders.at_to_edit(id) = size
-  size <= budget.small_record_size
-    or @recorders.keys().sum(other => @recorders.at(other)) <= @room_for_records
-}
-
-pub fn State.end_record(edit self, id: OperatorId) {
-  claim not @recorders.has(id) and identical(@watches, old @watches)
-
-  @recorders.remove(id)
+  @permits.end_record(id)
 }
 
 pub fn State.is_full(self, id: OperatorId) -> Bool { @watches.at(id).is_full() }
@@ -332,7 +308,7 @@ pub fn State.close_window(edit self, edit tx: Tx, id: OperatorId) -> ClosedWindo
 
 // Sets an operator's `reserved_room`, in place of what it had.
 pub fn State.reserve_room(edit self, id: OperatorId, size: Size) {
-  claim @watches.at(id).has_dropped((old @watches).at(id), 0) and @leaves_others(old self, id)
+  claim @watches.at(id).is_unchanged((old @watches).at(id)) and @leaves_others(old self, id)
 
   @watches.at_to_edit(id).reserved_room = size
 }

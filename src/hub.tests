@@ -206,17 +206,6 @@ test "a window's halves have its posts and its size, and only the second calls a
   expect not first.can_split() and second.can_split()
 }
 
-test "records share a sixteenth of the memory, but one of up to 4 MiB is always kept" {
-  var state = State { window_length: 1s, room_for_records: 64 << 20, room_for_windows: 0 }
-  (ann, bob, cy) = (OperatorId(1), OperatorId(2), OperatorId(3))
-  expect [ann, bob, cy].all(id => state.allow_record(id))
-  expect state.resize_record(ann, 48 << 20) and state.resize_record(bob, 16 << 20)
-  expect state.resize_record(cy, 4 << 20) and not state.resize_record(cy, (4 << 20) + 1)
-  state.end_record(cy)
-  expect not state.resize_record(bob, (16 << 20) + 1)
-  expect state.allow_record(ann) and state.resize_record(bob, 48 << 20)
-}
-
 test "a window counts what hiding a short name adds, but only for an operator who hides it" {
   (ann, bob) = (join(), join())
   for id in [ann, bob] { _ = select(id, ["n1", "long-name"]) }

@@ -1,5 +1,5 @@
 // An operator's record, from `mark` until it's ended or dropped. Only the operator's own task has
-// it. The hub is just told who has one, and how large it is.
+// it, under a permit from the hub.
 import shared_state
 import ./hub { Hub, OperatorId }
 import ./record { Growth, Record }
@@ -12,10 +12,10 @@ type Status = unmarked | recording(Record) | outgrown
 
 pub fn Recorder.new(id: OperatorId) -> Recorder { Recorder { id } }
 
-// Asks the hub for a new record. Any earlier one is forgotten at once, since if it were outgrown
-// before `start`, the hub would be told that this operator has none.
+// Gets the permit for a new record. Any earlier record is forgotten at once, since if that were
+// outgrown before `start`, it would give the permit up.
 pub fn Recorder.prepare(edit self) {
-  if not shared_state.change(Hub, (state, _) => state.allow_record(@id)) {
+  if not shared_state.change(Hub, (state, _) => state.permits.allow_record(@id)) {
     fail Refusal.too_many_records
   }
 
@@ -30,7 +30,7 @@ pub fn Recorder.stop(edit self) { @end_as(:unmarked) }
 
 fn Recorder.end_as(edit self, take status: Status) {
   @status = status
-  shared_state.change(Hub, (state, _) => state.end_record(@id))
+  shared_state.change(Hub, (state, _) => state.permits.end_record(@id))
 }
 
 pub fn Recorder.refuse_unless_recording(self) {
@@ -52,7 +52,7 @@ pub fn Recorder.growth(self, posts: [Frozen<Post>]) -> Growth? { @record()?.grow
 pub fn Recorder.grow(edit self, growth: Growth?) {
   :recording(record) = edit @status else return
   record.add(growth else return @end_as(:outgrown))
-  if not shared_state.change(Hub, (state, _) => state.resize_record(@id, record.size)) {
+  if not shared_state.change(Hub, (state, _) => state.permits.resize_record(@id, record.size)) {
     @end_as(:outgrown)
   }
 }
