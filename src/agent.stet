@@ -18,6 +18,13 @@ const max_pause = 2s
 // The listener's timed wait for input also listens to a Notify. Nothing wakes this one.
 const no_signal = tasks.Notify.new()
 
+type Session {
+  node: Str,
+  place: read Place,
+  heard_at: MonotonicTime,  // when the connection was last read from
+  pending: List<u8> = [],   // what has been read, and not yet published
+}
+
 // An agent that's accepted gets no reply. If one closed its socket with a reply unread, its system
 // would reset the connection and drop the lines that it hadn't sent yet.
 pub fn serve(edit connection: listener.Connection, place: Place, node: Str) {
@@ -25,71 +32,87 @@ pub fn serve(edit connection: listener.Connection, place: Place, node: Str) {
   claim before publish(_, lines) { console.is_safe(lines) }
 
   if not names.is_name(node) { return connection.send("error {names.rule}\n") }
-  var heard_at = Clock.monotonic()
+  var session = Session { node, place, heard_at: Clock.monotonic() }
   place.wait_for_turn(node)
 
   // A console usually rests on a prompt with no newline. If that stayed in the connection's buffer,
   // the listener would take it for an unfinished request, and a shutdown would wait for it.
-  var pending = copy connection.buffered()
-  connection.skip(pending.size)
+  session.set_pending(connection.buffered())
+  connection.skip(session.pending.size)
   loop {
-    // Lines wait as they were read, since escaping can make them four times as long. If a piece
-    // follows them, it may fall due meanwhile.
-    must_wait = console.may_have_line(pending) and not has_room_for(node)
-    if must_wait {
-      place.schedule_piece(heard_at + max_pause)
-      wait_for_room(node)
-    }
-
-    // This comes first, since a read could let the next connection's turn overtake this one's.
-    console.Split { lines, used } = console.split(pending)
-    pending = copy pending[used..]
-    ready = console.ready_size(pending)
-    due_at = if ready > 0 { some(heard_at + max_pause) } else { none }
-    place.schedule_piece(due_at)
-    publish(node, lines)
-
-    // Otherwise the first agent in line could fill every window, and the rest would never get in.
-    if must_wait { _ = tasks.sleep(0s) }
+    // This has to come before the read, which can let the node's next connection have its turn.
+    session.publish_lines()
 
     connection.mark_idle()
-    input = {
-      if due_at is some(time) and has_paused(edit connection, node, time) {
-        publish(node, console.piece(pending[..ready]))
-        pending = copy pending[ready..]
-        place.schedule_piece(none)
-      }
-
-      connection.read_some(max_read_size)
-    } catch reason {
-      if not pending.is_empty() and not has_room_for(node) { wait_for_room(node) }
-      publish(node, console.finish(pending))
+    session.read_more(edit connection) catch reason {
+      session.publish_last_words()
       fail reason
     }
-
-    heard_at = Clock.monotonic()
-    place.note_read(input.size)
-    pending.extend(input)
   }
 }
 
-// Waits until there's more to read, or else until it's `due_at` and there's room for a piece.
-fn has_paused(edit connection: listener.Connection, node: Str, due_at: MonotonicTime) -> Bool {
+// Every change to `pending` is made here, because a piece can fall due during any wait that
+// follows, and the node's next connection then has to wait for it.
+fn Session.set_pending(edit self, take bytes: List<u8>) {
+  @pending = bytes
+  @place.schedule_piece(@piece_due_at())
+}
+
+// When what's pending is to be shown if no more arrives, or none if none of it can be.
+fn Session.piece_due_at(self) -> MonotonicTime? {
+  if console.ready_size(@pending) > 0 { @heard_at + max_pause } else { none }
+}
+
+fn Session.publish_lines(edit self) {
+  // Lines wait before they're split, since escaping can make them four times as long.
+  has_waited = console.may_have_line(@pending) and wait_for_room(@node)
+  console.Split { lines, used } = console.split(@pending)
+  publish(@node, lines)
+  @set_pending(@pending[used..])
+
+  // Otherwise the first agent in line could fill every window, and the rest would never get in.
+  if has_waited { _ = tasks.sleep(0s) }
+}
+
+fn Session.publish_piece(edit self) {
+  size = console.ready_size(@pending)
+  publish(@node, console.piece(@pending[..size]))
+  @set_pending(@pending[size..])
+}
+
+fn Session.publish_last_words(self) {
+  if @pending.is_empty() { return }
+  _ = wait_for_room(@node)
+  publish(@node, console.finish(@pending))
+}
+
+// Waits for more input. If the node pauses first, its unfinished line is published as a piece.
+fn Session.read_more(edit self, edit connection: listener.Connection) {
+  if @pauses_in_mid_line(edit connection) { @publish_piece() }
+  input = connection.read_some(max_read_size)
+  @heard_at = Clock.monotonic()
+  @place.note_read(input.size)
+  @set_pending(@pending + input)
+}
+
+// Waits until there's more to read, or else until a piece is due and there's room for it. Returns
+// false at once if there's nothing to make a piece of.
+fn Session.pauses_in_mid_line(self, edit connection: listener.Connection) -> Bool {
+  due_at = @piece_due_at() else return false
   event = connection.wait_for_input_or(no_signal, due_at - Clock.monotonic(), () => false)
   if event is :input { return false }
-  if not has_room_for(node) { wait_for_room(node) }
+  _ = wait_for_room(@node)
 
-  // More may have arrived during that wait, or while the broker was held up.
+  // This has to come last. More may have arrived during that wait, or while the broker was held up.
   Net.peek(connection.socket) is :quiet
 }
 
+// The hub never refuses a post. So a caller first waits for room, and then for nothing else.
 fn publish(node: Str, take lines: Text) {
   if lines.is_empty() { return }
   post = Frozen.of(Post { node, lines })
   shared_state.change(Hub, (state, tx) => state.publish(edit tx, post, Clock.monotonic()))
 }
-
-fn has_room_for(node: Str) -> Bool { full_watcher_of(node) is none }
 
 fn full_watcher_of(node: Str) -> OperatorId? {
   shared_state.read(Hub, state => state.full_watcher_of(node))
@@ -100,12 +123,16 @@ unique type Hold { node: Text } cleanup release(node)
 
 fn release(node: Str) { shared_state.change(Hub, (state, _) => state.release(node)) }
 
-// While this waits, TCP slows the agent down, so a flood loses nothing. The wait only fails if the
-// session is canceled, and then there's no more to come, so the post can go in anyway.
-fn wait_for_room(node: Str) {
+// Returns whether it had to wait. Meanwhile TCP slows the agent down, so a flood loses nothing. The
+// wait only fails if the session is canceled, and then there's no more to come, so the post can go
+// in anyway.
+fn wait_for_room(node: Str) -> Bool {
+  if full_watcher_of(node) is none { return false }
   shared_state.change(Hub, (state, _) => state.hold(node))
   _hold = Hold { node }
   while full_watcher_of(node) is some(id) {
-    if not hub.room_signal_for(id).wait_until(forever, () => full_watcher_of(node) != id) { return }
+    if not hub.room_signal_for(id).wait_until(forever, () => full_watcher_of(node) != id) { break }
   }
+
+  true
 }
