@@ -6,6 +6,8 @@ import ./outliers
 import ./reading { credited_to, is_called, lines_of, rows_of }
 import ./report { Post, find_voices, gather, sent_by, split_lines }
 
+part proofs/record
+
 // A summary takes time and memory for every line, and much more for one that doesn't fold. So a
 // record's size counts the lines that no other node has sent in the same place. Each may need a row
 // of its own, unless it repeats its node's last line.
@@ -201,13 +203,7 @@ pub fn Record.summary(self, held: Set<Text>) -> Text {
   claim every row in rows[..rows.size - 1] { report.is_labeled(row, @watched) }
   claim every row in rows { row.kind != "noise" }
 
-  voices = find_voices(@transcripts)
-  prove every voice in voices {
-    any _, numbers in @transcripts { numbers == voice.transcript }
-  }
-
-  lines = voices.map(voice => voice.transcript.map(number => @texts.key_at(Int(number))[..]))
-  report.write(@watched, @transcripts, voices, lines, noisy: Set(), held: held)
+  @write_report(@transcripts, noisy: Set(), held: held)
 }
 
 pub data Filtered { report: Text, left_out: Size }
@@ -251,14 +247,30 @@ pub fn Record.summary_without(self, noise: Noise, held: Set<Text>) -> Filtered {
   claim every row in rows[..rows.size - 1] { report.is_labeled(row, @watched) }
 
   left = @without(noise)
-  noisy = Set.of(@transcripts.keys().filter(node => not left.has(node)))
-  prove every node: Text {
-    noisy.has(node) == (@transcripts.has(node) and not left.has(node))
+  text = @write_report(left, noisy: @speakers_not_in(left), held: held)
+  left_out =
+    @transcripts.keys().sum(node => @transcripts[node].size - (left.get(node)?.size else 0))
+  proof counts_lines_not_shown(self, left, rows_of(text))
+  Filtered { report: text, left_out }
+}
+
+// The report of some of the record's lines. `noisy` has the nodes whose lines were all left out.
+fn Record.write_report(
+  self,
+  transcripts: Map<Text, List<Number>>,
+  noisy: Set<Text>,
+  held: Set<Text>,
+) -> Text {
+  proved require are_numbered(transcripts, @texts.size)
+  proved require every node, _ in transcripts { @watched.has(node) }
+  proved require every node in noisy { @watched.has(node) and not transcripts.has(node) }
+  claim every node: Text {
+    credited_to(rows_of(result), node) == spelled(transcripts.get(node) else [], @texts.keys())
   }
 
-  voices = find_voices(left)
+  voices = find_voices(transcripts)
   prove every voice in voices {
-    any _, numbers in left { numbers == voice.transcript }
+    any _, numbers in transcripts { numbers == voice.transcript }
   }
 
   lines = voices.map(voice => voice.transcript.map(number => @texts.key_at(Int(number))[..]))
@@ -266,27 +278,19 @@ pub fn Record.summary_without(self, noise: Noise, held: Set<Text>) -> Filtered {
     lines[speaker] == spelled(voice.transcript, @texts.keys())
   }
 
-  prove every node, numbers in left {
+  prove every node, numbers in transcripts {
     any voice in voices { voice.transcript == numbers and voice.nodes.has(node) }
   }
 
-  text = report.write(@watched, left, voices, lines, noisy, held)
-  prove every node, numbers in left {
-    credited_to(rows_of(text), node) == spelled(numbers, @texts.keys())
+  report.write(@watched, transcripts, voices, lines, noisy, held)
+}
+
+fn Record.speakers_not_in(self, left: Map<Text, List<Number>>) -> Set<Text> {
+  claim every node: Text {
+    result.has(node) == (@transcripts.has(node) and not left.has(node))
   }
 
-  prove every node: Text {
-    credited_to(rows_of(text), node).size == (left.get(node)?.size else 0)
-  }
-
-  proof sum_same(
-    @transcripts.keys(),
-    node => @transcripts[node].size - (left.get(node)?.size else 0),
-    node => @lines_from(node).size - credited_to(rows_of(text), node).size,
-  )
-  left_out =
-    @transcripts.keys().sum(node => @transcripts[node].size - (left.get(node)?.size else 0))
-  Filtered { report: text, left_out }
+  Set.of(@transcripts.keys().filter(node => not left.has(node)))
 }
 
 // The transcripts without the noise, of the nodes that have any lines left.
@@ -306,31 +310,6 @@ fn Record.without(self, noise: Noise) -> Map<Text, List<Number>> {
   }
 
   left
-}
-
-// Searching each text once leaves out the same lines as searching each line would.
-proof fn filters_alike(numbers: [Number], texts: [Text], is_noise: [Bool], noise: Noise) {
-  require is_noise.size == texts.size, every number in numbers { number < texts.size }
-  require every i, text in texts { is_noise[i] == not noise.spares(text) }
-  claim spelled(numbers.filter(number => not is_noise[Int(number)]), texts)
-    == spelled(numbers, texts).filter(line => noise.spares(line))
-
-  if numbers.size > 0 {
-    filters_alike(numbers[..numbers.size - 1], texts, is_noise, noise)
-  }
-}
-
-// So going by their numbers calls the same nodes different as going by their lines would.
-pub proof fn numbers_tell_lines_apart(record: Record, a: Text, b: Text) {
-  require record.transcripts.has(a), record.transcripts.has(b)
-  claim (record.transcripts[a] == record.transcripts[b])
-    == (record.lines_from(a) == record.lines_from(b))
-}
-
-pub proof fn numbers_tell_lines_left_apart(record: Record, noise: Noise, a: Text, b: Text) {
-  require record.lines_left(noise, a).size > 0, record.lines_left(noise, b).size > 0
-  claim (record.without(noise)[a] == record.without(noise)[b])
-    == (record.lines_left(noise, a) == record.lines_left(noise, b))
 }
 
 // About how much memory making the summary takes.
