@@ -17,17 +17,17 @@ data Draft { steps: List<List<Size>> = [], row_count: Int = 0, has_guessed: Bool
 // means that it doesn't send it again.
 data Turn { text_id: Size, repeat: Size, is_last: Bool = false }
 
-// Where a line tends to come in a transcript, averaged over the nodes that sent it.
-data Place { position_sum: Int = 0, node_count: Int = 0 }
+// Where a line comes in the transcripts of the nodes that sent it.
+data Positions { sum: Int = 0, node_count: Int = 0 }
 
-fn Place.mean(self) -> F64 { F64(@position_sum) / F64(@node_count) }
+fn Positions.mean(self) -> F64 { F64(@sum) / F64(@node_count) }
 
 // The speakers of one text.
 data Tally {
-  unfinished: Size = 0,         // how many have yet to send it for the last time
-  waiting: List<Size> = [],     // those who have it next
-  places: List<Place> = [],     // one for each repeat
-  earliest: Candidate? = none,  // of those who have begun to wait since the last guess
+  unfinished: Size = 0,             // how many have yet to send it for the last time
+  waiting: List<Size> = [],         // those who have it next
+  positions: List<Positions> = [],  // one for each repeat
+  earliest: Candidate? = none,      // of those who have begun to wait since the last guess
 }
 
 // A speaker whose next line isn't ready. It's out of date once the speaker has fewer turns left.
@@ -126,10 +126,10 @@ fn Planner.add_speaker(edit self, text_ids: [Size], weight: Size) {
     latest_turn[text_id] = position
     turns.push(Turn { text_id, repeat })
 
-    edit places = @tallies[text_id].places
-    if repeat == places.size { places.push(Place {}) }
-    places[repeat].position_sum += position * weight
-    places[repeat].node_count += weight
+    edit positions = @tallies[text_id].positions
+    if repeat == positions.size { positions.push(Positions {}) }
+    positions[repeat].sum += position * weight
+    positions[repeat].node_count += weight
   }
 
   for text_id, at in latest_turn {
@@ -150,8 +150,8 @@ fn Planner.line_up(edit self, speaker: Size) {
     @ready.push(text_id)
   } else {
     candidate = Candidate {
-      is_preferred: @guess is :repeated and tally.places.size > 1,
-      position: tally.places[repeat].mean(),
+      is_preferred: @guess is :repeated and tally.positions.size > 1,
+      position: tally.positions[repeat].mean(),
       speaker,
       turns_left: @turns[speaker].size,
     }

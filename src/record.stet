@@ -9,24 +9,31 @@ import ./report { Post, find_voices, gather, sent_by, split_lines }
 part proofs/record
 
 // A summary takes time and memory for every line, and much more for one that doesn't fold. So a
-// record's size counts the lines that no other node has sent in the same place. Each may need a row
-// of its own, unless it repeats its node's last line.
+// record's size counts the lines that no other node has sent at the same position. Each may need a
+// row of its own, unless it repeats its node's last line.
 const max_lines = 5_000_000
 const max_size = 48 << 20
 const row_overhead = 64
 const repeat_size = 16
 
+// The memory that making a summary takes, as measured on the largest records. If no two nodes are
+// alike, each line is held as a number, as a slice of its text and as a turn in the plan, even if
+// it folds. A line that the size counts also becomes a step of the fold, and a row of a text that's
+// copied as it grows. With much larger figures, the largest summary couldn't be made in 1 GiB.
+const summary_bytes_per_line = 56
+const summary_bytes_per_size = 3
+
 // A text's position among a record's texts.
 type Number = u32
 
 // A text, and how many lines a node had sent before it.
-data Place { position: u32, text: Number }
+data Occurrence { position: u32, text: Number }
 
 pub type Record {
   watched: Frozen<Set<Text>>,
   texts: Set<Text> = Set(),
   transcripts: Map<Text, List<Number>> = Map(),
-  places: Set<Place> = Set(),
+  occurrences: Set<Occurrence> = Set(),
   line_count: Size = 0,
   pub readonly size: Size = 0,
 }
@@ -40,7 +47,7 @@ pub type Growth {
   first_number: Size,  // how many texts the record has
   texts: Set<Text> = Set(),
   transcripts: Map<Text, List<Number>> = Map(),
-  places: Set<Place> = Set(),
+  occurrences: Set<Occurrence> = Set(),
   line_count: Size = 0,
   size: Size = 0,
 }
@@ -106,7 +113,7 @@ pub fn Record.growth(self, posts: [Frozen<Post>]) -> Growth? {
     if @line_count + growth.line_count > max_lines { return none }
 
     numbers = @number_lines(edit growth.texts, lines)
-    growth.size += @size_of(edit growth.places, node, lines, numbers)
+    growth.size += @size_of(edit growth.occurrences, node, lines, numbers)
     if @size + growth.size > max_size { return none }
     growth.transcripts[node] = numbers
   }
@@ -142,7 +149,7 @@ fn Record.number_lines(self, edit new_texts: Set<Text>, lines: [Str]) -> List<Nu
 // Returns how much a node's next lines add to the record's size.
 fn Record.size_of(
   self,
-  edit new_places: Set<Place>,
+  edit new_occurrences: Set<Occurrence>,
   node: Str,
   lines: [Str],
   numbers: [Number],
@@ -151,8 +158,8 @@ fn Record.size_of(
   start = earlier?.size else 0
   var size: Size = 0, previous: Number? = earlier?.last()
   for i, text in numbers {
-    place = Place { position: u32(start + i), text }
-    if not @places.has(place) and new_places.add(place) {
+    occurrence = Occurrence { position: u32(start + i), text }
+    if not @occurrences.has(occurrence) and new_occurrences.add(occurrence) {
       size += if previous == text { repeat_size } else { lines[i].size + row_overhead }
     }
 
@@ -175,7 +182,7 @@ pub fn Record.add(edit self, growth: Growth) {
   prove @texts.keys() == (old @texts).keys() + growth.texts.keys()
   for node, numbers in growth.transcripts { @transcripts.get_or_insert(node, []).extend(numbers) }
 
-  @places.add_all(growth.places)
+  @occurrences.add_all(growth.occurrences)
   @line_count += growth.line_count
   @size += growth.size
 }
@@ -313,4 +320,6 @@ fn Record.without(self, noise: Noise) -> Map<Text, List<Number>> {
 }
 
 // About how much memory making the summary takes.
-pub fn Record.summary_memory(self) -> Size { 56 * @line_count + 3 * @size }
+pub fn Record.summary_memory(self) -> Size {
+  summary_bytes_per_line * @line_count + summary_bytes_per_size * @size
+}
