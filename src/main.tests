@@ -141,18 +141,18 @@ test "prompts fold, and the node with another prompt is different" {
   })
 }
 
-// What an operator of n1 alone gets, if each text has a window to itself.
-fn reports_of(texts: [Str]) -> Text { texts.map(text => "line 1 n1 x1 {text}\nend\n").join("") }
+// What an operator of n1 alone gets, if each line has a window to itself.
+fn separate_reports(lines: [Str]) -> Text { lines.map(line => one_report([line])).join("") }
 
 test "a line is cut at a long pause, and not at several short ones" {
   with_window("300ms", () => {
     _ = send("ann", "watch n1\n")
     _ = send("n1", "node n1\nChecking disk", 3s)
     _ = send("n1", " ok\n")
-    expect receive_all("ann") == reports_of([`Checking disk\`, " ok"])
+    expect receive_all("ann") == separate_reports([`Checking disk\`, " ok"])
     for part in ["a", "b", "c", "d\n"] { _ = send("n1", part, 1s) }
 
-    expect receive_all("ann") == reports_of(["abcd"])
+    expect receive_all("ann") == separate_reports(["abcd"])
   })
 }
 
@@ -174,10 +174,10 @@ test "a final CR and an incomplete character wait for what follows a pause" {
     _ = send("ann", "watch n1\n")
     _ = send("n1", "node n1\nabc\r", 3s)
     _ = send("n1", "\n")
-    expect receive_all("ann") == reports_of([`abc\`, ""])
+    expect receive_all("ann") == separate_reports([`abc\`, ""])
     _ = write_bytes("n1", ['c', 'a', 'f', 0xc3], 3s)
     _ = write_bytes("n1", [0xa9, '\n'], 0s)
-    expect receive_all("ann") == reports_of([`caf\`, "é"])
+    expect receive_all("ann") == separate_reports([`caf\`, "é"])
   })
 }
 
@@ -189,7 +189,7 @@ test "a line isn't cut if its rest arrived while the broker was held up" {
       main_host().pause(3s)
       wait(500ms)
       _ = send("n1", "def\n", 0s)
-      expect receive_all("ann") == reports_of(["abcdef"])
+      expect receive_all("ann") == separate_reports(["abcdef"])
     })
   })
 }
@@ -299,7 +299,7 @@ test "a connection that keeps adding to a line doesn't delay its node's next con
     _ = send("after", "node n1\nup\n", 0s)
     for _ in 0..110 { _ = send("before", ".") }
 
-    expect send("ann", "") == reports_of(["up"])
+    expect send("ann", "") == separate_reports(["up"])
   })
 }
 
@@ -639,13 +639,11 @@ fn count_empty_lines(reports: [u8]) -> Int {
 
 test "an operator who stops reading is cut off in a flood, and the others lose nothing" {
   with_server(() => {
-    connect_agents(["n1", "n2"])
+    connect_agents(["n1"])
     _ = send("stuck", "watch n[1-2]\n")
     _ = send("ann", "watch n1\n")
     _ = send("bob", "watch n3\n")
-
-    // This is more than the network holds for a client that doesn't read.
-    _ = send("n2", List.filled_by(100, i => "{i}{"x".repeat(2000)}\n").join(""))
+    _ = send_large_report("n2")
     wait(2s)
     since = checkpoint()
     _ = tasks.all(
@@ -670,26 +668,23 @@ test "an operator who stops reading is cut off in a flood, and the others lose n
 
 test "an operator who holds up a flood for under 5 s loses nothing, and its agents then go on" {
   with_server(() => {
-    report = send_large_report("ann")
+    _ = send("ann", "watch n1\n")
+    report = send_large_report("n1")
     wait(2s)
-    _ = send("n1", "\n".repeat(1_040_000))  // This just fills a window.
+    _ = send("n1", "\n".repeat(window_of_lines))
     _ = send("n1", "up\n")
     wait(4500ms)
     reports = receive_all("ann")
     expect reports.starts_with(report)
-    expect count_empty_lines(reports) == 1_040_000
+    expect count_empty_lines(reports) == window_of_lines
     expect reports.ends_with("line 1 n1 x1 up\nend\n")
   })
 }
 
 test "a node's connections keep their order while its agents are slowed" {
   with_server(() => {
-    connect_agents(["n2"])
-    _ = send("stuck", "watch n[1-2]\n")
     _ = send("ann", "watch n1\n")
-    _ = send("n2", List.filled_by(100, i => "{i}{"x".repeat(2000)}\n").join(""))
-    wait(2s)
-    _ = send("n2", "\n".repeat(1_040_000))  // This just fills a window.
+    stall_agents("n[1-2]", flooder: "n2")
     for output in ["a\n", "b\n", "c\n", "d\ne", "f\n"] { say("n1", output) }
 
     expect receive("ann") == ""
@@ -698,12 +693,16 @@ test "a node's connections keep their order while its agents are slowed" {
   })
 }
 
-// Has an operator of n1 to n3 stop reading, and n1 fill its window. That holds them up for 5 s.
-fn stall_agents() {
-  _ = send("stuck", "watch n[1-3]\n")
-  _ = send("n1", "node n1\n" + List.filled_by(100, i => "{i}{"x".repeat(2000)}\n").join(""))
+// This many empty lines just fill a window.
+const window_of_lines = 1_040_000
+
+// Has an operator of `nodes` stop reading, and one of them fill its window. That holds them all up
+// for 5 s.
+fn stall_agents(nodes: Str = "n[1-3]", flooder: Str = "n1") {
+  _ = send("stuck", "watch {nodes}\n")
+  _ = send_large_report(flooder)
   wait(2s)
-  _ = send("n1", "\n".repeat(1_040_000))  // This just fills a window.
+  _ = send(flooder, "\n".repeat(window_of_lines))
 }
 
 test "a node that the broker is holding back isn't called silent" {
@@ -719,10 +718,7 @@ test "a node that the broker is holding back isn't called silent" {
 
 test "a node that the broker is holding back is listed as unsure, after the silent ones" {
   with_window("300ms", () => {
-    _ = send("stuck", "watch n[1-2]\n")
-    _ = send("n1", "node n1\n" + List.filled_by(100, i => "{i}{"x".repeat(2000)}\n").join(""))
-    wait(1s)
-    _ = send("n1", "\n".repeat(1_040_000))  // This just fills a window.
+    stall_agents("n[1-2]")
     _ = send("ann", "watch n[2-4]\n")
     _ = send("n2", "node n2\nECC error\n")
     _ = send("n3", "node n3\nReady\n")
@@ -810,28 +806,27 @@ test "a line isn't cut if its rest arrived while its agent was being slowed" {
 test "an operator who pauses without holding anyone up loses nothing" {
   with_server(() => {
     _ = send("ann", "watch n1\n")
-    lines = List.filled_by(100, i => "{i}{"x".repeat(2000)}\n")
-    _ = send("n1", "node n1\n{lines.join("")}")
+    report = send_large_report("n1")
     wait(20s)
     _ = send("n1", "up\n")
     wait(20s)
-    expect receive("ann")
-      == lines.map(line => "line 1 n1 x1 {line}").join("") + "end\nline 1 n1 x1 up\nend\n"
+    expect receive("ann") == "{report}line 1 n1 x1 up\nend\n"
   })
 }
 
-// Has n1 fill a report for `operator` with more than the network holds. Returns that report.
-fn send_large_report(operator: Str) -> Text {
-  _ = send(operator, "watch n1\n")
+// Connects the node, and has it send more than the network holds for an operator who isn't reading.
+// Returns the report that an operator of just that node gets.
+fn send_large_report(node: Str) -> Text {
   lines = List.filled_by(100, i => "{i}{"x".repeat(2000)}\n")
-  _ = send("n1", "node n1\n{lines.join("")}")
-  lines.map(line => "line 1 n1 x1 {line}").join("") + "end\n"
+  _ = send(node, "node {node}\n{lines.join("")}")
+  lines.map(line => "line 1 {node} x1 {line}").join("") + "end\n"
 }
 
 // In these two, the window closes after 1 s, and the operator's 60 s start then.
 test "an operator who reads nothing of a report for just under 60 s still gets it" {
   with_server(() => {
-    report = send_large_report("ann")
+    _ = send("ann", "watch n1\n")
+    report = send_large_report("n1")
     wait(60s)
     reply = write_bytes_until("ann", "", 5s, _ => false)
     expect reply.bytes() == report
@@ -842,7 +837,8 @@ test "an operator who reads nothing of a report for just under 60 s still gets i
 test "an operator who reads nothing of a report for 60 s is cut off, and the others aren't" {
   with_server(() => {
     _ = send("bob", "watch n1\n")
-    report = send_large_report("stuck")
+    _ = send("stuck", "watch n1\n")
+    report = send_large_report("n1")
     expect receive("bob") == report
     wait(61s)
     rest = write_bytes_until("stuck", "", 5s, _ => false)
@@ -913,7 +909,7 @@ test "a name or a timestamp straight after a color code or a CR isn't masked" {
     while operator.next() is some(bytes) { reply.extend(bytes) }
 
     expect reply.utf8_lossy()
-      == "watching 1 n1\nmasking time,name\n" + rows_of_n1([`\x1b[1mn1`, `\x0d[1.5] \{name}`])
+      == "watching 1 n1\nmasking time,name\n" + one_report([`\x1b[1mn1`, `\x0d[1.5] \{name}`])
   })
 }
 
@@ -1205,7 +1201,8 @@ test "without the noise, a summary finds the different node, and the next plain 
   })
 }
 
-fn rows_of_n1(lines: [Str]) -> Text {
+// What an operator of n1 alone gets, if the lines are all in one window.
+fn one_report(lines: [Str]) -> Text {
   lines.map(line => "line 1 n1 x1 {line}\n").join("") + "end\n"
 }
 
@@ -1214,10 +1211,10 @@ test "a text is looked for exactly, and not in the label, and a line is left out
     lines: List<Str> = ["tick", "audit: 1", "tick", "Audit: 2", "eth0 up", "eth1 up"]
     record_output("watch n1", [lines.join("\n") + "\n"])
     expect send("ann", "summary without audit:|eth0 up\n")
-      == "summary without 2\nline 1 n1 x2 tick\n{rows_of_n1(["Audit: 2", "eth1 up"])}"
-    expect send("ann", "summary without eth.|n1|x1\n") == "summary without 0\n{rows_of_n1(lines)}"
+      == "summary without 2\nline 1 n1 x2 tick\n{one_report(["Audit: 2", "eth1 up"])}"
+    expect send("ann", "summary without eth.|n1|x1\n") == "summary without 0\n{one_report(lines)}"
     expect send("ann", "summary without audit|audit: 1\n")
-      == "summary without 1\nline 1 n1 x2 tick\n{rows_of_n1(lines[3..])}"
+      == "summary without 1\nline 1 n1 x2 tick\n{one_report(lines[3..])}"
   })
 }
 
@@ -1225,9 +1222,9 @@ test "a text is looked for in the masked and escaped line" {
   with_window("300ms", () => {
     record_output("watch n1\nmask time,name", ["[1.0] n1 up\n[2.0] ready\n\x1b[0m\n"])
     expect send("ann", `summary without \{name} up|\x1b` + "\n")
-      == "summary without 2\n{rows_of_n1([`\{time} ready`])}"
+      == "summary without 2\n{one_report([`\{time} ready`])}"
     expect send("ann", "summary without 1.0\n")
-      == "summary without 0\n{rows_of_n1([`\{time} \{name} up`, `\{time} ready`, `\x1b[0m`])}"
+      == "summary without 0\n{one_report([`\{time} \{name} up`, `\{time} ready`, `\x1b[0m`])}"
   })
 }
 
@@ -1267,7 +1264,7 @@ test "each piece is judged alone" {
     _ = receive("ann")
     expect send("ann", "summary without 17\n").starts_with("summary without 0\n")
     expect send("ann", "summary without audit: 1\\\n")
-      == "summary without 1\n{rows_of_n1(["up", "7"])}"
+      == "summary without 1\n{one_report(["up", "7"])}"
   })
 }
 
@@ -1281,7 +1278,7 @@ test "a refused `summary without` leaves the window open, and an accepted one re
 
     expect send("ann", "summary with a\n") == "error send `summary` or `summary without TEXTS`\n"
     expect send("ann", "summary without audit\n")
-      == "{rows_of_n1(["up", "audit: 1"])}summary without 1\n{rows_of_n1(["up"])}"
+      == "{one_report(["up", "audit: 1"])}summary without 1\n{one_report(["up"])}"
     expect send("ann", "watch n1\nsummary without audit\n") == "watching 1 n1\n{no_record}"
   })
 }
@@ -1315,10 +1312,10 @@ test "operators who ask at once each have only their own texts left out" {
     commands: List<Str> = ["summary without a\n", "summary without b\n", "summary\n"]
     replies =
       simulate(only: [], () => tasks.map_index(3, i => send("operator-{i}", commands[i], 0s)))
-    both = rows_of_n1(["a", "b"])
+    both = one_report(["a", "b"])
     expect List.filled_by(3, i => replies[i] + receive_all("operator-{i}")) == [
-      "{both}summary without 1\n{rows_of_n1(["b"])}",
-      "{both}summary without 1\n{rows_of_n1(["a"])}",
+      "{both}summary without 1\n{one_report(["b"])}",
+      "{both}summary without 1\n{one_report(["a"])}",
       "{both}summary\n{both}",
     ]
   })

@@ -80,7 +80,7 @@ table Node | spelling: Str {
 
 type Shown = byte(u8) | time | name
 
-// The ticket's rule, on the bytes that the node sent. Returns the timestamp too.
+// README.md's rule for masks, on the bytes that the node sent. Returns the timestamp too.
 fn model(mask: Mask, node: Str, sent: [u8]) -> (List<Shown>, List<u8>) {
   var shown = List<Shown>(), at = 0
   if mask.hides_time and sent.strip_prefix("[")?.cut(']') is some((inside, some(_))) {
