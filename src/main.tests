@@ -1,5 +1,5 @@
-// These tests run the real main on a simulated network and clock, so a wait takes no time and a
-// race can be repeated.
+// A scene runs the real main on a simulated network and clock, so a wait takes no time and a race
+// can be repeated. The scenes of starting and stopping are here, and the others are in src/scenes/.
 import net
 import tasks
 import server/scenarios {
@@ -8,96 +8,24 @@ import server/scenarios {
 import ./helpers { unescape }
 import ./noise
 import ./selection
+import ./scenes/clients {
+  connect_agents, no_record, one_report, receive, receive_all, say, send, send_large_report,
+  separate_reports, stall_agents, window_of_lines,
+}
 
 with scenarios
 
 const settings: List<Str> = ["--listen", "127.0.0.1:8090", "--racks", "racks.txt"]
 
-fn with_server(scenario: fn()) { with_window("1s", scenario) }
+pub fn with_server(scenario: fn()) { with_window("1s", scenario) }
 
-fn with_window(window: Str, scenario: fn()) {
+pub fn with_window(window: Str, scenario: fn()) {
   scenarios.run(
     main,
     settings: settings + ["--window", window],
     files: [("racks.txt", "rack1 n[1-2]\nrack2 n[3-4]\n")],
     scenario,
   )
-}
-
-// Sends text on the named connection, which stays open, and returns what arrives within the time.
-fn send(connection: Str, text: Str, timeout: Duration = 10ms) -> Text {
-  write_bytes(connection, text, timeout).bytes().utf8_lossy()
-}
-
-fn receive(connection: Str) -> Text { send(connection, "", 2s) }
-
-// Like `receive`, but it reads on through pauses.
-fn receive_all(connection: Str) -> Text {
-  write_bytes_until(connection, "", 5s, _ => false).bytes().utf8_lossy()
-}
-
-// Connects an agent for each node, on a connection that has the node's name.
-fn connect_agents(nodes: [Str]) {
-  for node in nodes { expect send(node, "node {node}\n") == "" }
-}
-
-test "an operator sees only the nodes that it watches" {
-  with_server(() => {
-    connect_agents(["n1", "n2"])
-    expect send("ann", "watch n[1-3]!n2\n") == "watching 2 n[1,3]\n"
-    _ = send("n1", "up\n")
-    _ = send("n2", "down\n")
-    expect receive("ann") == "line 1 n1 x1 up\nsilent 1 n3\nend\n"
-  })
-}
-
-test "each operator's labels have only the nodes of its own selection" {
-  with_server(() => {
-    nodes: List<Str> = ["n08", "n09", "n10", "n11"]
-    connect_agents(nodes)
-    _ = send("ann", "watch n[08-11]\n")
-    _ = send("bob", "watch n[08-11]!n10\n")
-    for node in nodes { _ = send(node, "booting\n") }
-
-    expect receive("ann") == "line 4 n[08-11] x1 booting\nend\n"
-    expect receive("bob") == "line 3 n[08-09,11] x1 booting\nend\n"
-  })
-}
-
-test "a window opens at a watched node's line, and later lines go in the next" {
-  with_server(() => {
-    connect_agents(["n1", "other"])
-    _ = send("ann", "watch n1\n")
-    _ = send("other", "noise\n")
-    wait(700ms)
-    _ = send("n1", "up\n")
-    wait(700ms)
-    _ = send("n1", "up\n")
-    expect send("ann", "", 200ms) == ""
-    expect send("ann", "", 200ms) == "line 1 n1 x2 up\nend\n"
-
-    _ = send("n1", "up\n")
-    expect receive("ann") == "line 1 n1 x1 up\nend\n"
-    expect receive("ann") == ""
-  })
-}
-
-test "quiet agents and operators stay connected" {
-  with_server(() => {
-    connect_agents(["n1"])
-    _ = send("ann", "watch n1\n")
-    wait(24h)
-    _ = send("n1", "up\n")
-    expect receive("ann") == "line 1 n1 x1 up\nend\n"
-  })
-}
-
-test "nodes that publish at once are folded, in whatever order the tasks run" {
-  with_server(() => {
-    _ = send("ann", "watch n[0-2]\n")
-    _ = simulate(only: [], () => tasks.map_index(3, i => send("n{i}", "node n{i}\na\nb\nb\n")))
-    expect receive("ann") == "line 3 n[0-2] x1 a\nline 3 n[0-2] x2 b\nend\n"
-  })
 }
 
 test "a line that arrives in pieces is whole, and a node's last words need no newline" {
@@ -140,9 +68,6 @@ test "prompts fold, and the node with another prompt is different" {
     expect receive_all("ann") == ""
   })
 }
-
-// What an operator of n1 alone gets, if each line has a window to itself.
-fn separate_reports(lines: [Str]) -> Text { lines.map(line => one_report([line])).join("") }
 
 test "a line is cut at a long pause, and not at several short ones" {
   with_window("300ms", () => {
@@ -303,14 +228,6 @@ test "a connection that keeps adding to a line doesn't delay its node's next con
   })
 }
 
-test "a node can't forge a report, or become an operator" {
-  with_server(() => {
-    _ = send("ann", "watch n1\n")
-    expect send("n1", "node n1\nwatch n1\n\rsilent 1 n2\x1b[K\n", 2s) == ""
-    expect receive("ann") == "line 1 n1 x1 watch n1\nline 1 n1 x1 \\x0dsilent 1 n2\\x1b[K\nend\n"
-  })
-}
-
 test "a rebooted node can connect again while its old connection lingers" {
   with_server(() => {
     _ = send("ann", "watch n1\n")
@@ -318,12 +235,6 @@ test "a rebooted node can connect again while its old connection lingers" {
     _ = send("after", "node n1\nup\n")
     expect receive("ann") == "line 1 n1 x1 down\nline 1 n1 x1 up\nend\n"
   })
-}
-
-// Connects, writes and closes, as a boot script does.
-fn say(node: Str, output: Str) {
-  _ = send("script", "node {node}\n{output}", 0s)
-  close("script")
 }
 
 test "connections that follow one another keep their order while the broker is held up" {
@@ -425,13 +336,6 @@ test "however nodes come and go, no line is lost or overtakes a connection that 
   })
 }
 
-test "an operator can watch racks" {
-  with_server(() => {
-    expect send("ann", "watch @rack[1-2]!n2\n") == "watching 3 n[1,3-4]\n"
-    expect send("bob", "watch @rack3\n") == "error there's no rack called rack3\n"
-  })
-}
-
 test "the broker doesn't start with a bad racks file" {
   scenarios.run(
     main,
@@ -465,88 +369,6 @@ test "a racks file that can't be read stops the broker with 1, and a bad option 
   )
 }
 
-test "a new selection first reports what the old one had collected" {
-  with_server(() => {
-    connect_agents(["n1", "n2", "n3"])
-    _ = send("ann", "watch n[1-2]\n")
-    _ = send("n1", "before\n")
-    expect send("ann", "\nwatch n3\n") == "line 1 n1 x1 before\nsilent 1 n2\nend\nwatching 1 n3\n"
-    for node in ["n1", "n3"] { _ = send(node, "after\n") }
-
-    expect receive("ann") == "line 1 n3 x1 after\nend\n"
-  })
-}
-
-test "a line that races with a new selection is reported exactly once" {
-  with_server(() => {
-    connect_agents(["n1"])
-    _ = send("ann", "watch n1\n")
-    replies = simulate(only: [], () => tasks.map_index(2, i => {
-      if i == 0 { send("ann", "watch n[1-2]\n") } else { send("n1", "up\n") }
-    }))
-
-    expect (replies[0] + receive_all("ann")).count("line 1 n1 x1 up\n") == 1
-  })
-}
-
-test "a refused selection, or half of a command, leaves the reports coming" {
-  with_server(() => {
-    _ = send("ann", "watch n1\n")
-    expect send("ann", "watch @nowhere\nwat") == "error there's no rack called nowhere\n"
-    _ = send("n1", "node n1\nup\n")
-    expect receive("ann") == "line 1 n1 x1 up\nend\n"
-    expect send("ann", "ch n2\n") == "watching 1 n2\n"
-  })
-}
-
-test "an unknown or endless command closes the connection, after the last report" {
-  with_server(() => {
-    (command, error) = each(
-      ("node n1\n".repeat(1), "expected `watch SELECTION`"),
-      ("n".repeat(2 << 20), "the command is too long"),
-    )
-    _ = send("ann", "watch n1\n")
-    _ = send("n1", "node n1\nup\n")
-    reply = write_bytes("ann", command, 1s)
-    expect reply.bytes() == "line 1 n1 x1 up\nend\nerror {error}\n"
-    expect reply.is_closed()
-  })
-}
-
-test "a word too many after `mark` is only refused, but a mistyped command closes the connection" {
-  with_window("1h", () => {
-    _ = send("ann", "watch n1\nmark\n")
-    _ = send("n1", "node n1\nup\n")
-    expect send("ann", "mark now\n") == "error that command is just one word\n"
-    reply = write_bytes("ann", each("sumary\n", "watch\n", "watch n1, n2\n"), 1s)
-    expect reply.bytes() == "line 1 n1 x1 up\nend\nerror expected `watch SELECTION`\n"
-    expect reply.is_closed()
-  })
-}
-
-test "a command can be exactly 1 MiB long" {
-  with_server(() => {
-    _ = send("ann", "watch n1\n")
-    longest = "watch n2".pad_end(1 << 20)
-    expect send("ann", "{longest}{each("\n", "\r\n")}", 1s) == "watching 1 n2\n"
-    expect send("ann", "{longest} \n", 1s) == "error the command is too long\n"
-  })
-}
-
-test "an operator sees no lines from before its watch, nor from a node that it has dropped" {
-  with_server(() => {
-    connect_agents(["n1", "n2"])
-    _ = send("bob", "watch n[1-2]\n")
-    _ = send("ann", "watch n2\n")
-    _ = send("n1", "early\n")
-    expect send("ann", "watch n1\n") == "watching 1 n1\n"
-    for node in ["n1", "n2"] { _ = send(node, "late\n") }
-
-    expect receive("ann") == "line 1 n1 x1 late\nend\n"
-    expect receive("bob") == "line 1 n1 x1 early\nline 2 n[1-2] x1 late\nend\n"
-  })
-}
-
 test "a shutdown reports the open window, and waits for nobody" {
   with_server(() => {
     _ = send("ann", "watch n1\n")
@@ -569,53 +391,6 @@ test "a shutdown doesn't report what's still held of an unfinished line" {
     send_sigterm()
     expect since.exit_codes() == [0]
     expect receive("ann") == "line 1 n1 x1 up\nsilent 1 n2\nend\nbye\n"
-  })
-}
-
-test "a bad selection is refused with the reason" {
-  with_server(() => {
-    expect send("ann", "watch n[3-1]\n") == "error a range looks like n[001-016,020]\n"
-    expect send("bob", "watch n1!n1\n") == "error that selects no nodes\n"
-    expect send("cy", "watch n[0-250000]\n")
-      == "error a selection may mention at most 250000 names\n"
-    expect send("di", "watch n/1\n") == "error a name is 1 to 64 letters, digits, `-`, `_` or `.`\n"
-  })
-}
-
-test "a bad first line closes the connection" {
-  with_server(() => {
-    reply = write_bytes("stranger", "hello\nwatch n1\n", 1s)
-    expect reply.bytes() == "error expected `node NAME` or `watch SELECTION`\n"
-    expect reply.is_closed()
-
-    refusal = write_bytes("agent", "node n[1-2]\nup\n", 1s)
-    expect refusal.bytes() == "error a name is 1 to 64 letters, digits, `-`, `_` or `.`\n"
-    expect refusal.is_closed()
-  })
-}
-
-test "a connection whose first command was refused is one of the 256 operators" {
-  with_window("1h", () => {
-    for i in 0..256 {
-      expect send("operator-{i}", "mark\n") == "error send `watch SELECTION` first\n"
-    }
-
-    reply = write_bytes("late", "watch n1\n", 1s)
-    expect reply.bytes() == "error too many operators\n"
-    expect reply.is_closed()
-    expect send("operator-0", "watch n1\n") == "watching 1 n1\n"
-  })
-}
-
-test "an operator who leaves makes room for another" {
-  with_server(() => {
-    for i in 0..256 {
-      expect send("operator-{i}", "watch n1\n").starts_with("watching")
-    }
-
-    expect send("late", "watch n1\n") == "error too many operators\n"
-    close("operator-0")
-    expect send("later", "watch n1\n").starts_with("watching")
   })
 }
 
@@ -691,18 +466,6 @@ test "a node's connections keep their order while its agents are slowed" {
     expect send("ann", "", 5s)
       == ["a", "b", "c", "d", "e", "f"].map(line => "line 1 n1 x1 {line}\n").join("") + "end\n"
   })
-}
-
-// This many empty lines just fill a window.
-const window_of_lines = 1_040_000
-
-// Has an operator of `nodes` stop reading, and one of them fill its window. That holds them all up
-// for 5 s.
-fn stall_agents(nodes: Str = "n[1-3]", flooder: Str = "n1") {
-  _ = send("stuck", "watch {nodes}\n")
-  _ = send_large_report(flooder)
-  wait(2s)
-  _ = send(flooder, "\n".repeat(window_of_lines))
 }
 
 test "a node that the broker is holding back isn't called silent" {
@@ -814,14 +577,6 @@ test "an operator who pauses without holding anyone up loses nothing" {
   })
 }
 
-// Connects the node, and has it send more than the network holds for an operator who isn't reading.
-// Returns the report that an operator of just that node gets.
-fn send_large_report(node: Str) -> Text {
-  lines = List.filled_by(100, i => "{i}{"x".repeat(2000)}\n")
-  _ = send(node, "node {node}\n{lines.join("")}")
-  lines.map(line => "line 1 {node} x1 {line}").join("") + "end\n"
-}
-
 // In these two, the window closes after 1 s, and the operator's 60 s start then.
 test "an operator who reads nothing of a report for just under 60 s still gets it" {
   with_server(() => {
@@ -928,18 +683,6 @@ test "a new mask first reports the open window, and lasts through a new selectio
   })
 }
 
-test "only `watch` is accepted with no selection in force, and the connection stays open" {
-  with_server(() => {
-    if each(false, true) { expect send("ann", "watch n[\n").starts_with("error ") }
-    expect send("ann", each("mask time\n", "mark\n", "summary\n", "summary without a\n"))
-      == "error send `watch SELECTION` first\n"
-    expect send("ann", "watch n1\n") == "watching 1 n1\n"
-    _ = send("n1", "node n1\n[1.0] up\n")
-    expect receive("ann") == "line 1 n1 x1 [1.0] up\nend\n"
-  })
-}
-
-const no_record = "error there's no record, so send `mark` first\n"
 const too_many_records = "error too many operators have records\n"
 const outgrown = "error the record grew too large, and was dropped\n"
 
@@ -1199,11 +942,6 @@ test "without the noise, a summary finds the different node, and the next plain 
     _ = send("n1", "audit: 19\n")
     expect receive("ann") == "line 1 n1 x1 audit: 19\nsilent 4 n[2-5]\nend\n"
   })
-}
-
-// What an operator of n1 alone gets, if the lines are all in one window.
-fn one_report(lines: [Str]) -> Text {
-  lines.map(line => "line 1 n1 x1 {line}\n").join("") + "end\n"
 }
 
 test "a text is looked for exactly, and not in the label, and a line is left out only once" {
