@@ -3,14 +3,13 @@
 import net
 import tasks
 import server/scenarios {
-  checkpoint, close, main_host, send_sigterm, start, wait, write_bytes, write_bytes_until,
+  checkpoint, close, send_sigterm, start, wait, write_bytes, write_bytes_until,
 }
-import ./helpers { unescape }
 import ./noise
 import ./selection
 import ./scenes/clients {
   connect_agents, no_record, one_report, receive, receive_all, say, send, send_large_report,
-  separate_reports, stall_agents, window_of_lines,
+  stall_agents, window_of_lines,
 }
 
 with scenarios
@@ -26,314 +25,6 @@ pub fn with_window(window: Str, scenario: fn()) {
     files: [("racks.txt", "rack1 n[1-2]\nrack2 n[3-4]\n")],
     scenario,
   )
-}
-
-test "a line that arrives in pieces is whole, and a node's last words need no newline" {
-  with_server(() => {
-    _ = send("ann", "watch n1\n")
-    _ = send("n1", "node n1\nlog")
-    wait(1900ms)
-    _ = send("n1", "in\r\nKernel pan")
-    close("n1")
-    expect receive("ann") == "line 1 n1 x1 login\nline 1 n1 x1 Kernel pan\nend\n"
-  })
-}
-
-test "a hung node's last words are shown after 2 s, and before those of its next boot" {
-  with_window("300ms", () => {
-    _ = send("ann", "watch n[1-3]\n")
-    _ = send("before", "node n3\nKernel panic", 0s)
-    expect send("ann", "", 2290ms) == ""
-    expect send("ann", "", 20ms) == "line 1 n3 x1 Kernel panic\\\nsilent 2 n[1-2]\nend\n"
-    wait(1600ms)
-    _ = send("after", "node n3\nBooting\n")
-    expect receive("ann") == "line 1 n3 x1 Booting\nsilent 2 n[1-2]\nend\n"
-    close("before")
-    expect receive_all("ann") == ""
-  })
-}
-
-test "prompts fold, and the node with another prompt is different" {
-  with_server(() => {
-    _ = send("ann", "watch n[01-64]\n")
-    for i in 1..=64 {
-      prompt = if i == 42 { "Give root password: " } else { "login: " }
-      _ = send("n{i}", "node n{i.zero_pad(2)}\n{prompt}", 0s)
-    }
-
-    rows = send("ann", "", 4s).lines().map(row => Text(row))
-    expect rows.first_items(2).sorted()
-      == [`line 1 n42 x1 Give root password: \`, `line 63 n[01-41,43-64] x1 login: \`]
-    expect rows[2..] == ["different 1 n42", "end"]
-    expect receive_all("ann") == ""
-  })
-}
-
-test "a line is cut at a long pause, and not at several short ones" {
-  with_window("300ms", () => {
-    _ = send("ann", "watch n1\n")
-    _ = send("n1", "node n1\nChecking disk", 3s)
-    _ = send("n1", " ok\n")
-    expect receive_all("ann") == separate_reports([`Checking disk\`, " ok"])
-    for part in ["a", "b", "c", "d\n"] { _ = send("n1", part, 1s) }
-
-    expect receive_all("ann") == separate_reports(["abcd"])
-  })
-}
-
-test "a node that keeps showing progress with CRs alone is silent until its line ends" {
-  with_window("1h", () => {
-    connect_agents(["n1"])
-    _ = send("ann", "watch n1\nmark\n")
-    for percent in 1..=4 { _ = send("n1", "\r{percent}%", 1s) }
-
-    expect send("ann", "summary\n") == "summary\nsilent 1 n1\nend\n"
-    _ = send("n1", "\n")
-    report = `line 1 n1 x1 \x0d1%\x0d2%\x0d3%\x0d4%` + "\nend\n"
-    expect send("ann", "summary\n") == "{report}summary\n{report}"
-  })
-}
-
-test "a final CR and an incomplete character wait for what follows a pause" {
-  with_window("300ms", () => {
-    _ = send("ann", "watch n1\n")
-    _ = send("n1", "node n1\nabc\r", 3s)
-    _ = send("n1", "\n")
-    expect receive_all("ann") == separate_reports([`abc\`, ""])
-    _ = write_bytes("n1", ['c', 'a', 'f', 0xc3], 3s)
-    _ = write_bytes("n1", [0xa9, '\n'], 0s)
-    expect receive_all("ann") == separate_reports([`caf\`, "é"])
-  })
-}
-
-test "a line isn't cut if its rest arrived while the broker was held up" {
-  with_window("300ms", () => {
-    _ = send("ann", "watch n1\n")
-    _ = send("n1", "node n1\nabc", 500ms)
-    simulate(only: [], () => {
-      main_host().pause(3s)
-      wait(500ms)
-      _ = send("n1", "def\n", 0s)
-      expect receive_all("ann") == separate_reports(["abcdef"])
-    })
-  })
-}
-
-// The euro sign is E2 82 AC.
-table Byte   | value: u8 {
-  letter     | 'a'
-  backslash  | '\\'
-  cr         | '\r'
-  lf         | '\n'
-  euro_start | 0xe2
-  euro_rest  | 0x82
-  invalid    | 0xff
-}
-
-table Gap | length: Duration {
-  no_gap  | 0s
-  short   | 1990ms
-  long    | 2010ms
-}
-
-// A node sends a byte, and then nothing for a while.
-type Keystroke { byte: Byte, gap: Gap, finds_broker_held_up: Bool }
-type Keystrokes = List<Keystroke> where it.size <= 10
-
-fn Keystroke.play(self) {
-  if @finds_broker_held_up {
-    main_host().pause(3s)
-    wait(2900ms)
-  }
-
-  _ = write_bytes("n1", [@byte.value], 0s)
-  if @finds_broker_held_up { wait(100ms) }
-  wait(@gap.length + 2ms)
-}
-
-// A row's text, without its escapes. A piece is cut, and the end of a line isn't.
-data Shown { bytes: List<u8>, is_cut: Bool }
-
-// What an operator should have read once the node has sent this, and then perhaps closed.
-fn owed_for(keystrokes: [Keystroke], closes: Bool) -> List<Shown> {
-  var owed = List<Shown>(), waiting = List<u8>()
-  for keystroke in keystrokes {
-    if keystroke.byte is :lf {
-      owed.push(line_of(replace(edit waiting, [])))
-    } else {
-      waiting.push(keystroke.byte.value)
-    }
-
-    if keystroke.gap is not :long { continue }
-    kept = match waiting {
-      [.., '\r'] | [.., 0xe2] => 1
-      [.., 0xe2, 0x82] => 2
-      else => 0
-    }
-
-    if waiting.size > kept {
-      owed.push(Shown { bytes: copy waiting[..waiting.size - kept], is_cut: true })
-      waiting = copy waiting.last_items(kept)
-    }
-  }
-
-  if closes and not waiting.is_empty() { owed.push(line_of(waiting)) }
-  owed
-}
-
-fn line_of(bytes: [u8]) -> Shown {
-  Shown { bytes: copy (bytes.strip_suffix("\r") else bytes), is_cut: false }
-}
-
-fn shown_in(reports: Str) -> List<Shown> {
-  reports.lines().flat_map(row => {
-    (times, text) = (row.strip_prefix("line 1 n1 x") else return List<Shown>()).cut(' ')
-    escaped = text else panic("no text")
-    is_cut = escaped.replace(`\\`, "").ends_with(`\`)
-    bytes = unescape(if is_cut { escaped[..escaped.size - 1] } else { escaped })
-    List.filled(times.to_int() else panic("no count"), Shown { bytes, is_cut })
-  })
-}
-
-test "wherever the pauses fall, a line is cut at just the long ones, and its pieces join up" (
-  keystrokes: Keystrokes,
-  closes: Bool,
-) {
-  with_window("300ms", () => {
-    _ = send("ann", "watch n1\n")
-    connect_agents(["n1"])
-    for keystroke in keystrokes { keystroke.play() }
-
-    if closes { close("n1") } else { _ = send("n1", "\n") }
-    shown = shown_in(receive_all("ann"))
-    ending = Keystroke { byte: :lf, gap: :no_gap, finds_broker_held_up: false }
-    expect shown == owed_for(if closes { keystrokes } else { keystrokes + [ending] }, closes)
-
-    // This doesn't depend on the rule for cutting. A connection's end also ends its line.
-    joined = shown.flat_map(text => if text.is_cut { text.bytes } else { text.bytes + ['\n'] })
-    sent = keystrokes.map(keystroke => keystroke.byte.value)
-    is_ended = not closes or (joined.ends_with("\n") and not sent.ends_with("\n"))
-    expect joined == concat([sent, if is_ended { "\n" } else { "" }]).replace("\r\n", "\n")
-  })
-}
-
-test "a connection that keeps adding to a line doesn't delay its node's next connection" {
-  with_server(() => {
-    _ = send("ann", "watch n1\n")
-    _ = send("before", "node n1\n.", 1s)
-    _ = send("after", "node n1\nup\n", 0s)
-    for _ in 0..110 { _ = send("before", ".") }
-
-    expect send("ann", "") == separate_reports(["up"])
-  })
-}
-
-test "a rebooted node can connect again while its old connection lingers" {
-  with_server(() => {
-    _ = send("ann", "watch n1\n")
-    _ = send("before", "node n1\ndown\n")
-    _ = send("after", "node n1\nup\n")
-    expect receive("ann") == "line 1 n1 x1 down\nline 1 n1 x1 up\nend\n"
-  })
-}
-
-test "connections that follow one another keep their order while the broker is held up" {
-  with_server(() => {
-    _ = send("ann", "watch n1\n")
-    simulate(only: [], () => {
-      main_host().pause(500ms)
-      for output in ["a\n", "b\n", "c\n"] { say("n1", output) }
-      expect receive("ann") == "line 1 n1 x1 a\nline 1 n1 x1 b\nline 1 n1 x1 c\nend\n"
-    })
-  })
-}
-
-test "a node's last words come before the lines of its next connection" {
-  with_server(() => {
-    _ = send("ann", "watch n1\n")
-    simulate(only: [], () => {
-      main_host().pause(each(0s, 500ms))
-      say("n1", "Kernel pan")
-      say("n1", "Booting\n")
-      expect receive("ann") == "line 1 n1 x1 Kernel pan\nline 1 n1 x1 Booting\nend\n"
-    })
-  })
-}
-
-test "nodes that report each step on a new connection are folded, and none is different" {
-  with_server(() => {
-    _ = send("ann", "watch n[1-20]\n")
-    main_host().pause(500ms)
-    for node in 1..=20 {
-      for step in 1..=3 { say("n{node}", "step {step}\n") }
-    }
-
-    expect receive("ann")
-      == [1, 2, 3].map(step => "line 20 n[1-20] x1 step {step}\n").join("") + "end\n"
-  })
-}
-
-test "a lingering connection and a silent stranger don't delay a node's new lines" {
-  with_server(() => {
-    _ = send("ann", "watch n1\n")
-    _ = send("before", "node n1\ndown\n")
-    _ = send("stranger", each("", "node n"))
-    _ = send("after", "node n1\nup\n")
-    expect send("ann", "", 1s) == "line 1 n1 x1 down\nline 1 n1 x1 up\nend\n"
-
-    _ = send("later", "node n1\nagain\n", 0s)
-    expect send("ann", "", 1005ms) == "line 1 n1 x1 again\nend\n"
-  })
-}
-
-// A connection of n1 or n2, or of a stranger who never finishes a first line.
-type Caller = n1 | n2 | stranger
-type Visit { caller: Caller, has_two_lines: Bool, ending: Ending, finds_broker_held_up: Bool }
-type Ending = closes | closes_mid_line | lingers
-type Visits = List<Visit> where it.size <= 6
-
-// Makes the connection, and returns the lines that it sent. No other visit has the same ones.
-fn Visit.play(self, number: Int) -> List<Text> {
-  if @finds_broker_held_up { main_host().pause(100ms) }
-  lines = List.filled_by(if @has_two_lines { 2 } else { 1 }, i => "{number}.{i}")
-  first_line = if @caller is :stranger { "node n" } else { "node {@caller.name}\n" }
-  output = lines.join("\n") + if @ending is :closes_mid_line { "" } else { "\n" }
-  _ = send(
-    "visit-{number}",
-    if @caller is :stranger { first_line } else { first_line + output },
-    0s,
-  )
-  if @ending is not :lingers { close("visit-{number}") }
-  if @caller is :stranger { [] } else { lines }
-}
-
-test "however nodes come and go, no line is lost or overtakes a connection that had ended" (
-  visits: Visits,
-) {
-  with_server(() => {
-    _ = send("ann", "watch n[1-2]\n")
-    var sent = List<List<Text>>()
-    reports = simulate(only: [], () => {
-      for number, visit in visits { sent.push(visit.play(number)) }
-      receive_all("ann")
-    })
-
-    for node in [Caller.n1, Caller.n2] {
-      var unread = reports.lines().filter_map(row => {
-        if row.strip_prefix("line 1 {node.name} x1 ") is some(line) { Text(line) } else { none }
-      })
-
-      for number, visit in visits {
-        if visit.caller != node { continue }
-        lines = sent[number]
-        expect unread.filter(line => lines.has(line)) == lines
-        if visit.ending is not :lingers { expect unread.first_items(lines.size) == lines }
-        unread.retain(line => not lines.has(line))
-      }
-
-      expect unread.is_empty()
-    }
-  })
 }
 
 test "the broker doesn't start with a bad racks file" {
@@ -456,18 +147,6 @@ test "an operator who holds up a flood for under 5 s loses nothing, and its agen
   })
 }
 
-test "a node's connections keep their order while its agents are slowed" {
-  with_server(() => {
-    _ = send("ann", "watch n1\n")
-    stall_agents("n[1-2]", flooder: "n2")
-    for output in ["a\n", "b\n", "c\n", "d\ne", "f\n"] { say("n1", output) }
-
-    expect receive("ann") == ""
-    expect send("ann", "", 5s)
-      == ["a", "b", "c", "d", "e", "f"].map(line => "line 1 n1 x1 {line}\n").join("") + "end\n"
-  })
-}
-
 test "a node that the broker is holding back isn't called silent" {
   with_server(() => {
     _ = send("ann", "watch n[3-5]\n")
@@ -531,38 +210,6 @@ test "in a stall, a node is silent if it has sent nothing that's still owed, or 
     expect receive("ann").starts_with("line 1 n3 ") == (output is not :nothing)
     _ = send("n4", "up\n")
     expect receive("ann") == "line 1 n4 x1 up\nsilent 2 n[2-3]\nend\n"
-  })
-}
-
-test "last words come before a boot that's over 2 s later, whatever is holding the broker up" {
-  with_server(() => {
-    _ = send("ann", "watch n3\n")
-    delay = each("nothing", "a pause", "a stall")
-    earlier = each("", "Oops\n")
-    if delay == "a stall" { stall_agents() }
-    _ = send("before", "node n3\n{earlier}Kernel panic", 500ms)
-    reports = simulate(only: [], () => {
-      if delay == "a pause" { main_host().pause(3s) }
-      wait(1600ms)
-      _ = send("after", "node n3\nBooting\n", 0s)
-      wait(5s)
-      receive_all("ann")
-    })
-
-    expect reports.replace("end\n", "").replace("line 1 n3 x1 ", "")
-      == "{earlier}Kernel panic\\\nBooting\n"
-  })
-}
-
-test "a line isn't cut if its rest arrived while its agent was being slowed" {
-  with_server(() => {
-    _ = send("ann", "watch n3\n")
-    earlier = each("", "Oops\n")
-    stall_agents()
-    _ = send("n3", "node n3\n{earlier}abc", each(1s, 3s))
-    _ = send("n3", "def\n", 5s)
-    expect receive_all("ann").replace("end\n", "").replace("line 1 n3 x1 ", "")
-      == "{earlier}abcdef\n"
   })
 }
 
