@@ -9,7 +9,9 @@ import sys
 import time
 
 sys.path.append(os.path.join(os.path.dirname(__file__), "..", "test"))
-from floods import Operator, broker, reading, run, send_all
+from floods import Operator, reading
+from harness.agents import send_all
+from harness.broker import LEAST_MEMORY, USUAL_MEMORY, need_many_files, run_cases, start_broker
 
 # With `NODE` in them, lines don't fold.
 LINES = {
@@ -34,7 +36,7 @@ def flood(memory, node_count, operator_count, sharers, stalled, lines, commands,
     def read(operator):
         operator.expect(lambda node: escaped.replace(b"NODE", node.encode()))
 
-    with broker("--window", window, memory=memory):
+    with start_broker("--window", window, memory=memory):
         operators = [
             Operator(f"r{i % groups}n[1-{group_size}]", *(commands if i < 8 else []))
             for i in range(operator_count)
@@ -46,7 +48,7 @@ def flood(memory, node_count, operator_count, sharers, stalled, lines, commands,
 
 def drawn(seed):
     rng = random.Random(seed)
-    memory, most_nodes = rng.choice([(512 << 20, 2048), (1 << 30, 4096)])
+    memory, most_nodes = rng.choice([(LEAST_MEMORY, 2048), (USUAL_MEMORY, 4096)])
     shape = {
         "memory": memory,
         "node_count": rng.choice([1, most_nodes, most_nodes]),
@@ -80,7 +82,7 @@ def beside_records():
         assert operator.rows.readline() == b"summary\n"
         operator.expect(boot_of)
 
-    with broker("--window", "3s"):
+    with start_broker("--window", "3s"):
         recorders = [Operator("n[1-4096]", "mark") for _ in range(8)]
         with reading(recorders, lambda operator: operator.expect(boot_of)):
             send_all({node: boot_of(node) for node in recorders[0].nodes})
@@ -91,4 +93,5 @@ def beside_records():
 
 if __name__ == "__main__":
     seeds = [int(seed) for seed in sys.argv[1:]]
-    run(map(drawn, seeds) if seeds else [*map(drawn, range(40)), beside_records])
+    need_many_files()
+    run_cases(map(drawn, seeds) if seeds else [*map(drawn, range(40)), beside_records])

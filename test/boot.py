@@ -3,14 +3,12 @@
 import collections
 import concurrent.futures
 import contextlib
-import os
 import random
-import resource
 import time
 
-from load import connect, expand, start_broker
+from harness.broker import connect, need_many_files, start_broker
+from load import expand
 
-ENVIRONMENT = {**os.environ, "STET_MEMORY": str(1 << 30)}
 NODES = [f"n{n:04}" for n in range(1, 4097)]
 STEPS = [f"Step {i} {'on NODE_' if i % 20 == 0 else ''}".ljust(64, ".") for i in range(1, 1001)]
 TOO_LARGE = "error the record grew too large, and was dropped\n"
@@ -189,17 +187,12 @@ def short_name():
 
 
 def main():
-    _, most_files = resource.getrlimit(resource.RLIMIT_NOFILE)
-    if 0 <= most_files < 8192:
-        with open(os.environ["SKIP_FILE"], "w") as reason:
-            reason.write("4,096 agents need a limit of 8,192 open files")
-        return
-    resource.setrlimit(resource.RLIMIT_NOFILE, (8192, most_files))
+    need_many_files()
     for case in [
         one_bad_node, known_noise, restarts, no_two_alike, idle_cluster, both_limits, longest_search,
         eight_large_records, short_name,
     ]:
-        with start_broker("--window", "300ms", environment=ENVIRONMENT):
+        with start_broker("--window", "300ms"):
             case()
 
 

@@ -1,23 +1,18 @@
 #!/usr/bin/env python3
 """Floods the built broker, in the 1 GiB that README.md asks for. A scene has no memory limit."""
 import collections
-import concurrent.futures
 import contextlib
 import functools
 import itertools
 import multiprocessing
-import os
-import resource
-import selectors
 import socket
 import time
 import zlib
+from concurrent.futures import ThreadPoolExecutor
 
-from load import connect, expand, start_broker
-
-
-def broker(*options, memory=1 << 30):
-    return start_broker(*options, environment={**os.environ, "STET_MEMORY": str(memory)})
+from harness.agents import send_all
+from harness.broker import connect, need_many_files, run_cases, start_broker
+from load import expand
 
 
 class Operator:
@@ -74,29 +69,6 @@ def reading(operators, read):
     assert failures == 0, f"{failures} of {len(readers)} operators didn't get what they should"
 
 
-def send_all(outputs):
-    """Every node sends its output as fast as it can. Fails if an agent is reset."""
-    with selectors.DefaultSelector() as selector, contextlib.ExitStack() as stack:
-        agents = {node: stack.enter_context(connect(f"node {node}")) for node in outputs}
-        for node, agent in agents.items():
-            # Otherwise thousands of agents take all the memory that this machine allows for TCP.
-            agent.setsockopt(socket.SOL_SOCKET, socket.SO_SNDBUF, max(65_536, 2**24 // len(agents)))
-            agent.setblocking(False)
-            selector.register(agent, selectors.EVENT_WRITE, memoryview(outputs[node]))
-        while selector.get_map():
-            events = selector.select(120)
-            assert events, "the broker has stopped reading"
-            for (agent, _, _, rest), _ in events:
-                if rest := rest[agent.send(rest):]:
-                    selector.modify(agent, selectors.EVENT_WRITE, rest)
-                else:
-                    selector.unregister(agent)
-                    agent.shutdown(socket.SHUT_WR)
-        for agent in agents.values():
-            agent.settimeout(120)
-            assert agent.recv(1) == b""
-
-
 def numbered(count):
     return b"".join(b"%080d\n" % i for i in range(count))
 
@@ -104,7 +76,7 @@ def numbered(count):
 def own_nodes():
     """Sixteen operators each watch a node that sends a million lines."""
     output = numbered(1_000_000)
-    with broker("--window", "2s"):
+    with start_broker("--window", "2s"):
         operators = [Operator(f"n{n}") for n in range(1, 17)]
         with reading(operators, lambda operator: operator.expect(lambda _: output)):
             send_all({f"n{n}": output for n in range(1, 17)})
@@ -113,7 +85,7 @@ def own_nodes():
 def own_racks():
     """Sixty-four operators each watch 64 nodes that send 10,000 lines."""
     output = numbered(10_000)
-    with broker():
+    with start_broker():
         operators = [Operator(f"r{rack}n[1-64]") for rack in range(64)]
         with reading(operators, lambda operator: operator.expect(lambda _: output)):
             send_all({node: output for operator in operators for node in operator.nodes})
@@ -128,7 +100,7 @@ def calm_node():
         longest_wait = operator.expect(lambda _: b"".join(ticks))
         assert longest_wait < 5, longest_wait
 
-    with broker(), concurrent.futures.ThreadPoolExecutor() as pool:
+    with start_broker(), ThreadPoolExecutor() as pool:
         stalled = [Operator(f"n{n}") for n in range(12)]
         with reading([Operator("calm")], read), connect("node calm") as agent:
             flood = pool.submit(send_all, {operator.nodes[0]: output for operator in stalled})
@@ -153,7 +125,7 @@ def shared_boot():
             [b"line", b"4096", b"n[1-4096]", b"x1", step] for step in steps
         ]
 
-    with broker():
+    with start_broker():
         operators = [Operator("n[1-4096]", "mask time,name", "mark") for _ in range(8)]
         with reading(operators, read):
             send_all({node: output for node in operators[0].nodes})
@@ -164,7 +136,7 @@ def wrong_baud_rate():
     def output(node, byte):
         return (node.encode() + byte * 500 + b"\n") * 130
 
-    with broker():
+    with start_broker():
         operator = Operator("n[1-4096]")
         with reading([operator], lambda o: o.expect(lambda node: output(node, b"\\xff"))):
             send_all({node: output(node, b"\xff") for node in operator.nodes})
@@ -177,7 +149,7 @@ def calm_node_in_line():
             while True:
                 agent.sendall(b"\n" * 100_000)
 
-    with broker(), concurrent.futures.ThreadPoolExecutor() as pool, connect("node n1") as agent:
+    with start_broker(), ThreadPoolExecutor() as pool, connect("node n1") as agent:
         operators = [Operator("n1,calm") for _ in range(256)]
         pool.submit(flood, agent)
         try:
@@ -190,18 +162,6 @@ def calm_node_in_line():
             agent.shutdown(socket.SHUT_RDWR)
 
 
-def run(cases):
-    _, most_files = resource.getrlimit(resource.RLIMIT_NOFILE)
-    if 0 <= most_files < 8192:
-        with open(os.environ["SKIP_FILE"], "w") as reason:
-            reason.write("4,096 agents need a limit of 8,192 open files")
-        return
-    resource.setrlimit(resource.RLIMIT_NOFILE, (8192, most_files))
-    for case in cases:
-        start = time.monotonic()
-        case()
-        print(f"{case.__name__} took {time.monotonic() - start:.1f} s", flush=True)
-
-
 if __name__ == "__main__":
-    run([own_nodes, own_racks, calm_node, shared_boot, wrong_baud_rate, calm_node_in_line])
+    need_many_files()
+    run_cases([own_nodes, own_racks, calm_node, shared_boot, wrong_baud_rate, calm_node_in_line])

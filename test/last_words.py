@@ -7,9 +7,10 @@ import socket
 import struct
 import time
 
-from floods import broker, run
-from load import connect, expand, watch
-from reconnect import read_lines, say, stopped
+from harness.agents import say, say_and_wait
+from harness.broker import connect, need_many_files, run_cases, start_broker, stopped
+from load import expand, watch
+from reconnect import read_lines
 
 
 @contextlib.contextmanager
@@ -31,28 +32,21 @@ def flooded(_):
             agent.join()
 
 
-def wait_until_read(node):
-    """The broker closes a node's connection once it has read that one and those before it."""
-    with connect(f"node {node}") as agent:
-        agent.shutdown(socket.SHUT_WR)
-        assert agent.recv(1) == b""
-
-
 def crash_and_boot(count, busy):
     label = f"n[1-{count}]"
-    with broker("--window", "1h") as process, connect(f"watch {label}") as operator:
+    with start_broker("--window", "1h") as broker, connect(f"watch {label}") as operator:
         rows = operator.makefile()
         assert rows.readline() == f"watching {count} {label}\n"
         agents = {node: connect(f"node {node}\nup") for node in expand(label)}
         time.sleep(1)
-        with busy(process):
+        with busy(broker):
             for node, agent in agents.items():
                 agent.shutdown(socket.SHUT_WR)  # A flood's processes have the socket too.
                 agent.close()
                 say(node, "Kernel pan")
                 say(node, "Booting\n")
         for node in agents:
-            wait_until_read(node)
+            say_and_wait(node, "")
         operator.shutdown(socket.SHUT_WR)
         report = rows.read().splitlines()
     lines = [f"line {count} {label} x1 {line}" for line in ["up", "Kernel pan", "Booting"]]
@@ -72,9 +66,9 @@ def any_connections(seed, busy):
     """Each node's connections have any amount of input, and end in any way."""
     rng = random.Random(seed)
     sent = {node: [] for node in expand("n[1-1000]")}
-    with broker() as process, watch("n[1-1000]", sent) as rows:
+    with start_broker() as broker, watch("n[1-1000]", sent) as rows:
         first = {node: connect(f"node {node}") for node in sent}
-        with busy(process):
+        with busy(broker):
             for node, so_far in sent.items():
                 first[node].shutdown(socket.SHUT_WR)
                 for visit in range(rng.randrange(2, 5)):
@@ -96,4 +90,5 @@ def drawn():
 
 
 if __name__ == "__main__":
-    run([in_suspension, beside_flood, drawn])
+    need_many_files()
+    run_cases([in_suspension, beside_flood, drawn])

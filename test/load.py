@@ -4,16 +4,15 @@ import collections
 import concurrent.futures
 import contextlib
 import itertools
-import os
 import random
 import re
-import resource
 import signal
 import socket
-import subprocess
 import time
 
-ADDRESS = ("127.0.0.1", int(os.environ["PORT"]))
+from harness.agents import say_and_wait
+from harness.broker import connect, need_many_files, start_broker
+
 RACKS = {f"rack{r}": [f"r{r}n{n:03}" for n in range(64)] for r in range(1, 65)}
 NODES = [node for rack in RACKS.values() for node in rack]
 
@@ -30,12 +29,6 @@ def expand(label):
             ])
         names += map("".join, itertools.product(*choices))
     return names
-
-
-def connect(first_line):
-    client = socket.create_connection(ADDRESS, timeout=120)
-    client.sendall(f"{first_line}\n".encode())
-    return client
 
 
 def watch(selection, nodes):
@@ -194,10 +187,7 @@ def dead_node_in_flood():
     """A dead node is unsure in the window that fills up, and silent in the last."""
     with connect("watch n[1-2]") as operator, operator.makefile(encoding="utf-8") as rows:
         assert rows.readline() == "watching 2 n[1-2]\n"
-        with connect("node n1") as agent:
-            agent.sendall(b"x\n" * 1_100_000)
-            agent.shutdown(socket.SHUT_WR)
-            assert agent.recv(1) == b""
+        say_and_wait("n1", "x\n" * 1_100_000)
         operator.shutdown(socket.SHUT_WR)
         text = rows.read()
     reports = re.fullmatch(
@@ -206,32 +196,14 @@ def dead_node_in_flood():
     assert reports and int(reports[1]) + int(reports[2]) == 1_100_000, text
 
 
-@contextlib.contextmanager
-def start_broker(*options, environment=None):
-    command = [os.environ["PROGRAM"], "--listen", "%s:%d" % ADDRESS, *options]
-    with subprocess.Popen(command, stdout=subprocess.PIPE, env=environment) as broker:
-        try:
-            assert broker.stdout.readline().startswith(b"listening on")
-            yield broker
-        finally:
-            broker.send_signal(signal.SIGCONT)
-            broker.terminate()
-    assert broker.returncode == 0
-
-
 def with_broker(*cases):
-    with start_broker("--racks", "racks.txt"):
+    with start_broker("--racks", "racks.txt", memory=None):
         for case in cases:
             case()
 
 
 def main():
-    _, most_files = resource.getrlimit(resource.RLIMIT_NOFILE)
-    if 0 <= most_files < 8192:
-        with open(os.environ["SKIP_FILE"], "w") as reason:
-            reason.write("4,096 agents need a limit of 8,192 open files")
-        return
-    resource.setrlimit(resource.RLIMIT_NOFILE, (8192, most_files))
+    need_many_files()
     with open("racks.txt", "w") as file:
         file.writelines(f"rack{r} r{r}n[000-063]\n" for r in range(1, 65))
 
@@ -239,9 +211,9 @@ def main():
     with_broker(prompts)
     with_broker(most_operators)  # It needs every seat, and an earlier operator may not have left.
     for connects_first in [False, True]:
-        with start_broker("--window", "1h") as broker:
+        with start_broker("--window", "1h", memory=None) as broker:
             burst(broker, connects_first)
-    with start_broker("--window", "20s"):
+    with start_broker("--window", "20s", memory=None):
         dead_node_in_flood()
 
 

@@ -1,16 +1,15 @@
 #!/usr/bin/env python3
 """Checks that reports which have to wait their turn for memory still arrive. A scene has no limit."""
 import itertools
-import os
 import re
 import select
 import signal
 import socket
 import time
 
-from load import connect, start_broker
+from harness.agents import say_and_wait
+from harness.broker import LEAST_MEMORY, connect, start_broker
 
-ENVIRONMENT = {**os.environ, "STET_MEMORY": str(1 << 30)}
 OPERATORS = 12  # Beside a few large selections, there's no memory for all their reports at once.
 NEARLY_A_WINDOW = 245_000  # in empty lines, for each of that many operators
 NO_SUMMARY = b"error there isn't enough memory for a summary now\n"
@@ -29,13 +28,6 @@ def crowd_in(count):
     return crowd
 
 
-def publish(count):
-    with connect("node n1") as agent:
-        agent.sendall(b"\n" * count)
-        agent.shutdown(socket.SHUT_WR)
-        assert agent.recv(1) == b""
-
-
 def check_reply(operator, lines, last_words):
     """Reads reports until they've had all the lines, and then what has to follow them."""
     with operator, operator.makefile("rb") as rows:
@@ -49,10 +41,10 @@ def check_reply(operator, lines, last_words):
 
 def check(ends_input, window="1h", fills=False, pause=0, command=b"", stops=False, last_words=b""):
     lines = NEARLY_A_WINDOW + (25_000 if fills else 0)
-    with start_broker("--window", window, environment=ENVIRONMENT) as broker:
+    with start_broker("--window", window) as broker:
         _crowd = crowd_in(4)
         operators = [join() for _ in range(OPERATORS)]
-        publish(lines)
+        say_and_wait("n1", "\n" * lines)
         if window == "1h":
             assert bool(select.select(operators, [], [], 60 if fills else 0)[0]) == fills
         broker.send_signal(signal.SIGSTOP)  # So all the reports are due at once.
@@ -72,11 +64,11 @@ def check(ends_input, window="1h", fills=False, pause=0, command=b"", stops=Fals
 
 def crowded_out():
     """Large selections leave too little for a full window's report, or for a long summary."""
-    with start_broker("--window", "1h", environment={**os.environ, "STET_MEMORY": str(512 << 20)}):
+    with start_broker("--window", "1h", memory=LEAST_MEMORY):
         crowd = crowd_in(14)
         with connect("watch n[1-2]\nmark") as operator, operator.makefile("rb") as rows:
             assert [rows.readline() for _ in range(2)] == [b"watching 2 n[1-2]\n", b"marked\n"]
-            publish(2_000_000)
+            say_and_wait("n1", "\n" * 2_000_000)
             operator.sendall(b"summary\n")
             reports = b"".join(itertools.takewhile(lambda row: row != NO_SUMMARY, rows))
             assert b"summary" not in reports and b"error" not in reports, reports

@@ -3,8 +3,9 @@
 import concurrent.futures
 import time
 
-from load import connect, start_broker, watch
-from reconnect import expect_lines, stopped
+from harness.broker import connect, start_broker, stopped
+from load import watch
+from reconnect import expect_lines
 
 
 def rest_arrives_in_suspension(broker, rows):
@@ -41,7 +42,7 @@ def slowed_agent(_, rows):
 
 def main():
     for case in [rest_arrives_in_suspension, reboot_in_suspension, slowed_agent]:
-        with start_broker("--window", "300ms") as broker, watch("n1", ["n1"]) as rows:
+        with start_broker("--window", "300ms", memory=None) as broker, watch("n1", ["n1"]) as rows:
             case(broker, rows)
 
 

@@ -2,26 +2,19 @@
 """Checks a node's order across its connections, on the real system's sockets."""
 import collections
 import contextlib
-import os
-import resource
-import signal
 import socket
 import struct
 import subprocess
 import threading
 import time
 
-from load import ADDRESS, connect, expand, watch
+from harness.agents import say, say_and_wait
+from harness.broker import ADDRESS, connect, start_broker, stopped
+from load import expand, watch
 
 NODES = [f"n{n}" for n in range(1, 1001)]
 STEPS = ["step 1", "step 2", "step 3"]
 MAX_FILES = 1024  # The broker then has about 700 slots.
-
-
-def say(node, output):
-    """Connects, writes and closes, as a boot script does."""
-    with connect(f"node {node}") as agent:
-        agent.sendall(output.encode())
 
 
 def read_lines(rows, count):
@@ -41,16 +34,6 @@ def read_lines(rows, count):
 def expect_lines(rows, lines):
     seen = read_lines(rows, len(lines))
     assert seen == {"n1": lines}, str(seen)[:500]
-
-
-@contextlib.contextmanager
-def stopped(broker):
-    broker.send_signal(signal.SIGSTOP)
-    os.waitpid(broker.pid, os.WUNTRACED)
-    try:
-        yield
-    finally:
-        broker.send_signal(signal.SIGCONT)
 
 
 def boot_script(_, rows):
@@ -149,10 +132,7 @@ def careful_agent(_, rows):
     """README.md's way to be sure, with more output than the network holds."""
     lines = [f"{i:01000}" for i in range(15_000)]
     for start in range(0, len(lines), 5000):
-        with connect("node n1") as agent:
-            agent.sendall("\n".join(lines[start:start + 5000]).encode())
-            agent.shutdown(socket.SHUT_WR)
-            assert agent.recv(1) == b""
+        say_and_wait("n1", "\n".join(lines[start:start + 5000]))
     expect_lines(rows, lines)
 
 
@@ -198,29 +178,15 @@ def crowd_of_strangers(broker, rows):
         whole_cluster(broker, rows)
 
 
-def limit_files():
-    resource.setrlimit(resource.RLIMIT_NOFILE, (MAX_FILES, MAX_FILES))
-
-
-def run(case):
-    command = [os.environ["PROGRAM"], "--listen", "%s:%d" % ADDRESS, "--window", "1s"]
-    with subprocess.Popen(command, stdout=subprocess.PIPE, preexec_fn=limit_files) as broker:
-        try:
-            assert broker.stdout.readline().startswith(b"listening on")
-            with watch("n[1-1000]", NODES) as rows:
-                case(broker, rows)
-        finally:
-            broker.terminate()
-    assert broker.returncode == 0
-
-
 def main():
     for case in [
         boot_script, stopped_broker, unfinished_line, whole_cluster, lingering_connections,
         slowed_agents, long_queue, shutdown_in_long_queue, ends_behind_input, careful_agent,
         flooding_connection, departing_operator, crowd_of_strangers,
     ]:
-        run(case)
+        with start_broker("--window", "1s", memory=None, max_files=MAX_FILES) as broker:
+            with watch("n[1-1000]", NODES) as rows:
+                case(broker, rows)
 
 
 if __name__ == "__main__":
