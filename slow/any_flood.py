@@ -9,9 +9,9 @@ import sys
 import time
 
 sys.path.append(os.path.join(os.path.dirname(__file__), "..", "test"))
-from floods import Operator, reading
 from harness.agents import send_all
 from harness.broker import LEAST_MEMORY, USUAL_MEMORY, need_many_files, run_cases, start_broker
+from harness.operators import Operator, reading
 
 # With `NODE` in them, lines don't fold.
 LINES = {
@@ -24,7 +24,7 @@ LINES = {
 }
 
 
-def flood(memory, node_count, operator_count, sharers, stalled, lines, commands, window):
+def flood(memory, node_count, operator_count, sharers, stalled, lines, records, window):
     """Each node has `sharers` operators. They're owed about as much as the broker has memory."""
     groups = max(operator_count // sharers, 1)
     group_size = max(node_count // groups, 1)
@@ -33,14 +33,15 @@ def flood(memory, node_count, operator_count, sharers, stalled, lines, commands,
     template = b"".join(LINES[lines](i) + b"\n" for i in range(line_count))
     escaped = template.replace(b"\xff", b"\\xff")
 
+    def join(i):
+        selection = f"r{i % groups}n[1-{group_size}]"
+        return Operator(selection, mask="time", marks=True) if i < records else Operator(selection)
+
     def read(operator):
-        operator.expect(lambda node: escaped.replace(b"NODE", node.encode()))
+        operator.expect_flood(lambda node: escaped.replace(b"NODE", node.encode()))
 
     with start_broker("--window", window, memory=memory):
-        operators = [
-            Operator(f"r{i % groups}n[1-{group_size}]", *(commands if i < 8 else []))
-            for i in range(operator_count)
-        ]
+        operators = [join(i) for i in range(operator_count)]
         nodes = {node for operator in operators for node in operator.nodes}
         with reading(operators[int(stalled * operator_count):], read):
             send_all({node: template.replace(b"NODE", node.encode()) for node in nodes})
@@ -56,7 +57,7 @@ def drawn(seed):
         "sharers": rng.choice([1, 2, 256]),
         "stalled": rng.choice([0, 0, 0.5, 0.9]),
         "lines": rng.choice(list(LINES)),
-        "commands": rng.choice([[], ["mask time", "mark"]]),
+        "records": rng.choice([0, 8]),
         "window": rng.choice(["500ms", "3s"]),
     }
 
@@ -69,7 +70,7 @@ def drawn(seed):
 
 
 def beside_records():
-    """Eight records of a boot in which no two nodes are alike, and a flood during their summaries."""
+    """Eight records of a boot with no two nodes alike, and a flood during their summaries."""
     steps = b"".join(b"step %075d\n" % i for i in range(999))
     long_lines = b"".join(b"%08000d\n" % i for i in range(60))
 
@@ -78,16 +79,18 @@ def beside_records():
 
     def summarize(operator):
         time.sleep(3)
-        operator.socket.sendall(b"summary\n")
-        assert operator.rows.readline() == b"summary\n"
-        operator.expect(boot_of)
+        assert operator.ask("summary") == "summary"
+        operator.expect_flood(boot_of)
+
+    def read_flood(operator):
+        operator.expect_flood(lambda _: long_lines)
 
     with start_broker("--window", "3s"):
-        recorders = [Operator("n[1-4096]", "mark") for _ in range(8)]
-        with reading(recorders, lambda operator: operator.expect(boot_of)):
+        recorders = [Operator("n[1-4096]", marks=True) for _ in range(8)]
+        with reading(recorders, lambda operator: operator.expect_flood(boot_of)):
             send_all({node: boot_of(node) for node in recorders[0].nodes})
         others = [Operator(f"r{rack}n[1-2048]") for rack in range(2)]
-        with reading(recorders, summarize), reading(others, lambda o: o.expect(lambda _: long_lines)):
+        with reading(recorders, summarize), reading(others, read_flood):
             send_all({node: long_lines for operator in others for node in operator.nodes})
 
 

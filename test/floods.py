@@ -1,72 +1,13 @@
 #!/usr/bin/env python3
 """Floods the built broker, in the 1 GiB that README.md asks for. A scene has no memory limit."""
-import collections
 import contextlib
-import functools
-import itertools
-import multiprocessing
 import socket
 import time
-import zlib
 from concurrent.futures import ThreadPoolExecutor
 
 from harness.agents import send_all
 from harness.broker import connect, need_many_files, run_cases, start_broker
-from load import expand
-
-
-class Operator:
-    def __init__(self, selection, *commands):
-        self.nodes = expand(selection)
-        self.socket = connect("\n".join([f"watch {selection}", *commands]))
-        self.rows = self.socket.makefile("rb")
-        for _ in range(1 + len(commands)):
-            assert self.rows.readline().split()[0] in [b"watching", b"masking", b"marked"]
-
-    def read_report(self):
-        """Returns the fields of each row."""
-        rows = []
-        for row in self.rows:
-            if row == b"end\n":
-                return rows
-            assert not row.startswith(b"error"), row
-            rows.append(row.split(b" ", 4))
-        raise AssertionError("the broker closed an operator's connection")
-
-    def expect(self, shown):
-        """Reads until it has as much as `shown` gives its nodes, and compares the checksums.
-
-        Returns the longest wait between two reports.
-        """
-        owed = sum(len(shown(node)) for node in self.nodes)
-        checksums, ends = collections.defaultdict(int), []
-        nodes_of = functools.lru_cache(1000)(lambda label: expand(label.decode()))
-        while owed > 0:
-            rows = (row for row in self.read_report() if row[0] == b"line")
-            ends.append(time.monotonic())
-            for label, run in itertools.groupby(rows, lambda row: row[2]):
-                text = b"".join([row[4] * int(row[3][1:]) for row in run])
-                for node in nodes_of(label):
-                    checksums[node] = zlib.crc32(text, checksums[node])
-                    owed -= len(text)
-        for node in self.nodes:
-            assert checksums.pop(node, 0) == zlib.crc32(shown(node)), f"{node}'s lines are wrong"
-        assert not checksums
-        return max((b - a for a, b in zip(ends, ends[1:])), default=0)
-
-
-@contextlib.contextmanager
-def reading(operators, read):
-    """Each operator reads in a process of its own, so that none is slowed by the others."""
-    fork = multiprocessing.get_context("fork")
-    readers = [fork.Process(target=read, args=[operator], daemon=True) for operator in operators]
-    for reader in readers:
-        reader.start()
-    yield
-    for reader in readers:
-        reader.join()
-    failures = sum(reader.exitcode != 0 for reader in readers)
-    assert failures == 0, f"{failures} of {len(readers)} operators didn't get what they should"
+from harness.operators import Operator, reading
 
 
 def numbered(count):
@@ -78,7 +19,7 @@ def own_nodes():
     output = numbered(1_000_000)
     with start_broker("--window", "2s"):
         operators = [Operator(f"n{n}") for n in range(1, 17)]
-        with reading(operators, lambda operator: operator.expect(lambda _: output)):
+        with reading(operators, lambda operator: operator.expect_flood(lambda _: output)):
             send_all({f"n{n}": output for n in range(1, 17)})
 
 
@@ -87,7 +28,7 @@ def own_racks():
     output = numbered(10_000)
     with start_broker():
         operators = [Operator(f"r{rack}n[1-64]") for rack in range(64)]
-        with reading(operators, lambda operator: operator.expect(lambda _: output)):
+        with reading(operators, lambda operator: operator.expect_flood(lambda _: output)):
             send_all({node: output for operator in operators for node in operator.nodes})
 
 
@@ -97,7 +38,7 @@ def calm_node():
     ticks = [b"tick %d\n" % i for i in range(100)]
 
     def read(operator):
-        longest_wait = operator.expect(lambda _: b"".join(ticks))
+        longest_wait = operator.expect_flood(lambda _: b"".join(ticks))
         assert longest_wait < 5, longest_wait
 
     with start_broker(), ThreadPoolExecutor() as pool:
@@ -113,20 +54,17 @@ def calm_node():
 def shared_boot():
     """Eight operators record the same 4,096 nodes, which each send 1,000 lines at once."""
     output = b"".join(b"[    1.%06d] step %059d\n" % (i, i) for i in range(1000))
-    steps = [b"\\{time} step %059d\n" % i for i in range(1000)]
-    masked = b"".join(steps)
+    steps = [r"\{time} step %059d" % i for i in range(1000)]
+    masked = "".join(f"{step}\n" for step in steps).encode()
 
     def read(operator):
-        longest_wait = operator.expect(lambda _: masked)
+        longest_wait = operator.expect_flood(lambda _: masked)
         assert longest_wait < 10, longest_wait
-        operator.socket.sendall(b"summary\n")
-        assert operator.rows.readline() == b"summary\n"
-        assert operator.read_report() == [
-            [b"line", b"4096", b"n[1-4096]", b"x1", step] for step in steps
-        ]
+        assert operator.ask("summary") == "summary"
+        assert operator.read_report().rows == [f"line 4096 n[1-4096] x1 {step}" for step in steps]
 
     with start_broker():
-        operators = [Operator("n[1-4096]", "mask time,name", "mark") for _ in range(8)]
+        operators = [Operator("n[1-4096]", mask="time,name", marks=True) for _ in range(8)]
         with reading(operators, read):
             send_all({node: output for node in operators[0].nodes})
 
@@ -138,7 +76,7 @@ def wrong_baud_rate():
 
     with start_broker():
         operator = Operator("n[1-4096]")
-        with reading([operator], lambda o: o.expect(lambda node: output(node, b"\\xff"))):
+        with reading([operator], lambda o: o.expect_flood(lambda node: output(node, b"\\xff"))):
             send_all({node: output(node, b"\xff") for node in operator.nodes})
 
 
@@ -157,7 +95,7 @@ def calm_node_in_line():
                 operators[0].read_report()
                 with connect("node calm\nup"):
                     reports = (operators[0].read_report() for _ in range(8))
-                    assert any([b"line", b"1", b"calm", b"x1", b"up\n"] in rows for rows in reports)
+                    assert any("line 1 calm x1 up" in report.rows for report in reports)
         finally:
             agent.shutdown(socket.SHUT_RDWR)
 

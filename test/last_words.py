@@ -9,8 +9,8 @@ import time
 
 from harness.agents import say, say_and_wait
 from harness.broker import connect, need_many_files, run_cases, start_broker, stopped
-from load import expand, watch
-from reconnect import read_lines
+from harness.operators import Operator
+from harness.reports import expand
 
 
 @contextlib.contextmanager
@@ -34,10 +34,9 @@ def flooded(_):
 
 def crash_and_boot(count, busy):
     label = f"n[1-{count}]"
-    with start_broker("--window", "1h") as broker, connect(f"watch {label}") as operator:
-        rows = operator.makefile()
-        assert rows.readline() == f"watching {count} {label}\n"
-        agents = {node: connect(f"node {node}\nup") for node in expand(label)}
+    with start_broker("--window", "1h") as broker, Operator(label) as operator:
+        assert operator.label == label
+        agents = {node: connect(f"node {node}\nup") for node in operator.nodes}
         time.sleep(1)
         with busy(broker):
             for node, agent in agents.items():
@@ -47,8 +46,8 @@ def crash_and_boot(count, busy):
                 say(node, "Booting\n")
         for node in agents:
             say_and_wait(node, "")
-        operator.shutdown(socket.SHUT_WR)
-        report = rows.read().splitlines()
+        operator.end_input()
+        report = operator.read_to_close().splitlines()
     lines = [f"line {count} {label} x1 {line}" for line in ["up", "Kernel pan", "Booting"]]
     assert report == [*lines, "end"], [row.split()[:2] + row.split()[3:] for row in report]
 
@@ -66,7 +65,7 @@ def any_connections(seed, busy):
     """Each node's connections have any amount of input, and end in any way."""
     rng = random.Random(seed)
     sent = {node: [] for node in expand("n[1-1000]")}
-    with start_broker() as broker, watch("n[1-1000]", sent) as rows:
+    with start_broker() as broker, Operator("n[1-1000]") as operator:
         first = {node: connect(f"node {node}") for node in sent}
         with busy(broker):
             for node, so_far in sent.items():
@@ -79,13 +78,12 @@ def any_connections(seed, busy):
                         agent.setsockopt(socket.IPPROTO_TCP, socket.TCP_NODELAY, 1)
                         agent.setsockopt(socket.SOL_SOCKET, socket.SO_LINGER, resets)
                         agent.sendall(("\n".join(lines) + rng.choice(["", "\n", "\r"])).encode())
-        seen = read_lines(rows, sum(map(len, sent.values())))
-    wrong = sum(seen[node] != lines for node, lines in sent.items())
-    assert wrong == 0, f"{wrong} nodes' lines are wrong, with seed {seed}"
+        operator.expect_lines(sent)
 
 
 def drawn():
     for seed in range(4):
+        print(f"seed {seed}", flush=True)
         any_connections(seed, [stopped, flooded][seed % 2])
 
 

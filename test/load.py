@@ -3,7 +3,6 @@
 import collections
 import concurrent.futures
 import contextlib
-import itertools
 import random
 import re
 import signal
@@ -12,81 +11,46 @@ import time
 
 from harness.agents import say_and_wait
 from harness.broker import connect, need_many_files, start_broker
+from harness.operators import Operator
 
 RACKS = {f"rack{r}": [f"r{r}n{n:03}" for n in range(64)] for r in range(1, 65)}
 NODES = [node for rack in RACKS.values() for node in rack]
 
 
-def expand(label):
-    names = []
-    for term in re.findall(r"(?:[^,\[]+|\[[^\]]*\])+", label):
-        choices = []
-        for i, part in enumerate(re.split(r"[\[\]]", term)):
-            spans = [item.split("-") for item in part.split(",")]
-            choices.append([part] if i % 2 == 0 else [
-                str(n).zfill(len(span[0]))
-                for span in spans for n in range(int(span[0]), int(span[-1]) + 1)
-            ])
-        names += map("".join, itertools.product(*choices))
-    return names
-
-
-def watch(selection, nodes):
-    rows = connect(f"watch {selection}").makefile(encoding="utf-8", newline="\n")
-    word, count, label = rows.readline().split()
-    assert (word, int(count)) == ("watching", len(nodes))
-    assert sorted(expand(label)) == sorted(nodes)
-    return rows
-
-
-def check_reports(rows, watched, sent, floods):
+def check_reports(operator, sent, floods):
     """Reads until each watched node's lines have all come. Returns the number of rows."""
-    expected = {node: sent[node] for node in watched if node in sent}
-    remaining = sum(map(len, expected.values()))
-    seen, window, outliers = (collections.defaultdict(list) for _ in range(3))
-    for row_count, row in enumerate(rows, 1):
-        if row != "end\n":
-            kind, count, label, *rest = row[:-1].split(" ", 4)
-            nodes = expand(label)
-            assert len(nodes) == len(set(nodes)) == int(count), row
-            if kind == "line":
-                for node in nodes:
-                    window[node] += [rest[1]] * int(rest[0][1:])
-            else:
-                outliers[kind] = nodes
-            continue
-
+    expected = {node: sent[node] for node in operator.nodes if node in sent}
+    seen, row_count = collections.defaultdict(list), 0
+    for report in operator.read_reports(sum(map(len, expected.values()))):
+        window = report.lines_by_node()
         usual, votes = collections.Counter(map(tuple, window.values())).most_common(1)[0]
         has_majority = 2 * votes > len(window)
         different = {node for node in window if has_majority and tuple(window[node]) != usual}
-        assert set(outliers["different"]) == different
+        assert set(report.called("different")) == different
+
+        silent, unsure = report.called("silent"), report.called("unsure")
+        assert sorted([*window, *silent, *unsure]) == sorted(operator.nodes)
         is_full = sum(len(line) + 65 for lines in window.values() for line in lines) >= 64 << 20
-        assert sorted([*window, *outliers["silent"], *outliers["unsure"]]) == sorted(watched)
         if is_full:
-            assert not outliers["silent"]
+            assert not silent
         else:  # Only a node that's still owed lines can be held back.
             owed = {node for node in expected if len(seen.get(node, [])) < len(expected[node])}
-            assert set(outliers["unsure"]) <= (owed if floods else set())
+            assert set(unsure) <= (owed if floods else set())
+
         for node, lines in window.items():
             seen[node] += lines
-            remaining -= len(lines)
-        window.clear()
-        outliers.clear()
-        if remaining <= 0:
-            assert seen == expected
-            return row_count
-    raise AssertionError("the broker closed an operator's connection")
+        row_count += len(report.rows) + 1
+    assert seen == expected
+    return row_count
 
 
 def run(title, selections, sent, floods=False):
     """Has all the agents connect, and then send their lines, while the operators read."""
-    operators = [(watch(selection, nodes), nodes) for selection, nodes in selections]
+    operators = [Operator(selection, nodes=nodes) for selection, nodes in selections]
     agents = [(connect(f"node {node}"), "\n".join(lines).encode()) for node, lines in sent.items()]
     start = time.monotonic()
     with concurrent.futures.ThreadPoolExecutor(len(operators)) as pool:
-        checks = [
-            pool.submit(check_reports, rows, nodes, sent, floods) for rows, nodes in operators
-        ]
+        checks = [pool.submit(check_reports, operator, sent, floods) for operator in operators]
         for agent, output in agents:
             agent.sendall(output + b"\n")
             agent.close()
@@ -115,10 +79,10 @@ def prompts():
     """Every node stops in mid-line, at the longest prompt that isn't cut for its length."""
     usual, odd = "login: ".rjust(8192), "Give root password: "
     sent = {node: odd if node == NODES[42] else usual for node in NODES}
-    with watch("@rack[1-64]", NODES) as rows, contextlib.ExitStack() as agents:
+    with Operator("@rack[1-64]", nodes=NODES) as operator, contextlib.ExitStack() as agents:
         for node, prompt in sent.items():
             agents.enter_context(connect(f"node {node}")).sendall(prompt.encode())
-        check_reports(rows, NODES, {node: [f"{sent[node]}\\"] for node in NODES}, floods=False)
+        check_reports(operator, {node: [f"{sent[node]}\\"] for node in NODES}, floods=False)
 
 
 def most_operators():
@@ -139,11 +103,11 @@ def largest_selection():
 def flood():
     """Several full windows of lines that don't fold, with one operator who never reads."""
     nodes = RACKS["rack1"][:4]
-    stuck = watch("@rack1", RACKS["rack1"])
+    stuck = Operator("@rack1", nodes=RACKS["rack1"])
     sent = {node: [f"{node} {i:0900}" for i in range(50_000)] for node in nodes}
     run("a flood", [("@rack1", RACKS["rack1"])], sent, floods=True)
     try:
-        stuck.read()
+        stuck.read_to_close()
         raise AssertionError("the stuck operator's connection wasn't reset")
     except ConnectionResetError:
         pass
@@ -152,9 +116,7 @@ def flood():
 def burst(broker, connects_first):
     """Several windows' worth of lines have all arrived before the broker reads any of them."""
     speakers, dead = set(NODES[:1000]), NODES[1000]
-    operator = connect(f"watch {','.join(speakers)},{dead}")
-    rows = operator.makefile(encoding="utf-8", newline="\n")
-    assert rows.readline().startswith("watching 1001 ")
+    operator = Operator(",".join([*speakers, dead]))
     if connects_first:
         agents = [connect(f"node {node}") for node in speakers]
     broker.send_signal(signal.SIGSTOP)
@@ -167,29 +129,25 @@ def burst(broker, connects_first):
     for agent in agents:
         with agent:
             assert agent.recv(1) == b""
-    operator.shutdown(socket.SHUT_WR)
+    operator.end_input()
 
-    heard, silent, called = set(), set(), collections.defaultdict(set)
-    for row in rows:
-        if row != "end\n":
-            kind, _, label, *_ = row.split()
-            called[kind].update(expand(label))
-            continue
-        heard |= called["line"]
-        silent = called["silent"]
+    heard = set()
+    for report in operator.read_reports(3000 * len(speakers)):
+        spoke, silent = set(report.lines_by_node()), set(report.called("silent"))
+        heard |= spoke
         assert silent <= heard | {dead}, f"{len(silent - heard - {dead})} aren't silent"
-        assert sorted([*called["line"], *silent, *called["unsure"]]) == sorted([*speakers, dead])
-        called.clear()
+        assert sorted([*spoke, *silent, *report.called("unsure")]) == sorted([*speakers, dead])
+    assert operator.read_to_close() == ""
     assert heard == speakers and dead in silent
 
 
 def dead_node_in_flood():
     """A dead node is unsure in the window that fills up, and silent in the last."""
-    with connect("watch n[1-2]") as operator, operator.makefile(encoding="utf-8") as rows:
-        assert rows.readline() == "watching 2 n[1-2]\n"
+    with Operator("n[1-2]") as operator:
+        assert operator.label == "n[1-2]"
         say_and_wait("n1", "x\n" * 1_100_000)
-        operator.shutdown(socket.SHUT_WR)
-        text = rows.read()
+        operator.end_input()
+        text = operator.read_to_close()
     reports = re.fullmatch(
         r"line 1 n1 x(\d+) x\nunsure 1 n2\nend\nline 1 n1 x(\d+) x\nsilent 1 n2\nend\n", text
     )

@@ -1,24 +1,17 @@
 #!/usr/bin/env python3
-"""Checks that reports which have to wait their turn for memory still arrive. A scene has no limit."""
-import itertools
+"""Checks that reports which have to wait for memory still arrive. A scene has no limit."""
 import re
 import select
 import signal
-import socket
 import time
 
 from harness.agents import say_and_wait
 from harness.broker import LEAST_MEMORY, connect, start_broker
+from harness.operators import Operator
 
 OPERATORS = 12  # Beside a few large selections, there's no memory for all their reports at once.
 NEARLY_A_WINDOW = 245_000  # in empty lines, for each of that many operators
-NO_SUMMARY = b"error there isn't enough memory for a summary now\n"
-
-
-def join():
-    operator = connect("watch n1")
-    assert operator.recv(100) == b"watching 1 n1\n"
-    return operator
+NO_SUMMARY = "error there isn't enough memory for a summary now"
 
 
 def crowd_in(count):
@@ -28,36 +21,35 @@ def crowd_in(count):
     return crowd
 
 
-def check_reply(operator, lines, last_words):
-    """Reads reports until they've had all the lines, and then what has to follow them."""
-    with operator, operator.makefile("rb") as rows:
-        while lines > 0:
-            row = rows.readline()
-            report = re.fullmatch(rb"line 1 n1 x(\d+) \n", row)
-            assert report and rows.readline() == b"end\n", row
-            lines -= int(report[1])
-        assert lines == 0 and rows.read(len(last_words)) == last_words
+def check_reply(operator, lines, last_row):
+    """Reads reports until they've had all the lines, and then any row that has to follow them."""
+    with operator:
+        for report in operator.read_reports(lines):
+            assert report.rows == [f"line 1 n1 x{report.line_count()} "], report.rows
+        assert last_row is None or operator.read_row() == last_row
 
 
-def check(ends_input, window="1h", fills=False, pause=0, command=b"", stops=False, last_words=b""):
+def check(ends_input, window="1h", fills=False, pause=0, command=None, stops=False, last_row=None):
     lines = NEARLY_A_WINDOW + (25_000 if fills else 0)
     with start_broker("--window", window) as broker:
         _crowd = crowd_in(4)
-        operators = [join() for _ in range(OPERATORS)]
+        operators = [Operator("n1") for _ in range(OPERATORS)]
         say_and_wait("n1", "\n" * lines)
         if window == "1h":
-            assert bool(select.select(operators, [], [], 60 if fills else 0)[0]) == fills
+            sockets = [operator.socket for operator in operators]
+            assert bool(select.select(sockets, [], [], 60 if fills else 0)[0]) == fills
         broker.send_signal(signal.SIGSTOP)  # So all the reports are due at once.
         for operator in operators:
-            operator.sendall(command)
+            if command:
+                operator.send(command)
             if ends_input:
-                operator.shutdown(socket.SHUT_WR)
+                operator.end_input()
         time.sleep(pause)
         if stops:
             broker.terminate()
         broker.send_signal(signal.SIGCONT)
         for operator in operators:
-            check_reply(operator, lines, last_words)
+            check_reply(operator, lines, last_row)
         if stops:
             broker.wait()
 
@@ -66,18 +58,18 @@ def crowded_out():
     """Large selections leave too little for a full window's report, or for a long summary."""
     with start_broker("--window", "1h", memory=LEAST_MEMORY):
         crowd = crowd_in(14)
-        with connect("watch n[1-2]\nmark") as operator, operator.makefile("rb") as rows:
-            assert [rows.readline() for _ in range(2)] == [b"watching 2 n[1-2]\n", b"marked\n"]
+        with Operator("n[1-2]", marks=True) as operator:
+            assert operator.label == "n[1-2]"
             say_and_wait("n1", "\n" * 2_000_000)
-            operator.sendall(b"summary\n")
-            reports = b"".join(itertools.takewhile(lambda row: row != NO_SUMMARY, rows))
-            assert b"summary" not in reports and b"error" not in reports, reports
+            operator.send("summary")
+            rows = operator.read_until(NO_SUMMARY)
+            assert not any("summary" in row for row in rows), rows
             for other in crowd:
                 other.close()
-            operator.sendall(b"summary\n")
-            reports += b"".join(itertools.takewhile(lambda row: row != b"summary\n", rows))
-            assert sum(map(int, re.findall(rb"x(\d+)", reports))) == 2_000_000
-            assert rows.readline() == b"line 1 n1 x2000000 \n"
+            operator.send("summary")
+            rows += operator.read_until("summary")
+            assert sum(map(int, re.findall(r"x(\d+)", "\n".join(rows)))) == 2_000_000
+            assert operator.read_row() == "line 1 n1 x2000000 "
 
 
 def every_closing():
@@ -85,10 +77,10 @@ def every_closing():
     check(ends_input=True)
     for ends_input in [False, True]:
         check(ends_input, window="1s", pause=1)
-        check(ends_input, fills=True, command=b"mask none\n", last_words=b"masking none\n")
-        check(ends_input, command=b"watch n2\n", last_words=b"watching 1 n2\n")
-        check(ends_input, command=b"quit\n", last_words=b"error expected `watch SELECTION`\n")
-        check(ends_input, stops=True, last_words=b"" if ends_input else b"bye\n")
+        check(ends_input, fills=True, command="mask none", last_row="masking none")
+        check(ends_input, command="watch n2", last_row="watching 1 n2")
+        check(ends_input, command="quit", last_row="error expected `watch SELECTION`")
+        check(ends_input, stops=True, last_row=None if ends_input else "bye")
 
 
 if __name__ == "__main__":
