@@ -130,13 +130,13 @@ fn Session.send_summary(
 fn Session.report_until_command(edit self, edit connection: listener.Connection) -> List<u8> {
   loop {
     if is_due(@id) { @close_and_report(edit connection) }
-    command = wait_for_command(edit connection, @id) catch reason {
+    input = wait_for_command(edit connection, @id) catch reason {
       // The lines that have been collected are still owed, as at a shutdown.
       @close_and_report(edit connection)
       fail reason
     }
 
-    if command is some(line) { return line }
+    if input is some(line) { return line }
   }
 }
 

@@ -1,4 +1,4 @@
-// Every reason for not carrying out an operator's line, and what the operator is told.
+// The reasons for not carrying out an operator's line, and what the operator is told.
 import ./noise
 import ./selection
 
