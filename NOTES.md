@@ -14,25 +14,18 @@
 9. Keeping a record never makes an agent wait for room, and never changes a live report.
 
 ## Other rules
-- A node that has never connected is silent, like any other that sent no line.
-- Each window is judged alone, even if a node is only late. If ten nodes print the same lines and two are 100 ms behind as the window closes, those two are called different, and the other eight are silent in the next report. A summary judges all the lines since the mark together.
-- A flood slows nodes down and drops nothing. So it can make a calm node's line many seconds late.
-- Operators have no places kept for them. They share the broker's connections with the agents, so a broker that's full of agents can't be watched.
 - An operator sees no lines from before its `watch`. A window with no lines gives no report.
 - A CR that's a connection's last byte ends a line, as CR LF does. So `abc` and CR, a pause and then a close give `abc\` and an empty line.
 - Each node's order is kept, but the rows don't show which of two nodes spoke first. If nodes disagree about the order, a line may take more than one row.
-- An accepted `watch`, `mask`, `mark` or `summary`, an operator's end of input and a shutdown each close the open window early and report it. Lines that the broker reads after a shutdown has done that aren't reported. Nor is what's still held of an unfinished line, or a report that it can't deliver in about 4 s.
+- An operator's end of input, a line that isn't a command and a shutdown each close the open window early and report it. Lines that the broker reads after a shutdown has done that aren't reported. Nor is what's still held of an unfinished line, or a report that it can't deliver in about 4 s.
 - An earlier connection that's still open, and has unread input that may be the same node's, delays a new one's first lines until that has been read. If it keeps sending, that's as much as its socket's buffer holds, and 256 KiB more. One whose piece is overdue delays them until it has been passed on.
 - If the broker is full while some connections are waiting for earlier ones, new clients wait to be accepted and aren't turned away. A shutdown drops those.
-- The 2 s before an unfinished line is shown count from when the broker last read from its connection. A piece that's held back in a flood isn't cut until there's room for it, so if the rest of its line or the connection's end has come by then, there's no cut.
-- A line of over 8,192 bytes is passed on in pieces. Each piece but the last ends with a lone backslash.
+- A piece that's held back in a flood isn't cut until there's room for it, so if the rest of its line or the connection's end has come by then, there's no cut.
 - Agents and operators may be quiet for any length of time once they have sent their first line.
-- There can be 256 operators. A command can be 1 MiB long. A selection has to select some node, and may mention 250,000 names, counting those that it removes. A number in brackets can have 18 digits.
 - A window's size is its lines' bytes, and 64 more for each line. If names are masked, it also counts what `\{name}` would add wherever a line has its node's name.
 - All open windows and unsent reports share a fifth of the broker's memory limit. A line takes room for each operator who watches it, and each read from an agent takes 128 bytes more.
 - A window is full at 64 MiB, or as soon as it's as large as what's left of that room, but never below 256 KiB. In 1 GiB, a lone operator's flood gets 64 MiB, sixteen operators' get 6 to 12 MiB each, and 256 operators' get 400 to 800 KiB each, even if they watch the same nodes.
-- A full window closes early. Until its operator has taken it, the agents of its nodes are slowed down, and lose nothing. Its report calls nobody silent, so every watched node with no line in it is unsure.
-- An operator's connection is reset if its next window has been full for 5 s and it still hasn't read the last report, or if it reads nothing of a report for 60 s, or sooner if memory is low, as README.md says. With many operators, one burst can fill a window. A report that's cut off has no `end`.
+- A full window closes early. Until its operator has taken it, the agents of its nodes are slowed down, and lose nothing.
 - Making a report takes memory. A window that gets none for 2 s is reported in smaller parts, each as if it had filled up. If a part of 256 KiB, or of one read, gets none for 30 s, its operator is told that the broker is full and is disconnected. That takes less memory than README.md asks for.
 - `mask` with no word or with several is refused, and so is `mark` with any, or `summary` with anything but `without TEXTS`. The connection stays open.
 - A connection whose first line is `mask`, `mark` or `summary` is an operator's. The command is refused, since there's no selection, and the connection stays open and has one of the 256 places.
