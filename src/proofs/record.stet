@@ -40,10 +40,4 @@ proof fn counts_lines_not_shown(
   spec nodes = record.transcripts.keys()
   claim nodes.sum(node => record.transcripts[node].size - (left.get(node)?.size else 0))
     == nodes.sum(node => record.lines_from(node).size - credited_to(rows, node).size)
-
-  sum_same(
-    nodes,
-    node => record.transcripts[node].size - (left.get(node)?.size else 0),
-    node => record.lines_from(node).size - credited_to(rows, node).size,
-  )
 }
